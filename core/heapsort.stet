@@ -3,12 +3,7 @@
 import ./items { Item, are_paired, swap_entries }
 
 // Sorts `keys[start..end]`, which must hold no NaN.
-pub fn sort<K: Ordered + Plain, I: Item>(
-  edit keys: [K],
-  edit indexes: [I],
-  start: Size,
-  end: Size,
-) {
+pub fn sort<K: Item, I: Item>(edit keys: [K], edit indexes: [I], start: Size, end: Size) {
   require start <= end <= keys.size, are_paired(keys, indexes)
 
   size = end - start
@@ -20,7 +15,7 @@ pub fn sort<K: Ordered + Plain, I: Item>(
 }
 
 // Moves a node down until neither child is larger. The heap is the `size` keys from `start` on.
-fn sift_down<K: Ordered + Plain, I: Item>(
+fn sift_down<K: Item, I: Item>(
   edit keys: [K],
   edit indexes: [I],
   start: Size,

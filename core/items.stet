@@ -4,7 +4,7 @@
 // empty list of NoIndex, and the code for indexes is then compiled away.
 
 // Something that fits in one lane of a vector.
-pub trait Item: Plain { const bytes: Int }
+pub trait Item: Number { const bytes: Int }
 
 u8 is Item { bytes = 1 }
 i8 is Item { bytes = 1 }
