@@ -1,0 +1,140 @@
+// Splits a list around pivots until each part fits a sorting network.
+//
+// Throughout, no key before a part is greater than any key in it, and no key after it is less.
+
+import ./heapsort
+import ./items { IndexItem, Item, are_paired }
+import ./network { sort_window }
+import ./partition { partition }
+import ./pivot
+
+// Counts the keys that went through each slow step, so that tests can limit the work without a
+// clock.
+pub data Work { split: Int = 0, heapsorted: Int = 0 }
+
+// Sorts keys that hold no NaN.
+pub fn sort<K: Item, I: IndexItem, lanes>(edit keys: [K], edit indexes: [I]) -> Work {
+  require are_paired(keys, indexes)
+
+  var work = Work {}
+  if keys.size < 2 * lanes {
+    // Even the smallest network's window wouldn't fit.
+    heapsort.sort(edit keys, edit indexes, 0, keys.size)
+  } else {
+    whole = Part { start: 0, end: keys.size, patience: keys.size.bit_width() }
+    sort_part<K, I, lanes>(edit keys, edit indexes, whole, edit work)
+  }
+
+  work
+}
+
+// A range that's still to be sorted. After `patience` more lopsided splits, heapsort takes over.
+type Part { start: Size, end: Size, patience: Size } where start <= end
+
+fn Part.size(self) -> Size { @end - @start }
+
+// One side of a split. The split was lopsided if that side kept over seven eighths of the keys.
+fn Part.side(self, start: Size, end: Size) -> Part {
+  require @patience > 0, start <= end
+
+  is_lopsided = (end - start) * 8 > @size() * 7
+  Part { start, end, patience: @patience - Int(is_lopsided) }
+}
+
+fn sort_part<K: Item, I: IndexItem, lanes>(
+  edit keys: [K],
+  edit indexes: [I],
+  part: Part,
+  edit work: Work,
+) {
+  require part.end <= keys.size, are_paired(keys, indexes)
+
+  if part.size() <= 1 or sort_by_network<K, I, lanes>(edit keys, edit indexes, part) { return }
+  if part.patience == 0 {
+    work.heapsorted += part.size()
+    heapsort.sort(edit keys, edit indexes, part.start, part.end)
+    return
+  }
+
+  work.split += part.size()
+  (left_end, right_start) = split<K, I, lanes>(edit keys, edit indexes, part.start, part.end)
+  sort_part<K, I, lanes>(edit keys, edit indexes, part.side(part.start, left_end), edit work)
+  sort_part<K, I, lanes>(edit keys, edit indexes, part.side(right_start, part.end), edit work)
+}
+
+// Sorts a part with the smallest network that covers it, or returns false if there's none.
+fn sort_by_network<K: Item, I: IndexItem, lanes>(
+  edit keys: [K],
+  edit indexes: [I],
+  part: Part,
+) -> Bool {
+  sort_if_covered<K, I, lanes, 2>(edit keys, edit indexes, part)
+    or sort_if_covered<K, I, lanes, 4>(edit keys, edit indexes, part)
+    or sort_if_covered<K, I, lanes, 8>(edit keys, edit indexes, part)
+    or sort_if_covered<K, I, lanes, 16>(edit keys, edit indexes, part)
+}
+
+// The window is filled up with the part's neighbors, so it needs no padding. They're already on
+// the correct sides of the part and of each other, so sorting keeps them there.
+inline fn sort_if_covered<K: Item, I: IndexItem, lanes, height>(
+  edit keys: [K],
+  edit indexes: [I],
+  part: Part,
+) -> Bool {
+  window_size = height * lanes
+  if part.size() > window_size or window_size > keys.size { return false }
+  sort_window<K, I, lanes, height>(
+    edit keys,
+    edit indexes,
+    min(part.start, keys.size - window_size),
+  )
+  true
+}
+
+// Partitions a range, and returns where its left side ends and its right side starts. Any keys
+// between the two equal the pivot, and are already where they belong.
+fn split<K: Item, I: IndexItem, lanes>(
+  edit keys: [K],
+  edit indexes: [I],
+  start: Size,
+  end: Size,
+) -> (Size, Size) {
+  require start + 2 * lanes <= end <= keys.size, are_paired(keys, indexes)
+
+  chosen = pivot.choose<K, lanes>(keys, start, end)
+  match chosen.ties {
+    :go_left => {
+      middle = partition_up_to<K, I, lanes>(edit keys, edit indexes, start, end, chosen.key)
+      (middle, middle)
+    }
+    :go_right => {
+      middle = partition_below<K, I, lanes>(edit keys, edit indexes, start, end, chosen.key)
+      (middle, middle)
+    }
+    :set_apart => {
+      left_end = partition_below<K, I, lanes>(edit keys, edit indexes, start, end, chosen.key)
+      (left_end, partition_up_to<K, I, lanes>(edit keys, edit indexes, left_end, end, chosen.key))
+    }
+  }
+}
+
+// Each closure gets its own copy of `partition`, so these two are written only once.
+fn partition_below<K: Item, I: Item, lanes>(
+  edit keys: [K],
+  edit indexes: [I],
+  start: Size,
+  end: Size,
+  limit: K,
+) -> Size {
+  partition<K, I, lanes>(edit keys, edit indexes, start, end, key => key < limit)
+}
+
+fn partition_up_to<K: Item, I: Item, lanes>(
+  edit keys: [K],
+  edit indexes: [I],
+  start: Size,
+  end: Size,
+  limit: K,
+) -> Size {
+  partition<K, I, lanes>(edit keys, edit indexes, start, end, key => key <= limit)
+}
