@@ -1,0 +1,128 @@
+// The package is compared with Stet's own plain sort, which also puts NaNs last.
+
+import random
+import ./core/checks { Shape, expect_own_indexes, is_same, positions, shaped }
+
+fn is_tie<K: Item>(a: K, b: K) -> Bool { a == b or (a != a and b != b) }
+
+fn expect_same_order<K: Item>(keys: [K], expected: [K]) {
+  expect keys.size == expected.size
+  expect positions(keys.size).find_where(at => not is_tie(keys[at], expected[at])) == none
+}
+
+fn negative_zeros<K: Item>(keys: [K]) -> Int { keys.count(key => is_same(F64(key), -0.0)) }
+
+fn expect_sorts<K: Item>(input: [K]) {
+  expected = input.sorted()
+
+  var bare = copy input
+  sort(edit bare)
+  expect_same_order(bare, expected)
+  expect negative_zeros(bare) == negative_zeros(input)
+
+  var keys = copy input, indexes = positions(input.size)
+  sort_indexed(edit keys, edit indexes)
+  expect_same_order(keys, expected)
+  expect_own_indexes(input, keys, indexes)
+}
+
+const odd_floats: List<F64> = [
+  F64.nan(),
+  F64.infinity(),
+  -F64.infinity(),
+  0.0,
+  -0.0,
+  F64.max_value(),
+  F64.min_value(),
+  F64.from_bits(1),
+]
+
+// Floats of a shape, of which about `odd_share` in 255 are replaced with odd ones.
+fn floats(shape: Shape, size: Size, odd_share: u8, seed: Int) -> List<F64> {
+  var rng = random.new(seed + 1)
+  shaped(shape, size, seed).map(key => {
+    if rng.below(255) < odd_share { odd_floats[rng.below(odd_floats.size)] } else { F64(key) / 4.0 }
+  })
+}
+
+// Generated numbers lean toward small ones, so this spreads sizes from 0 to 20,000.
+fn some_size(seed: Int) -> Size {
+  var rng = random.new(seed)
+  rng.below(20_000) >> rng.below(10)
+}
+
+test "the example at the top of the module" {
+  var prices: List<F64> = [9.5, 2.0, 4.25], rows: List<u32> = [0, 1, 2]
+  sort_indexed(edit prices, edit rows)
+  expect prices == [2.0, 4.25, 9.5] and rows == [1, 2, 0]
+}
+
+test "sorts short lists" (integers: List<Int>, reals: List<F64>) {
+  expect_sorts(integers)
+  expect_sorts(reals)
+}
+
+test "sorts each type of integer" (shape: Shape, seed: u32) {
+  input = shaped(shape, some_size(seed), seed)
+  expect_sorts(input)
+  expect_sorts(input.map(key => u64.wrap(key)))
+  expect_sorts(input.map(key => i32.wrap(key)))
+  expect_sorts(input.map(key => u32.wrap(key)))
+  expect_sorts(input.map(key => i16.wrap(key)))
+  expect_sorts(input.map(key => u16.wrap(key)))
+  expect_sorts(input.map(key => i8.wrap(key)))
+  expect_sorts(input.map(key => u8.wrap(key)))
+  expect_sorts(input.map(key => i128(key) * 1_000_003))
+}
+
+test "sorts the largest and smallest integers" (seed: u32) {
+  input = shaped(:few_values, some_size(seed), seed)
+  expect_sorts(input.map(key => key +% Int.max_value()))
+  expect_sorts(input.map(key => i32(key) +% i32.max_value()))
+}
+
+test "sorts floats among NaNs, infinities and both zeros" (shape: Shape, odd_share: u8, seed: u32) {
+  input = floats(shape, some_size(seed), odd_share, seed)
+  expect_sorts(input)
+  expect_sorts(input.map(key => F32(key)))
+}
+
+test "a lone NaN goes last from any position" {
+  input = floats(each(Shape.scattered, :rising, :falling, :equal), each(1, 2, 17, 300), 0, 1)
+  for at in 0..input.size {
+    var keys = copy input
+    keys[at] = F64.nan()
+    sort(edit keys)
+    expect keys[keys.size - 1].is_nan() and keys[..keys.size - 1].is_sorted()
+  }
+}
+
+test "sorts a list that has few numbers or none among its NaNs" {
+  nans = List.filled(1000, F64.nan())
+  expect_sorts(nans + floats(:scattered, each(0, 1, 15, 16, 200), 0, 1))
+}
+
+fn expect_indexes_follow<K: Item, I: IndexItem>(input: [K], index_of: fn(K) -> I) {
+  var keys = copy input, indexes = input.map(index_of)
+  sort_indexed(edit keys, edit indexes)
+  expect keys == input.sorted() and indexes == keys.map(index_of)
+}
+
+test "each type of index keeps all of its bits" {
+  wide = shaped(:scattered, 3000)
+  expect_indexes_follow(wide, key => ~key)
+  expect_indexes_follow(wide, key => u64.wrap(key))
+  expect_indexes_follow(wide, key => u32.wrap(key))
+  expect_indexes_follow(wide, key => i32.wrap(key))
+
+  narrow = wide.map(key => i32.wrap(key))
+  expect_indexes_follow(narrow, key => Int(key) * 0xffff_ffff)
+  expect_indexes_follow(narrow, key => ~key)
+}
+
+test "sorting a slice leaves the rest of its list alone" {
+  input = shaped(:scattered, 1000)
+  var keys = copy input
+  sort(edit keys[100..707])
+  expect keys == checks.sorted_between(input, 100, 707)
+}
