@@ -10,31 +10,68 @@ pub module
 
 import ./core/items { IndexItem, Item, are_paired, no_indexes }
 import ./core/partition { partition }
+import ./core/pivot { Ranks }
 import ./core/quicksort
 
 // Sorts all of the keys.
-pub fn sort<K: Item>(edit keys: [K]) {
+pub fn sort<K: Item>(edit keys: [K]) { sort_ranks(edit keys, 0, keys.size) }
+
+// Puts the `count` smallest keys first, in order, and the rest after them in any order. If there
+// are fewer keys than that, it sorts them all.
+pub fn sort_smallest<K: Item>(edit keys: [K], count: Size) {
+  sort_ranks(edit keys, 0, min(count, keys.size))
+}
+
+// Makes `keys[from..to]` what a full sort would. The keys before them are those that a full sort
+// would put before them, in any order, and likewise the keys after. An empty range does nothing.
+pub fn sort_ranks<K: Item>(edit keys: [K], from: Size, to: Size) {
+  require from <= to <= keys.size
+
   var indexes = no_indexes()
-  order(edit keys, edit indexes)
+  order(edit keys, edit indexes, Ranks { from, to })
 }
 
 // Like `sort`, and each index moves with the key at its position.
 pub fn sort_indexed<K: Item, I: IndexItem>(edit keys: [K], edit indexes: [I]) {
   require indexes.size == keys.size
 
-  order(edit keys, edit indexes)
+  sort_ranks_indexed(edit keys, edit indexes, 0, keys.size)
+}
+
+// Like `sort_smallest`, and each index moves with the key at its position.
+pub fn sort_smallest_indexed<K: Item, I: IndexItem>(
+  edit keys: [K],
+  edit indexes: [I],
+  count: Size,
+) {
+  require indexes.size == keys.size
+
+  sort_ranks_indexed(edit keys, edit indexes, 0, min(count, keys.size))
+}
+
+// Like `sort_ranks`, and each index moves with the key at its position.
+pub fn sort_ranks_indexed<K: Item, I: IndexItem>(
+  edit keys: [K],
+  edit indexes: [I],
+  from: Size,
+  to: Size,
+) {
+  require indexes.size == keys.size, from <= to <= keys.size
+
+  order(edit keys, edit indexes, Ranks { from, to })
 }
 
 // A row of 32-bit or 64-bit keys is 64 bytes, which is one vector with AVX-512 and two with AVX2.
-fn order<K: Item, I: IndexItem>(edit keys: [K], edit indexes: [I]) {
+fn order<K: Item, I: IndexItem>(edit keys: [K], edit indexes: [I], wanted: Ranks) {
+  if wanted.from == wanted.to { return }
   if K.bytes >= 8 {
-    order_in_rows<K, I, 8>(edit keys, edit indexes)
+    order_in_rows<K, I, 8>(edit keys, edit indexes, wanted)
   } else {
-    order_in_rows<K, I, 16>(edit keys, edit indexes)
+    order_in_rows<K, I, 16>(edit keys, edit indexes, wanted)
   }
 }
 
-fn order_in_rows<K: Item, I: IndexItem, lanes>(edit keys: [K], edit indexes: [I]) {
+fn order_in_rows<K: Item, I: IndexItem, lanes>(edit keys: [K], edit indexes: [I], wanted: Ranks) {
   require are_paired(keys, indexes)
 
   numbers = if has_nan(keys) {
@@ -43,7 +80,7 @@ fn order_in_rows<K: Item, I: IndexItem, lanes>(edit keys: [K], edit indexes: [I]
     keys.size
   }
 
-  _ = quicksort.sort<K, I, lanes>(edit keys[..numbers], edit indexes.first_items(numbers))
+  _ = quicksort.sort<K, I, lanes>(edit keys[..numbers], edit indexes.first_items(numbers), wanted)
 }
 
 simd fn has_nan<K: Item>(keys: [K]) -> Bool {

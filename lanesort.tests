@@ -126,3 +126,58 @@ test "sorting a slice leaves the rest of its list alone" {
   sort(edit keys[100..707])
   expect keys == checks.sorted_between(input, 100, 707)
 }
+
+// Sorting each side by itself has to finish the job, without touching `from..to`.
+fn expect_only_sides_unsorted<K: Item>(input: [K], keys: [K], from: Size, to: Size) {
+  expect_same_order(
+    keys[..from].sorted() + keys[from..to].list() + keys[to..].sorted(),
+    input.sorted(),
+  )
+}
+
+fn expect_sorts_ranks<K: Item>(input: [K], from: Size, to: Size) {
+  var bare = copy input
+  sort_ranks(edit bare, from, to)
+  expect_only_sides_unsorted(input, bare, from, to)
+
+  var keys = copy input, indexes = positions(input.size)
+  sort_ranks_indexed(edit keys, edit indexes, from, to)
+  expect_only_sides_unsorted(input, keys, from, to)
+  expect_own_indexes(input, keys, indexes)
+}
+
+test "sorts any range of ranks" (shape: Shape, odd_share: u8, seed: u32) {
+  var rng = random.new(Int(seed) + 2)
+  size = some_size(seed) + 1
+  from = rng.below(size)
+  to = from + 1 + (rng.below(size - from) >> rng.below(12))
+  expect_sorts_ranks(shaped(shape, size, seed), from, to)
+  expect_sorts_ranks(floats(shape, size, odd_share, seed).map(key => F32(key)), from, to)
+}
+
+test "finds each single rank, even one among the NaNs" {
+  input = floats(each(Shape.scattered, :few_values), 600, 100, 1)
+  for rank in 0..input.size { expect_sorts_ranks(input, rank, rank + 1) }
+}
+
+test "sorts the smallest keys, or all of them if there are too few" {
+  input = floats(each(Shape.all), 3000, 20, 1)
+  count = each(1, 10, 1500, 2999, 3000, 3001)
+
+  var bare = copy input
+  sort_smallest(edit bare, count)
+  expect_only_sides_unsorted(input, bare, 0, min(count, 3000))
+
+  var keys = copy input, indexes = positions(input.size)
+  sort_smallest_indexed(edit keys, edit indexes, count)
+  expect_only_sides_unsorted(input, keys, 0, min(count, 3000))
+  expect_own_indexes(input, keys, indexes)
+}
+
+test "asking for no ranks changes nothing" {
+  var keys: List<Int> = [3, 2, 1]
+  sort_smallest(edit keys, 0)
+  rank = each(0..4)
+  sort_ranks(edit keys, rank, rank)
+  expect keys == [3, 2, 1]
+}

@@ -15,21 +15,42 @@ pub type Ties = go_left | go_right | set_apart
 
 pub data Pivot<K: Item> { key: K, ties: Ties }
 
-// Chooses a pivot near the median of `keys[start..end]`, which must hold no NaN.
-pub fn choose<K: Item, lanes>(keys: [K], start: Size, end: Size) -> Pivot<K> {
-  require start + 2 * lanes <= end <= keys.size
+// The ranks that the caller wants in order, which are `from..to`.
+pub data Ranks { from: Size, to: Size }
+
+// Chooses a pivot from `keys[start..end]`, which must hold no NaN.
+pub fn choose<K: Item, lanes>(keys: [K], start: Size, end: Size, wanted: Ranks) -> Pivot<K> {
+  require start + 2 * lanes <= end <= keys.size, start < wanted.to, wanted.from < end
 
   if end - start >= large_range_rows * lanes {
-    from_sample(sorted_sample<K, lanes, 16>(keys, start, end))
+    from_sample(sorted_sample<K, lanes, 16>(keys, start, end), aim(16 * lanes, start, end, wanted))
   } else {
-    from_sample(sorted_sample<K, lanes, 2>(keys, start, end))
+    from_sample(sorted_sample<K, lanes, 2>(keys, start, end), aim(2 * lanes, start, end, wanted))
   }
 }
 
-fn from_sample<K: Item>(sample: [K]) -> Pivot<K> {
-  require sample.size > 0
+// Returns the pivot's rank in the sample. That's the median, unless all the wanted ranks are in one
+// half of the range. Then it's just past them, so that one split rules out most of the keys.
+inline fn aim(sample_size: Size, start: Size, end: Size, wanted: Ranks) -> Int {
+  stretch = (end - start) / sample_size
+  middle = (start + end) / 2
+  median = sample_size / 2
+  if wanted.to < middle {
+    min(median, with_margin((wanted.to - start) / stretch))
+  } else if wanted.from > middle {
+    max(median, sample_size - 1 - with_margin((end - wanted.from) / stretch))
+  } else {
+    median
+  }
+}
 
-  key = sample[sample.size / 2]
+// A pivot that falls short wastes a whole pass, so this adds about two standard deviations.
+fn with_margin(sample_rank: Size) -> Int { sample_rank + 2 * (sample_rank + 1).isqrt() }
+
+fn from_sample<K: Item>(sample: [K], rank: Int) -> Pivot<K> {
+  require 0 <= rank < sample.size
+
+  key = sample[rank]
   if sample[0] < key { return Pivot { key, ties: :go_right } }
   Pivot { key, ties: if key < sample[sample.size - 1] { :go_left } else { :set_apart } }
 }

@@ -1,4 +1,5 @@
-// Splits a list around pivots until each part fits a sorting network.
+// Splits a list around pivots until each part fits a sorting network, or holds no rank that's
+// wanted.
 //
 // Throughout, no key before a part is greater than any key in it, and no key after it is less.
 
@@ -6,14 +7,18 @@ import ./heapsort
 import ./items { IndexItem, Item, are_paired }
 import ./network { sort_window }
 import ./partition { partition }
-import ./pivot
+import ./pivot { Ranks }
 
 // Counts the keys that went through each slow step, so that tests can limit the work without a
 // clock.
 pub data Work { split: Int = 0, heapsorted: Int = 0 }
 
-// Sorts keys that hold no NaN.
-pub fn sort<K: Item, I: IndexItem, lanes>(edit keys: [K], edit indexes: [I]) -> Work {
+// Puts the wanted ranks in order, among keys that hold no NaN.
+pub fn sort<K: Item, I: IndexItem, lanes>(
+  edit keys: [K],
+  edit indexes: [I],
+  wanted: Ranks,
+) -> Work {
   require are_paired(keys, indexes)
 
   var work = Work {}
@@ -22,7 +27,7 @@ pub fn sort<K: Item, I: IndexItem, lanes>(edit keys: [K], edit indexes: [I]) -> 
     heapsort.sort(edit keys, edit indexes, 0, keys.size)
   } else {
     whole = Part { start: 0, end: keys.size, patience: keys.size.bit_width() }
-    sort_part<K, I, lanes>(edit keys, edit indexes, whole, edit work)
+    sort_part<K, I, lanes>(edit keys, edit indexes, whole, wanted, edit work)
   }
 
   work
@@ -32,6 +37,8 @@ pub fn sort<K: Item, I: IndexItem, lanes>(edit keys: [K], edit indexes: [I]) -> 
 type Part { start: Size, end: Size, patience: Size } where start <= end
 
 fn Part.size(self) -> Size { @end - @start }
+
+fn Part.overlaps(self, ranks: Ranks) -> Bool { max(@start, ranks.from) < min(@end, ranks.to) }
 
 // One side of a split. The split was lopsided if that side kept over seven eighths of the keys.
 fn Part.side(self, start: Size, end: Size) -> Part {
@@ -45,11 +52,13 @@ fn sort_part<K: Item, I: IndexItem, lanes>(
   edit keys: [K],
   edit indexes: [I],
   part: Part,
+  wanted: Ranks,
   edit work: Work,
 ) {
   require part.end <= keys.size, are_paired(keys, indexes)
 
-  if part.size() <= 1 or sort_by_network<K, I, lanes>(edit keys, edit indexes, part) { return }
+  if part.size() <= 1 or not part.overlaps(wanted) { return }
+  if sort_by_network<K, I, lanes>(edit keys, edit indexes, part) { return }
   if part.patience == 0 {
     work.heapsorted += part.size()
     heapsort.sort(edit keys, edit indexes, part.start, part.end)
@@ -57,9 +66,22 @@ fn sort_part<K: Item, I: IndexItem, lanes>(
   }
 
   work.split += part.size()
-  (left_end, right_start) = split<K, I, lanes>(edit keys, edit indexes, part.start, part.end)
-  sort_part<K, I, lanes>(edit keys, edit indexes, part.side(part.start, left_end), edit work)
-  sort_part<K, I, lanes>(edit keys, edit indexes, part.side(right_start, part.end), edit work)
+  (left_end, right_start) =
+    split<K, I, lanes>(edit keys, edit indexes, part.start, part.end, wanted)
+  sort_part<K, I, lanes>(
+    edit keys,
+    edit indexes,
+    part.side(part.start, left_end),
+    wanted,
+    edit work,
+  )
+  sort_part<K, I, lanes>(
+    edit keys,
+    edit indexes,
+    part.side(right_start, part.end),
+    wanted,
+    edit work,
+  )
 }
 
 // Sorts a part with the smallest network that covers it, or returns false if there's none.
@@ -98,10 +120,11 @@ fn split<K: Item, I: IndexItem, lanes>(
   edit indexes: [I],
   start: Size,
   end: Size,
+  wanted: Ranks,
 ) -> (Size, Size) {
   require start + 2 * lanes <= end <= keys.size, are_paired(keys, indexes)
 
-  chosen = pivot.choose<K, lanes>(keys, start, end)
+  chosen = pivot.choose<K, lanes>(keys, start, end, wanted)
   match chosen.ties {
     :go_left => {
       middle = partition_up_to<K, I, lanes>(edit keys, edit indexes, start, end, chosen.key)

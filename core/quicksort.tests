@@ -2,7 +2,7 @@ import ./checks { Shape, expect_own_indexes, positions, shaped }
 
 fn expect_sorted<lanes>(input: [Int]) -> Work {
   var keys = copy input, indexes = positions(input.size)
-  work = sort<Int, u32, lanes>(edit keys, edit indexes)
+  work = sort<Int, u32, lanes>(edit keys, edit indexes, Ranks { from: 0, to: input.size })
   expect keys == input.sorted()
   expect_own_indexes(input, keys, indexes)
   work
@@ -29,17 +29,18 @@ test "ordinary shapes split evenly, and never need the fallback" {
 // still undecided, and makes each key that gets sampled the smallest of those that remain.
 fn hostile<lanes>(size: Size, splits: Int) -> List<Int> {
   var keys = List.filled_by(size, at => size + at), origins = positions(size)
+  all = Ranks { from: 0, to: size }
   var start: Size = 0, next_value = 0
   for _ in 0..splits {
     loop {
-      chosen = pivot.choose<Int, lanes>(keys, start, size).key
+      chosen = pivot.choose<Int, lanes>(keys, start, size, all).key
       if chosen < size { break }
       expect chosen < 2 * size
       keys[keys.find(chosen) else panic("the pivot is one of the keys")] = next_value
       next_value += 1
     }
 
-    (left_end, right_start) = split<Int, u32, lanes>(edit keys, edit origins, start, size)
+    (left_end, right_start) = split<Int, u32, lanes>(edit keys, edit origins, start, size, all)
 
     // The left side's window sorts the first keys of the right side too, so they're decided now.
     // They become the largest of all, so that they stay on the right.
@@ -72,4 +73,19 @@ test "hostile input is handed to the fallback after log n splits" {
 
   expect work.split <= 12 * size
   expect size * 9 / 10 < work.heapsorted < size
+}
+
+// How many times over the list is split to find some ranks.
+fn passes(shape: Shape, from: Size, to: Size) -> F64 {
+  var keys = shaped(shape, 100_000), indexes = positions(100_000)
+  work = sort<Int, u32, 8>(edit keys, edit indexes, Ranks { from, to })
+  expect work.heapsorted == 0
+  F64(work.split) / 100_000.0
+}
+
+test "a few ranks take a few passes, where a full sort takes ten" {
+  expect passes(:scattered, 0, 100) < 1.2
+  expect passes(:scattered, 99_900, 100_000) < 1.2
+  expect passes(:scattered, 500, 500) == 0.0
+  expect passes(each(Shape.all), 50_000, 50_001) < 3.0
 }
