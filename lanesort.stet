@@ -12,6 +12,7 @@ import ./core/items { IndexItem, Item, are_paired, no_indexes }
 import ./core/partition { partition }
 import ./core/pivot { Ranks }
 import ./core/quicksort
+import ./core/scans { has_nan, is_falling, is_nan, is_rising }
 
 // Sorts all of the keys.
 pub fn sort<K: Item>(edit keys: [K]) { sort_ranks(edit keys, 0, keys.size) }
@@ -63,8 +64,11 @@ pub fn sort_ranks_indexed<K: Item, I: IndexItem>(
 
 // A row of 32-bit or 64-bit keys is 64 bytes, which is one vector with AVX-512 and two with AVX2.
 fn order<K: Item, I: IndexItem>(edit keys: [K], edit indexes: [I], wanted: Ranks) {
-  if wanted.from == wanted.to { return }
-  if K.bytes >= 8 {
+  if wanted.from == wanted.to or is_rising(keys) { return }
+  if is_falling(keys) {
+    keys.reverse()
+    indexes.reverse()
+  } else if K.bytes >= 8 {
     order_in_rows<K, I, 8>(edit keys, edit indexes, wanted)
   } else {
     order_in_rows<K, I, 16>(edit keys, edit indexes, wanted)
@@ -82,13 +86,3 @@ fn order_in_rows<K: Item, I: IndexItem, lanes>(edit keys: [K], edit indexes: [I]
 
   _ = quicksort.sort<K, I, lanes>(edit keys[..numbers], edit indexes.first_items(numbers), wanted)
 }
-
-simd fn has_nan<K: Item>(keys: [K]) -> Bool {
-  for key in keys {
-    if is_nan(key) { return true }
-  }
-
-  false
-}
-
-inline fn is_nan<K: Item>(key: K) -> Bool { key != key }

@@ -8,6 +8,7 @@ import ./items { IndexItem, Item, are_paired }
 import ./network { sort_window }
 import ./partition { partition }
 import ./pivot { Ranks }
+import ./scans { is_rising }
 
 // Counts the keys that went through each slow step, so that tests can limit the work without a
 // clock.
@@ -114,7 +115,7 @@ inline fn sort_if_covered<K: Item, I: IndexItem, lanes, height>(
 }
 
 // Partitions a range, and returns where its left side ends and its right side starts. Any keys
-// between the two equal the pivot, and are already where they belong.
+// between the two are already where they belong.
 fn split<K: Item, I: IndexItem, lanes>(
   edit keys: [K],
   edit indexes: [I],
@@ -135,6 +136,8 @@ fn split<K: Item, I: IndexItem, lanes>(
       (middle, middle)
     }
     :set_apart => {
+      // Most likely all the keys are equal, and reading them is cheaper than moving them twice.
+      if is_rising(keys[start..end]) { return (start, end) }
       left_end = partition_below<K, I, lanes>(edit keys, edit indexes, start, end, chosen.key)
       (left_end, partition_up_to<K, I, lanes>(edit keys, edit indexes, left_end, end, chosen.key))
     }
