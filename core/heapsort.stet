@@ -26,6 +26,11 @@ fn sift_down<K: Item, I: Item>(
 
   var parent = node
   while 2 * parent + 1 < size {
+    // A large heap misses the cache at every level, so this asks for the nodes four levels down.
+    keys.prefetch(start + 16 * parent + 15)
+    keys.prefetch(start + 16 * parent + 23)
+    keys.prefetch(start + 16 * parent + 30)
+
     var child = 2 * parent + 1
     if child + 1 < size { child += Int(keys[start + child] < keys[start + child + 1]) }
     if not keys[start + parent] < keys[start + child] { return }

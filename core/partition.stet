@@ -32,7 +32,7 @@ pub simd fn partition<K: Item, I: Item, lanes>(
   require start <= end <= keys.size, are_paired(keys, indexes)
 
   block_size = block_rows * lanes
-  if end - start < 2 * block_size {
+  if end - start < 2 * block_size or K.bytes > 8 {
     return partition_singly(edit keys, edit indexes, start, end, goes_left)
   }
 
@@ -173,7 +173,8 @@ fn make_inner_orders() -> [u8; 256 * 16 + 8] {
   orders
 }
 
-// Lomuto's partition without its branch, for a range that's too short to set two blocks aside.
+// Lomuto's partition without its branch, for a range that's too short to set two blocks aside, or
+// keys that are too wide for a vector's lanes.
 fn partition_singly<K: Item, I: Item>(
   edit keys: [K],
   edit indexes: [I],
