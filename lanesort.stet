@@ -27,6 +27,9 @@ pub fn sort_smallest<K: Item>(edit keys: [K], count: Size) {
 // would put before them, in any order, and likewise the keys after. An empty range does nothing.
 pub fn sort_ranks<K: Item>(edit keys: [K], from: Size, to: Size) {
   require from <= to <= keys.size
+  claim terminates
+  claim never allocates
+  tested claim from == to or has_ranks_in_place(keys, from, to)
 
   var indexes = no_indexes()
   order(edit keys, edit indexes, Ranks { from, to })
@@ -58,9 +61,21 @@ pub fn sort_ranks_indexed<K: Item, I: IndexItem>(
   to: Size,
 ) {
   require indexes.size == keys.size, from <= to <= keys.size
+  claim terminates
+  claim never allocates
+  tested claim from == to or has_ranks_in_place(keys, from, to)
 
   order(edit keys, edit indexes, Ranks { from, to })
 }
+
+spec fn has_ranks_in_place<K: Item>(keys: [K], from: Int, to: Int) -> Bool {
+  (every at in 0..from { may_precede(keys[at], keys[from]) })
+    and (every at in from + 1..to { may_precede(keys[at - 1], keys[at]) })
+    and (every at in to..keys.size { may_precede(keys[to - 1], keys[at]) })
+}
+
+// Anything may come before a NaN, and a NaN before nothing else.
+spec fn may_precede<K: Item>(a: K, b: K) -> Bool { a <= b or b != b }
 
 // A row of 32-bit or 64-bit keys is 64 bytes, which is one vector with AVX-512 and two with AVX2.
 fn order<K: Item, I: IndexItem>(edit keys: [K], edit indexes: [I], wanted: Ranks) {

@@ -45,6 +45,10 @@ fn Part.overlaps(self, ranks: Ranks) -> Bool { max(@start, ranks.from) < min(@en
 fn Part.side(self, start: Size, end: Size) -> Part {
   require @patience > 0, start <= end
 
+  // So a key goes through at most about 6 log2(n) splits.
+  claim result.patience < @patience
+    or (result.patience == @patience and result.size() <= @size() - @size() / 8)
+
   is_lopsided = (end - start) * 8 > @size() * 7
   Part { start, end, patience: @patience - Int(is_lopsided) }
 }
@@ -57,6 +61,7 @@ fn sort_part<K: Item, I: IndexItem, lanes>(
   edit work: Work,
 ) {
   require part.end <= keys.size, are_paired(keys, indexes)
+  decreases (part.patience, part.size())
 
   if part.size() <= 1 or not part.overlaps(wanted) { return }
   if sort_by_network<K, I, lanes>(edit keys, edit indexes, part) { return }
@@ -69,20 +74,12 @@ fn sort_part<K: Item, I: IndexItem, lanes>(
   work.split += part.size()
   (left_end, right_start) =
     split<K, I, lanes>(edit keys, edit indexes, part.start, part.end, wanted)
-  sort_part<K, I, lanes>(
-    edit keys,
-    edit indexes,
-    part.side(part.start, left_end),
-    wanted,
-    edit work,
-  )
-  sort_part<K, I, lanes>(
-    edit keys,
-    edit indexes,
-    part.side(right_start, part.end),
-    wanted,
-    edit work,
-  )
+  left = part.side(part.start, left_end)
+  right = part.side(right_start, part.end)
+
+  // allow(deep-input): the claim on `Part.side` keeps the depth logarithmic.
+  sort_part<K, I, lanes>(edit keys, edit indexes, left, wanted, edit work)
+  sort_part<K, I, lanes>(edit keys, edit indexes, right, wanted, edit work)
 }
 
 // Sorts a part with the smallest network that covers it, or returns false if there's none.

@@ -1,0 +1,32 @@
+// A generic function's claims are proved only for the types that it's called with. These calls
+// cover both widths of row, for integers and floats, with and without indexes.
+
+import ./core/items { Item }
+import ./lanesort
+
+pub fn sorts_end_without_allocating(
+  edit ints: [Int],
+  edit words: [u32],
+  edit doubles: [F64],
+  edit singles: [F32],
+  edit indexes: [u32],
+  from: Size,
+  to: Size,
+) {
+  claim terminates
+  claim never allocates
+
+  sort_each_way(edit ints, edit indexes, from, to)
+  sort_each_way(edit words, edit indexes, from, to)
+  sort_each_way(edit doubles, edit indexes, from, to)
+  sort_each_way(edit singles, edit indexes, from, to)
+}
+
+fn sort_each_way<K: Item>(edit keys: [K], edit indexes: [u32], from: Size, to: Size) {
+  lanesort.sort(edit keys)
+  lanesort.sort_smallest(edit keys, to)
+  lanesort.sort_ranks(edit keys, from, to)
+  lanesort.sort_indexed(edit keys, edit indexes)
+  lanesort.sort_smallest_indexed(edit keys, edit indexes, to)
+  lanesort.sort_ranks_indexed(edit keys, edit indexes, from, to)
+}
