@@ -27,20 +27,19 @@ test "ordinary shapes split evenly, and never need the fallback" {
 
 // Makes an input whose first splits are all as lopsided as can be. It follows a sort whose keys are
 // still undecided, and makes each key that gets sampled the smallest of those that remain.
-fn hostile<lanes>(size: Size, splits: Int) -> List<Int> {
+fn hostile<lanes>(size: Size, splits: Int, wanted: Ranks) -> List<Int> {
   var keys = List.filled_by(size, at => size + at), origins = positions(size)
-  all = Ranks { from: 0, to: size }
   var start: Size = 0, next_value = 0
   for _ in 0..splits {
     loop {
-      chosen = pivot.choose<Int, lanes>(keys, start, size, all).key
+      chosen = pivot.choose<Int, lanes>(keys, start, size, wanted).key
       if chosen < size { break }
       expect chosen < 2 * size
       keys[keys.find(chosen) else panic("the pivot is one of the keys")] = next_value
       next_value += 1
     }
 
-    (left_end, right_start) = split<Int, u32, lanes>(edit keys, edit origins, start, size, all)
+    (left_end, right_start) = split<Int, u32, lanes>(edit keys, edit origins, start, size, wanted)
 
     // The left side's window sorts the first keys of the right side too, so they're decided now.
     // They become the largest of all, so that they stay on the right.
@@ -65,14 +64,25 @@ fn hostile<lanes>(size: Size, splits: Int) -> List<Int> {
 
 test "hostile input is handed to the fallback after log n splits" {
   size = 4000
+  all = Ranks { from: 0, to: size }
   work = if each(8, 16) == 8 {
-    expect_sorted<8>(hostile<8>(size, 40))
+    expect_sorted<8>(hostile<8>(size, 40, all))
   } else {
-    expect_sorted<16>(hostile<16>(size, 40))
+    expect_sorted<16>(hostile<16>(size, 40, all))
   }
 
   expect work.split <= 12 * size
   expect size * 9 / 10 < work.heapsorted < size
+}
+
+test "input that's hostile to a partial sort is handed to the fallback too" {
+  wanted = Ranks { from: 2000, to: 2300 }
+  input = hostile<8>(4000, 40, wanted)
+  var keys = copy input, indexes = positions(4000)
+  work = sort<Int, u32, 8>(edit keys, edit indexes, wanted)
+  expect work.split <= 12 * 4000 and work.heapsorted > 3600
+  expect keys[..2000].sorted() + keys[2000..2300].list() + keys[2300..].sorted() == input.sorted()
+  expect_own_indexes(input, keys, indexes)
 }
 
 // How many times over the list is split to find some ranks.
