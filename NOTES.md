@@ -11,3 +11,6 @@
 4. A partial sort puts the ranks that I asked for where a full sort would, and every other key on the correct side of them.
 5. No input takes quadratic time.
 6. Sorting happens in place, and needs no second copy of my list.
+
+## Other rules
+- Nothing is random: the same call on the same input always gives the same result, ties included.

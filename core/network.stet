@@ -61,6 +61,8 @@ inline fn sort_carrying<K: Item, I: Item, Carried: Item, lanes, height>(
 
 type Grid<T, lanes, height> = [[T; lanes]; height]
 
+// The indexes have a grid of their own, and not a place in each row. Rows that carried unused
+// indexes made the compiler leave out the version for AVX-512.
 type Window<K: Item, I: Item, lanes, height> {
   keys: Grid<K, lanes, height>,
   indexes: Grid<I, lanes, height>,
