@@ -7,36 +7,94 @@
 pub trait Item: Number {
   const bytes: Int
 
+  // Numbers the type's values in rising order, with -0.0 just before 0.0, and a NaN after them all.
+  // An i128 gives only the low 64 bits of its number, and so can't be made again from them.
+  ordinal(self) -> u64 uses nothing
+  from_ordinal(ordinal: u64) -> Self uses nothing
+
   // Returns whichever of `a` and `b` wasn't chosen as the `smaller`. If they tie, that's `b`.
   larger(a: Self, b: Self, smaller: Self) -> Self uses nothing {
     if b < a { a } else { b }
   }
 }
 
-u8 is Item { bytes = 1 }
-i8 is Item { bytes = 1 }
-u16 is Item { bytes = 2 }
-i16 is Item { bytes = 2 }
-u32 is Item { bytes = 4 }
-i32 is Item { bytes = 4 }
-F32 is Item { bytes = 4 }
-F64 is Item { bytes = 8 }
-i128 is Item { bytes = 16 }
+const top_bit: u64 = 1 << 63
 
-// On x86-64, the maximum of 64-bit integers costs more than two exclusive ors.
+u8 is Item {
+  bytes = 1
+  fn ordinal(self) -> u64 { self }
+  fn from_ordinal(ordinal: u64) -> u8 { u8.wrap(ordinal) }
+}
+
+i8 is Item {
+  bytes = 1
+  fn ordinal(self) -> u64 { u64(u8.wrap(self) ^ (1 << 7)) }
+  fn from_ordinal(ordinal: u64) -> i8 { i8.wrap(u8.wrap(ordinal) ^ (1 << 7)) }
+}
+
+u16 is Item {
+  bytes = 2
+  fn ordinal(self) -> u64 { self }
+  fn from_ordinal(ordinal: u64) -> u16 { u16.wrap(ordinal) }
+}
+
+i16 is Item {
+  bytes = 2
+  fn ordinal(self) -> u64 { u64(u16.wrap(self) ^ (1 << 15)) }
+  fn from_ordinal(ordinal: u64) -> i16 { i16.wrap(u16.wrap(ordinal) ^ (1 << 15)) }
+}
+
+u32 is Item {
+  bytes = 4
+  fn ordinal(self) -> u64 { self }
+  fn from_ordinal(ordinal: u64) -> u32 { u32.wrap(ordinal) }
+}
+
+i32 is Item {
+  bytes = 4
+  fn ordinal(self) -> u64 { u64(u32.wrap(self) ^ (1 << 31)) }
+  fn from_ordinal(ordinal: u64) -> i32 { i32.wrap(u32.wrap(ordinal) ^ (1 << 31)) }
+}
+
 u64 is Item {
   bytes = 8
+  fn ordinal(self) -> u64 { self }
+  fn from_ordinal(ordinal: u64) -> u64 { ordinal }
   fn larger(a: u64, b: u64, smaller: u64) -> u64 { a ^ b ^ smaller }
 }
 
 Int is Item {
   bytes = 8
+  fn ordinal(self) -> u64 { u64.wrap(self) ^ top_bit }
+  fn from_ordinal(ordinal: u64) -> Int { Int.wrap(ordinal ^ top_bit) }
   fn larger(a: Int, b: Int, smaller: Int) -> Int { a ^ b ^ smaller }
+}
+
+i128 is Item {
+  bytes = 16
+  fn ordinal(self) -> u64 { u64.wrap(self) }
+  fn from_ordinal(ordinal: u64) -> i128 { ordinal }
+}
+
+F32 is Item {
+  bytes = 4
+  fn ordinal(self) -> u64 { @ordered_bits() }
+  fn from_ordinal(ordinal: u64) -> F32 { F32.from_ordered_bits(u32.wrap(ordinal)) }
+}
+
+F64 is Item {
+  bytes = 8
+  fn ordinal(self) -> u64 { @ordered_bits() }
+  fn from_ordinal(ordinal: u64) -> F64 { F64.from_ordered_bits(ordinal) }
 }
 
 pub type NoIndex = distinct u8
 
-pub NoIndex is Item { bytes = 0 }
+pub NoIndex is Item {
+  bytes = 0
+  fn ordinal(self) -> u64 { 0 }
+  fn from_ordinal(_ordinal: u64) -> NoIndex { 0 }
+}
 
 // A sorting network carries an index in a lane as wide as its key's, so that one mask fits both.
 pub trait IndexItem: Item {
