@@ -12,7 +12,7 @@ import ./core/items { IndexItem, Item, are_paired, no_indexes }
 import ./core/partition { partition }
 import ./core/pivot { Ranks }
 import ./core/quicksort
-import ./core/scans { has_nan, is_falling, is_nan, is_rising }
+import ./core/scans { has_nan, is_falling, is_rising }
 
 // Sorts all of the keys.
 pub fn sort<K: Item>(edit keys: [K]) { sort_ranks(edit keys, 0, keys.size) }
@@ -93,8 +93,8 @@ fn order<K: Item, I: IndexItem>(edit keys: [K], edit indexes: [I], wanted: Ranks
 fn order_in_rows<K: Item, I: IndexItem, lanes>(edit keys: [K], edit indexes: [I], wanted: Ranks) {
   require are_paired(keys, indexes)
 
-  numbers = if has_nan(keys) {
-    partition<K, I, lanes>(edit keys, edit indexes, 0, keys.size, key => not is_nan(key))
+  numbers = if K.infinite() is some(infinity) and has_nan(keys) {
+    partition(edit keys, edit indexes, infinity)
   } else {
     keys.size
   }

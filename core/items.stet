@@ -12,6 +12,19 @@ pub trait Item: Number {
   ordinal(self) -> u64 uses nothing
   from_ordinal(ordinal: u64) -> Self uses nothing
 
+  // The largest value that's less than this one, of which there has to be one.
+  previous(self) -> Self uses nothing {
+    before = Self.from_ordinal(@ordinal() - 1)
+    if before < self { before } else { Self.from_ordinal(@ordinal() - 2) }
+  }
+
+  // Positive infinity, if the type has it. Then it has NaNs too.
+  infinite() -> Self? uses nothing { none }
+
+  // A 64-bit item's own bits, for moving it. Narrower items move as they are.
+  word(self) -> u64 uses nothing { @ordinal() }
+  from_word(word: u64) -> Self uses nothing { Self.from_ordinal(word) }
+
   // Returns whichever of `a` and `b` wasn't chosen as the `smaller`. If they tie, that's `b`.
   larger(a: Self, b: Self, smaller: Self) -> Self uses nothing {
     if b < a { a } else { b }
@@ -67,6 +80,8 @@ Int is Item {
   bytes = 8
   fn ordinal(self) -> u64 { u64.wrap(self) ^ top_bit }
   fn from_ordinal(ordinal: u64) -> Int { Int.wrap(ordinal ^ top_bit) }
+  fn word(self) -> u64 { u64.wrap(self) }
+  fn from_word(word: u64) -> Int { Int.wrap(word) }
   fn larger(a: Int, b: Int, smaller: Int) -> Int { a ^ b ^ smaller }
 }
 
@@ -74,18 +89,23 @@ i128 is Item {
   bytes = 16
   fn ordinal(self) -> u64 { u64.wrap(self) }
   fn from_ordinal(ordinal: u64) -> i128 { ordinal }
+  fn previous(self) -> i128 { self - 1 }
 }
 
 F32 is Item {
   bytes = 4
   fn ordinal(self) -> u64 { @ordered_bits() }
   fn from_ordinal(ordinal: u64) -> F32 { F32.from_ordered_bits(u32.wrap(ordinal)) }
+  fn infinite() -> F32? { F32.infinity() }
 }
 
 F64 is Item {
   bytes = 8
   fn ordinal(self) -> u64 { @ordered_bits() }
   fn from_ordinal(ordinal: u64) -> F64 { F64.from_ordered_bits(ordinal) }
+  fn word(self) -> u64 { @bits() }
+  fn from_word(word: u64) -> F64 { F64.from_bits(word) }
+  fn infinite() -> F64? { F64.infinity() }
 }
 
 pub type NoIndex = distinct u8
@@ -139,4 +159,36 @@ pub inline fn are_paired<K, I: Item>(keys: [K], indexes: [I]) -> Bool {
 pub inline fn swap_entries<K, I: Item>(edit keys: [K], edit indexes: [I], a: Int, b: Int) {
   keys.swap(a, b)
   if is_attached<I>() { indexes.swap(a, b) }
+}
+
+// Copies `count` keys and their indexes, from position `from` of one pair of lists to position `to`
+// of another.
+pub inline fn copy_entries<K: Item, I: Item>(
+  keys: [K],
+  indexes: [I],
+  from: Int,
+  edit to_keys: [K],
+  edit to_indexes: [I],
+  to: Int,
+  count: Int,
+) {
+  to_keys[to..to + count].copy_from(keys[from..from + count])
+  if is_attached<I>() {
+    to_indexes[to..to + count].copy_from(indexes[from..from + count])
+  }
+}
+
+// The indexes that belong to `keys[start..end]`.
+pub fn beside<I: Item>(indexes: [I], start: Int, end: Int) -> edit [I] {
+  scale = Int(is_attached<I>())
+  indexes[scale * start..scale * end]
+}
+
+const cache_line_bytes = 64
+
+// Asks the cache for `count` items from `start` on, which needn't be in the list.
+pub inline fn prefetch<T: Item, count>(items: [T], start: Int) {
+  for line in 0..count * T.bytes / cache_line_bytes {
+    items.prefetch(start + line * cache_line_bytes / T.bytes)
+  }
 }

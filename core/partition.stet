@@ -1,194 +1,132 @@
-// Partitions a range in place, with no branch that depends on a key.
+// Partitions a list in place, with no branch that depends on a key.
 //
 // A row of keys is tested at once, which gives a mask. The mask picks a shuffle that squeezes the
 // row toward both of its ends: keys that go left to the first lanes, and the others to the last.
-// The whole row is then stored at both ends of the range, and each end advances past only its own
+// The whole row is then stored at both ends of the list, and each end advances past only its own
 // keys. The rest of each store lands in free room, and is overwritten later.
 //
-//     start    gap.left    unread_start              gap.right    end
+//       0       left      unread_start
 //       |  done   |  free room  |  unread  |  free room  |  done   |
+//                 |<--------------- gap ---------------->|
 //
-// The room comes from setting aside a block of rows from each end before anything is stored.
+// The room comes from setting aside a batch of keys from each end before anything is stored.
 
-import ./items { Item, are_paired, is_attached, swap_entries }
-import ./rows { Row, load_row, load_rows }
+import ./items { Item, are_paired, copy_entries, is_attached, swap_entries }
+import ./rows { Row, lanes, load_rows }
 
-// How many rows are read from one end before the end is chosen again. The choice has to wait for
-// the counts of the block before, so a smaller block leaves the processor idle.
-const block_rows = 8
+// A block is the rows that are in registers together.
+const block_rows = 4
+const block_size = block_rows * lanes
+
+// How many keys are read from one end before the end is chosen again. The choice has to wait for
+// the counts of the batch before, so a smaller batch leaves the processor idle.
+const batch_size = 4 * block_size
 
 // The processor's own prefetcher falls behind when the reads alternate between two ends.
-const prefetch_rows = 48
+const prefetch_distance = 512
 
-// Moves the keys of `start..end` that pass `goes_left` in front of the others, and returns the
-// position where the others begin.
-pub simd fn partition<K: Item, I: Item, lanes>(
-  edit keys: [K],
-  edit indexes: [I],
-  start: Size,
-  end: Size,
-  goes_left: pure fn(K) -> Bool,
-) -> Size {
-  require start <= end <= keys.size, are_paired(keys, indexes)
+// Moves the keys that are at most `limit` in front of the others, which include any NaNs, and
+// returns how many there are.
+pub simd fn partition<K: Item, I: Item>(edit keys: [K], edit indexes: [I], limit: K) -> Size {
+  require are_paired(keys, indexes)
 
-  block_size = block_rows * lanes
-  if end - start < 2 * block_size or K.bytes > 8 {
-    return partition_singly(edit keys, edit indexes, start, end, goes_left)
+  if K.bytes > 8 {
+    return partition_singly(edit keys, edit indexes, 0, 0, limit)
   }
 
-  first = load_rows<K, I, lanes, block_rows>(keys, indexes, start)
-  last = load_rows<K, I, lanes, block_rows>(keys, indexes, end - block_size)
-  var gap = Gap { left: start, right: end }, unread_start: Int = start + block_size
+  size = keys.size - keys.size % block_size
+  batches = max(0, size / batch_size - 2)
+  held = size - batches * batch_size
+  var left = 0, gap = size, unread_start = min(held, batch_size)
+  var held_keys: [K; 3 * batch_size] = [0; 3 * batch_size]
+  var held_indexes: [I; 3 * batch_size] = [0; 3 * batch_size]
+  rest = held - unread_start
+  copy_entries(keys, indexes, 0, edit held_keys, edit held_indexes, 0, unread_start)
+  copy_entries(keys, indexes, size - rest, edit held_keys, edit held_indexes, unread_start, rest)
 
-  // The keys that don't make a whole block go first, while both ends have room for all of them.
-  odd_keys = (end - start) % lanes
-  odd_row = load_row<K, I, lanes>(keys, indexes, unread_start)
-  gap.squeeze_row(edit keys, edit indexes, odd_row, odd_keys, goes_left)
-  unread_start += odd_keys
-  for _ in 0..(end - start) / lanes % block_rows {
-    row = load_row<K, I, lanes>(keys, indexes, unread_start)
-    gap.squeeze_row(edit keys, edit indexes, row, lanes, goes_left)
-    unread_start += lanes
-  }
-
-  for later_blocks in reverse 0..(end - start) / block_size - 2 {
-    // The free room adds up to two blocks, so reading from the end that has less leaves at least
-    // a block at each.
-    from_left = unread_start - gap.left < block_size
-    at = if from_left { unread_start } else { unread_start + later_blocks * block_size }
-    ahead = if from_left { at + prefetch_rows * lanes } else { at - prefetch_rows * lanes }
-    unread_start += Int(from_left) * block_size
-    for row in 0..block_rows {
-      keys.prefetch(ahead + row * lanes)
-      if is_attached<I>() { indexes.prefetch(ahead + row * lanes) }
+  for later_batches in reverse 0..batches {
+    // The free room adds up to at least two batches, so the end that isn't read has room for one.
+    // This is arithmetic because a branch would be unpredictable.
+    from_left = Int(unread_start - left < batch_size)
+    direction = 2 * from_left - 1
+    var at = unread_start + (1 - from_left) * ((later_batches + 1) * batch_size - block_size)
+    unread_start += from_left * batch_size
+    for _ in 0..batch_size / block_size {
+      block = load_block(keys, indexes, at, direction)
+      left += squeeze_into_gap(edit keys, edit indexes, left, gap, block, limit)
+      gap -= block_size
+      at += direction * block_size
     }
-
-    block = load_rows<K, I, lanes, block_rows>(keys, indexes, at)
-    gap.squeeze_block(edit keys, edit indexes, block, goes_left)
   }
 
-  // The gap is now a whole number of rows, so a row's two stores are either apart or the same.
-  gap.squeeze_block(edit keys, edit indexes, first, goes_left)
-  gap.squeeze_block(edit keys, edit indexes, last, goes_left)
-  gap.left
+  // The gap is a whole number of rows, so a row's two stores are either apart or the same.
+  for at in 0..held by block_size {
+    block = load_rows<K, I, block_rows>(held_keys, held_indexes, at)
+    left += squeeze_into_gap(edit keys, edit indexes, left, held - at, block, limit)
+  }
+
+  partition_singly(edit keys, edit indexes, left, size, limit)
 }
 
-// The part of a range that lies between its two finished ends.
-type Gap { left: Int, right: Int }
+type Block<K: Item, I: Item> = [Row<K, I>; block_rows]
 
-inline fn Gap.squeeze_block<K: Item, I: Item, lanes>(
-  edit self,
+// Also asks for the block that reading on in `direction`, which is 1 or -1, will soon reach.
+inline fn load_block<K: Item, I: Item>(
+  keys: [K],
+  indexes: [I],
+  at: Int,
+  direction: Int,
+) -> Block<K, I> {
+  require 0 <= at <= keys.size - block_size
+
+  ahead = at + direction * prefetch_distance
+  items.prefetch<K, block_size>(keys, ahead)
+  items.prefetch<I, block_size>(indexes, ahead)
+  load_rows<K, I, block_rows>(keys, indexes, at)
+}
+
+// Adds a block's keys to the two ends of the gap, and returns how many went left.
+inline fn squeeze_into_gap<K: Item, I: Item>(
   edit keys: [K],
   edit indexes: [I],
-  block: [Row<K, I, lanes>; block_rows],
-  goes_left: pure fn(K) -> Bool,
-) {
-  require 0 <= @left <= @right <= keys.size, @right - @left >= block_rows * lanes
+  left: Int,
+  gap: Int,
+  block: Block<K, I>,
+  limit: K,
+) -> Int {
+  require block_size <= gap <= keys.size, 0 <= left <= keys.size - gap
 
+  var went_left = 0
   for row in 0..block_rows {
     // This spares each store its own bounds check.
-    invariant 0 <= @left and @right <= keys.size and @right - @left >= (block_rows - row) * lanes
+    invariant 0 <= went_left <= row * lanes
 
-    @squeeze_row(edit keys, edit indexes, block[row], lanes, goes_left)
+    mask = block[row].mask_up_to(limit)
+    squeezed = block[row].squeezed(mask)
+    squeezed.store(edit keys, edit indexes, left + went_left)
+    squeezed.store(edit keys, edit indexes, left + gap - (row + 1) * lanes + went_left)
+    went_left += mask.count_ones()
   }
+
+  went_left
 }
 
-// Adds the first `count` keys of a row to the ends where they belong. Both need a row of free room.
-inline fn Gap.squeeze_row<K: Item, I: Item, lanes>(
-  edit self,
+// Lomuto's partition without its branch, for the keys that don't fill a block, or are too wide for
+// a vector's lanes. Those before `start` are already partitioned at `boundary`.
+inline fn partition_singly<K: Item, I: Item>(
   edit keys: [K],
   edit indexes: [I],
-  row: Row<K, I, lanes>,
-  count: Int,
-  goes_left: pure fn(K) -> Bool,
-) {
-  var mask: u64 = 0
-  for lane in 0..lanes {
-    mask |= if goes_left(row.keys[lane]) { u64(1) << lane } else { 0 }
-  }
-
-  if count < lanes { mask &= (u64(1) << count) - 1 }
-
-  squeezed = row.shuffled(squeeze_order<lanes>(mask))
-  squeezed.store(edit keys, edit indexes, @left)
-  squeezed.store(edit keys, edit indexes, @right - lanes)
-
-  // The conversions tell the prover how large the count can be.
-  went_left = if lanes == 8 { u8(mask).count_ones() } else { u16(mask).count_ones() }
-  @left += went_left
-  @right = @right - count + went_left
-}
-
-// Lists the lanes whose bits are set from the front, and the others from the back. So the unused
-// lanes of a row that isn't full end up in the middle, where neither end keeps them.
-inline fn squeeze_order<lanes>(mask: u64) -> [u8; lanes] {
-  require lanes == 8 or lanes == 16
-
-  var order = [u8(0); lanes]
-  low = u8(mask & 255)
-  if lanes == 8 {
-    for lane in 0..lanes { order[lane] = orders_of_8[low][lane] }
-  } else {
-    // One table for 16 lanes would take a megabyte. Instead the first eight lanes go to the two
-    // ends, and the order of the last eight is slid into the hole between them.
-    at = Int(mask >> 8) * 16 + 8 - low.count_ones()
-    for lane in 0..lanes {
-      order[lane] = outer_orders[low][lane] | inner_orders[at + lane]
-    }
-  }
-
-  order
-}
-
-const orders_of_8 = make_orders<8>()
-const outer_orders = make_orders<16>()
-const inner_orders = make_inner_orders()
-
-// For each mask, puts the first eight lanes at the ends of a row, with zeros between.
-fn make_orders<lanes>() -> [[u8; lanes]; 256] {
-  var orders = [[u8(0); lanes]; 256]
-  for mask in 0..256 {
-    var left = 0, right = lanes
-    for lane in 0..8 {
-      if (mask >> lane) & 1 == 1 {
-        orders[mask][left] = u8(lane)
-        left += 1
-      } else {
-        right -= 1
-        orders[mask][right] = u8(lane)
-      }
-    }
-  }
-
-  orders
-}
-
-// For each mask, has the order of the last eight lanes, with eight zeros before and after it.
-fn make_inner_orders() -> [u8; 256 * 16 + 8] {
-  var orders = [u8(0); 256 * 16 + 8]
-  for mask in 0..256 {
-    for lane in 0..8 { orders[mask * 16 + 8 + lane] = 8 + orders_of_8[mask][lane] }
-  }
-
-  orders
-}
-
-// Lomuto's partition without its branch, for a range that's too short to set two blocks aside, or
-// keys that are too wide for a vector's lanes.
-fn partition_singly<K: Item, I: Item>(
-  edit keys: [K],
-  edit indexes: [I],
+  boundary: Size,
   start: Size,
-  end: Size,
-  goes_left: pure fn(K) -> Bool,
+  limit: K,
 ) -> Size {
-  require start <= end <= keys.size, are_paired(keys, indexes)
+  require boundary <= start <= keys.size
 
-  var left = start
-  for at in start..end {
-    passes = goes_left(keys[at])
+  var left = boundary
+  for at in start..keys.size {
+    goes_left = keys[at] <= limit
     swap_entries(edit keys, edit indexes, left, at)
-    left += Int(passes)
+    left += Int(goes_left)
   }
 
   left

@@ -4,7 +4,7 @@
 // Throughout, no key before a part is greater than any key in it, and no key after it is less.
 
 import ./heapsort
-import ./items { IndexItem, Item, are_paired }
+import ./items { IndexItem, Item, are_paired, beside }
 import ./network { sort_window }
 import ./partition { partition }
 import ./pivot { Ranks }
@@ -141,7 +141,6 @@ fn split<K: Item, I: IndexItem, lanes>(
   }
 }
 
-// Each closure gets its own copy of `partition`, so these two are written only once.
 fn partition_below<K: Item, I: Item, lanes>(
   edit keys: [K],
   edit indexes: [I],
@@ -149,7 +148,8 @@ fn partition_below<K: Item, I: Item, lanes>(
   end: Size,
   limit: K,
 ) -> Size {
-  partition<K, I, lanes>(edit keys, edit indexes, start, end, key => key < limit)
+  if not keys[start..end].any(key => key < limit) { return start }
+  partition_up_to<K, I, lanes>(edit keys, edit indexes, start, end, limit.previous())
 }
 
 fn partition_up_to<K: Item, I: Item, lanes>(
@@ -159,5 +159,5 @@ fn partition_up_to<K: Item, I: Item, lanes>(
   end: Size,
   limit: K,
 ) -> Size {
-  partition<K, I, lanes>(edit keys, edit indexes, start, end, key => key <= limit)
+  start + partition(edit keys[start..end], edit beside(edit indexes, start, end), limit)
 }

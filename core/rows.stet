@@ -1,36 +1,26 @@
-// A row is a small array that the compiler keeps in a vector register, and a lane is one of its
+// A row is a small array that the compiler keeps in vector registers, and a lane is one of its
 // items. Each loop over lanes becomes about one instruction, once it's inlined into a `simd fn`.
 
 import ./items { Item, is_attached }
 
-pub data Row<K: Item, I: Item, lanes> { keys: [K; lanes], indexes: [I; lanes] }
+// A package can't ask which processor it's on, so one width has to suit both AVX2 and AVX-512.
+pub const lanes = 8
 
-pub inline fn load_row<K: Item, I: Item, lanes>(
+pub data Row<K: Item, I: Item> { keys: [K; lanes], indexes: [I; lanes] }
+
+pub inline fn load_rows<K: Item, I: Item, count>(
   keys: [K],
   indexes: [I],
   at: Int,
-) -> Row<K, I, lanes> {
-  require 0 <= at <= keys.size - lanes
-
-  var row = Row<K, I, lanes> { keys: [0; lanes], indexes: [0; lanes] }
-  for lane in 0..lanes { row.keys[lane] = keys[at + lane] }
-  if is_attached<I>() {
-    for lane in 0..lanes { row.indexes[lane] = indexes[at + lane] }
-  }
-
-  row
-}
-
-pub inline fn load_rows<K: Item, I: Item, lanes, count>(
-  keys: [K],
-  indexes: [I],
-  at: Int,
-) -> [Row<K, I, lanes>; count] {
+) -> [Row<K, I>; count] {
   require 0 <= at <= keys.size - count * lanes
 
-  var rows = [load_row<K, I, lanes>(keys, indexes, at); count]
-  for row in 1..count {
-    rows[row] = load_row<K, I, lanes>(keys, indexes, at + row * lanes)
+  var rows = [Row<K, I> { keys: [0; lanes], indexes: [0; lanes] }; count]
+  for row in 0..count {
+    for lane in 0..lanes { rows[row].keys[lane] = keys[at + row * lanes + lane] }
+    if is_attached<I>() {
+      for lane in 0..lanes { rows[row].indexes[lane] = indexes[at + row * lanes + lane] }
+    }
   }
 
   rows
@@ -45,16 +35,69 @@ pub inline fn Row.store(self, edit keys: [K], edit indexes: [I], at: Int) {
   }
 }
 
-// Each lane of the result comes from the lane that `order` names.
-pub inline fn Row.shuffled(self, order: [u8; lanes]) -> Row<K, I, lanes> {
-  indexes = if is_attached<I>() { shuffle_lanes(@indexes, order) } else { @indexes }
-  Row { keys: shuffle_lanes(@keys, order), indexes }
+// Has a bit for each key that's at most `limit`.
+pub inline fn Row.mask_up_to(self, limit: K) -> u8 {
+  var mask: u64 = 0
+  for lane in 0..lanes {
+    mask |= if @keys[lane] <= limit { u64(1) << lane } else { 0 }
+  }
+
+  u8(mask)
 }
 
-// This takes a bare array because the compiler only makes a version for AVX-512 when it sees a loop
-// over one. With the loop over a field, partitioning 64-bit keys took three times as long.
-inline fn shuffle_lanes<T: Item, lanes>(items: [T; lanes], order: [u8; lanes]) -> [T; lanes] {
+// Moves the lanes whose bits are set to the front, and the others to the back.
+pub inline fn Row.squeezed(self, mask: u8) -> Row<K, I> {
+  Row { keys: squeeze(@keys, mask), indexes: squeeze(@indexes, mask) }
+}
+
+inline fn squeeze<T: Item>(items: [T; lanes], mask: u8) -> [T; lanes] {
   var moved = items
-  for lane in 0..lanes { moved[lane] = items[Int(order[lane]) & (lanes - 1)] }
+  if T.bytes == 8 {
+    // AVX2 can only shuffle 32-bit lanes. Splitting and joining cost nothing as they're written
+    // here, but other spellings take up to four instructions.
+    var words = [u64(0); lanes], halves = [u32(0); 2 * lanes]
+    for lane in 0..lanes { words[lane] = items[lane].word() }
+    for half in 0..2 * lanes {
+      halves[half] = u32.wrap(words[half / 2] >> (32 * (half % 2)))
+    }
+
+    order = half_orders[mask]
+    var shuffled = [u32(0); 2 * lanes], joined = [u64(0); lanes]
+    for half in 0..2 * lanes { shuffled[half] = halves[order[half]] }
+    for lane in 0..lanes {
+      joined[lane] = u64(shuffled[2 * lane]) | (u64(shuffled[2 * lane + 1]) <<% 32)
+    }
+
+    for lane in 0..lanes { moved[lane] = T.from_word(joined[lane]) }
+  } else if is_attached<T>() {
+    order = lane_orders[mask]
+    for lane in 0..lanes { moved[lane] = items[order[lane]] }
+  }
+
   moved
+}
+
+// Their ranges spare each shuffle a bounds check.
+type Lane = u32 where it < lanes
+type Half = u8 where it < 2 * lanes
+
+const lane_orders = make_orders<Lane, 1>(place => u32(place))
+const half_orders = make_orders<Half, 2>(place => u8(place))
+
+// For each mask, says where each piece of the squeezed row comes from.
+fn make_orders<Place: Plain, pieces>(place: fn(Int) -> Place) -> [[Place; pieces * lanes]; 256] {
+  var orders = [[place(0); pieces * lanes]; 256]
+  for mask in 0..256 {
+    var to = 0
+    for bit in [1, 0] {
+      for from in 0..pieces * lanes {
+        if (mask >> (from / pieces)) & 1 == bit {
+          orders[mask][to] = place(from)
+          to += 1
+        }
+      }
+    }
+  }
+
+  orders
 }
