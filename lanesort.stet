@@ -8,11 +8,10 @@
 
 pub module
 
-import ./core/items { IndexItem, Item, are_paired, no_indexes }
-import ./core/partition { partition }
-import ./core/pivot { Ranks }
+import ./core/items { IndexItem, Item, no_indexes }
+import ./core/ranks { Ranks }
 import ./core/quicksort
-import ./core/scans { has_nan, is_falling, is_rising }
+import ./core/scans { is_falling, is_rising }
 
 // Sorts all of the keys.
 pub fn sort<K: Item>(edit keys: [K]) { sort_ranks(edit keys, 0, keys.size) }
@@ -77,27 +76,12 @@ spec fn has_ranks_in_place<K: Item>(keys: [K], from: Int, to: Int) -> Bool {
 // Anything may come before a NaN, and a NaN before nothing else.
 spec fn may_precede<K: Item>(a: K, b: K) -> Bool { a <= b or b != b }
 
-// A row of 32-bit or 64-bit keys is 64 bytes, which is one vector with AVX-512 and two with AVX2.
-fn order<K: Item, I: IndexItem>(edit keys: [K], edit indexes: [I], wanted: Ranks) {
+fn order<K: Item, I: Item>(edit keys: [K], edit indexes: [I], wanted: Ranks) {
   if wanted.from == wanted.to or is_rising(keys) { return }
   if is_falling(keys) {
     keys.reverse()
     indexes.reverse()
-  } else if K.bytes >= 8 {
-    order_in_rows<K, I, 8>(edit keys, edit indexes, wanted)
   } else {
-    order_in_rows<K, I, 16>(edit keys, edit indexes, wanted)
+    _ = quicksort.sort(edit keys, edit indexes, wanted)
   }
-}
-
-fn order_in_rows<K: Item, I: IndexItem, lanes>(edit keys: [K], edit indexes: [I], wanted: Ranks) {
-  require are_paired(keys, indexes)
-
-  numbers = if K.infinite() is some(infinity) and has_nan(keys) {
-    partition(edit keys, edit indexes, infinity)
-  } else {
-    keys.size
-  }
-
-  _ = quicksort.sort<K, I, lanes>(edit keys[..numbers], edit indexes.first_items(numbers), wanted)
 }

@@ -12,10 +12,18 @@ pub trait Item: Number {
   ordinal(self) -> u64 uses nothing
   from_ordinal(ordinal: u64) -> Self uses nothing
 
-  // The largest value that's less than this one, of which there has to be one.
-  previous(self) -> Self uses nothing {
-    before = Self.from_ordinal(@ordinal() - 1)
-    if before < self { before } else { Self.from_ordinal(@ordinal() - 2) }
+  // The bits of an i128's number that its ordinal leaves out.
+  upper_ordinal(self) -> u64 uses nothing { 0 }
+
+  // The largest value that's less than this one.
+  previous(self) -> Self? uses nothing {
+    // From 0.0, one step only reaches -0.0.
+    for steps in 1..=2 {
+      before = Self.from_ordinal(try @ordinal().checked_sub(u64(steps)))
+      if before < self { return before }
+    }
+
+    none
   }
 
   // Positive infinity, if the type has it. Then it has NaNs too.
@@ -24,11 +32,6 @@ pub trait Item: Number {
   // A 64-bit item's own bits, for moving it. Narrower items move as they are.
   word(self) -> u64 uses nothing { @ordinal() }
   from_word(word: u64) -> Self uses nothing { Self.from_ordinal(word) }
-
-  // Returns whichever of `a` and `b` wasn't chosen as the `smaller`. If they tie, that's `b`.
-  larger(a: Self, b: Self, smaller: Self) -> Self uses nothing {
-    if b < a { a } else { b }
-  }
 }
 
 const top_bit: u64 = 1 << 63
@@ -73,7 +76,6 @@ u64 is Item {
   bytes = 8
   fn ordinal(self) -> u64 { self }
   fn from_ordinal(ordinal: u64) -> u64 { ordinal }
-  fn larger(a: u64, b: u64, smaller: u64) -> u64 { a ^ b ^ smaller }
 }
 
 Int is Item {
@@ -82,14 +84,14 @@ Int is Item {
   fn from_ordinal(ordinal: u64) -> Int { Int.wrap(ordinal ^ top_bit) }
   fn word(self) -> u64 { u64.wrap(self) }
   fn from_word(word: u64) -> Int { Int.wrap(word) }
-  fn larger(a: Int, b: Int, smaller: Int) -> Int { a ^ b ^ smaller }
 }
 
 i128 is Item {
   bytes = 16
   fn ordinal(self) -> u64 { u64.wrap(self) }
   fn from_ordinal(ordinal: u64) -> i128 { ordinal }
-  fn previous(self) -> i128 { self - 1 }
+  fn upper_ordinal(self) -> u64 { u64.wrap(self >> 64) ^ top_bit }
+  fn previous(self) -> i128? { @checked_sub(1) }
 }
 
 F32 is Item {
@@ -116,36 +118,13 @@ pub NoIndex is Item {
   fn from_ordinal(_ordinal: u64) -> NoIndex { 0 }
 }
 
-// A sorting network carries an index in a lane as wide as its key's, so that one mask fits both.
-pub trait IndexItem: Item {
-  widened(self) -> Int uses nothing
-  narrowed(wide: Int) -> Self uses nothing
-}
+// Something that can be attached to a key.
+pub trait IndexItem: Item {}
 
-u32 is IndexItem {
-  fn widened(self) -> Int { self }
-  fn narrowed(wide: Int) -> u32 { u32.wrap(wide) }
-}
-
-i32 is IndexItem {
-  fn widened(self) -> Int { self }
-  fn narrowed(wide: Int) -> i32 { i32.wrap(wide) }
-}
-
-u64 is IndexItem {
-  fn widened(self) -> Int { Int.wrap(self) }
-  fn narrowed(wide: Int) -> u64 { u64.wrap(wide) }
-}
-
-Int is IndexItem {
-  fn widened(self) -> Int { self }
-  fn narrowed(wide: Int) -> Int { wide }
-}
-
-pub NoIndex is IndexItem {
-  fn widened(self) -> Int { 0 }
-  fn narrowed(_wide: Int) -> NoIndex { 0 }
-}
+u32 is IndexItem
+i32 is IndexItem
+u64 is IndexItem
+Int is IndexItem
 
 pub fn no_indexes() -> [NoIndex; 0] { [] }
 

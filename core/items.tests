@@ -18,3 +18,12 @@ test "ordinals are in the order of their floats" (a: F64, b: F64) {
   expect_numbered_in_order(a, b)
   expect_numbered_in_order(F32(a), F32(b))
 }
+
+test "each value but the least has a previous one" {
+  expect Item.previous(5) == 4 and Item.previous(Int.min_value()) == none
+  expect Item.previous(u8(1)) == 0 and Item.previous(u8(0)) == none
+  expect Item.previous(i128(0)) == -1 and Item.previous(i128.min_value()) == none
+  expect Item.previous(each(0.0, -0.0)) == -F64.from_bits(1)
+  expect Item.previous(F64.infinity()) == F64.max_value()
+  expect Item.previous(-F64.infinity()) == none and Item.previous(-F32.infinity()) == none
+}

@@ -1,91 +1,211 @@
-// Sorting networks, which sort a fixed number of keys in registers with no branches.
+// A sorting network, which sorts up to 4,096 codes with no branch that depends on them.
 //
-// The keys are loaded as a grid of rows. Each lane's column is sorted first, and then neighboring
-// runs of columns are merged by bitonic merges until one run is left. Every comparison is between
-// two whole rows, so none of its lanes is wasted.
+// The codes form a grid, in rows of 16 lanes. Each lane's column is sorted first, and then
+// neighboring runs of columns are merged by bitonic merges until one run is left. Every comparison
+// is between two whole rows, so none of its lanes is wasted. A tall grid is made of blocks of 16
+// rows, which is about what the registers hold.
 
-import ./items { IndexItem, Item, are_paired, is_attached }
+const lanes = 16
+const block_rows = 16
+const block_size = block_rows * lanes
 
-// Sorts the `height * lanes` keys from `start` on, which must hold no NaN.
-pub simd fn sort_window<K: Item, I: IndexItem, lanes, height>(
-  edit keys: [K],
-  edit indexes: [I],
-  start: Size,
-) {
-  require lanes is 8 | 16, height is 2 | 4 | 8 | 16
-  require start + height * lanes <= keys.size, are_paired(keys, indexes)
+pub const max_size = 16 * block_size
 
-  if is_attached<I>() and K.bytes >= 8 {
-    sort_carrying<K, I, Int, lanes, height>(
-      edit keys,
-      edit indexes,
-      start,
-      index => index.widened(),
-      wide => I.narrowed(wide),
+// A code is a number below this. The grid holds it as the normal float of that rank, because
+// AVX-512 finds minimums of floats twice as fast as those of integers.
+pub const code_limit: u32 = 0x7f00_0000
+const smallest_normal_bits: u32 = 0x0080_0000
+
+pub inline fn cell(code: u32) -> F32 { F32.from_bits(code +% smallest_normal_bits) }
+
+// Sorts the first `size` cells, and puts their codes in `sorted`. Both lists are overwritten up to
+// the size of a grid, so they need room for the next power of two, and for at least 32.
+pub fn sort(edit cells: [F32], size: Size, edit sorted: [u32]) {
+  require size <= max_size
+
+  height = height_for(size)
+  edit grid = cells[..height * lanes]
+  grid[size..].fill(F32.infinity())
+  match height {
+    2 => sort_grid<2>(edit grid, edit sorted)
+    4 => sort_grid<4>(edit grid, edit sorted)
+    8 => sort_grid<8>(edit grid, edit sorted)
+    else => sort_grid<block_rows>(edit grid, edit sorted)
+  }
+}
+
+fn height_for(size: Size) -> Size {
+  if size > 8 * block_size { return size.round_up(2 * block_size) / lanes }
+  if size > 8 * lanes { return size.round_up(block_size) / lanes }
+  if size > 4 * lanes { 8 } else if size > 2 * lanes { 4 } else { 2 }
+}
+
+// Sorts a grid of one or more blocks, which have `height` rows each.
+fn sort_grid<height>(edit grid: [F32], edit sorted: [u32]) {
+  sort_blocks<height>(edit grid)
+  if height == block_rows { join_blocks(edit grid) }
+  merge_runs<height, 2>(edit grid)
+  merge_runs<height, 4>(edit grid)
+  merge_runs<height, 8>(edit grid)
+  merge_runs<height, 16>(edit grid)
+  transpose<height>(grid, edit sorted)
+}
+
+simd fn sort_blocks<height>(edit grid: [F32]) {
+  for block in 0..grid.size / (height * lanes) {
+    var rows = load<height>(grid, row => (block * height + row) * lanes)
+    sort_columns(edit rows)
+    store(rows, edit grid, row => (block * height + row) * lanes)
+  }
+}
+
+// Sorts columns that are already in order within each block.
+fn join_blocks(edit grid: [F32]) {
+  decreases grid.size
+
+  blocks = grid.size / block_size
+  if blocks < 2 { return }
+  first = blocks / 2
+
+  // allow(deep-input): it halves 16 blocks at most.
+  join_blocks(edit grid[..first * block_size])
+  join_blocks(edit grid[first * block_size..])
+  separate_blocks(edit grid, is_joining: true)
+  finish_blocks<block_rows>(edit grid)
+}
+
+// Merges pairs of sorted runs into runs of `width` columns. A run reads down each column in turn.
+fn merge_runs<height, width>(edit grid: [F32]) {
+  separate_columns<width, min(4, height / 2)>(edit grid)
+  if grid.size > block_size { separate_blocks(edit grid, is_joining: false) }
+  finish_blocks<height>(edit grid)
+}
+
+// Takes pairs of sorted runs, and leaves each column with its own codes, in bitonic order.
+simd fn separate_columns<width, pairs>(edit grid: [F32]) {
+  for group in 0..grid.size / (2 * pairs * lanes) {
+    starts = [group * pairs * lanes, grid.size - (group + 1) * pairs * lanes]
+    var rows = load<2 * pairs>(grid, row => starts[row / pairs] + row % pairs * lanes)
+    for top in 0..pairs {
+      bottom = 2 * pairs - 1 - top
+
+      // Reversing the second run of each two makes them bitonic.
+      mirror(edit rows, top, bottom, width)
+
+      // The first trade lines up the codes that were half a run apart, the next those a quarter
+      // apart, and so on. A zip then puts every code back in its own row.
+      for step in 1..=log2(width) {
+        trade(edit rows, top, bottom, width >> step)
+        exchange(edit rows, top, bottom)
+      }
+
+      zip(edit rows, top, bottom, width)
+    }
+
+    store(rows, edit grid, row => starts[row / pairs] + row % pairs * lanes)
+  }
+}
+
+// Takes bitonic columns, and leaves each block with its own codes, in bitonic order. To join two
+// sorted halves, it reads the first half upward, which makes them bitonic.
+simd fn separate_blocks(edit grid: [F32], is_joining: Bool) {
+  match grid.size / block_size {
+    2 => separate<2>(edit grid, is_joining)
+    3 => separate<3>(edit grid, is_joining)
+    4 => separate<4>(edit grid, is_joining)
+    5 => separate<5>(edit grid, is_joining)
+    6 => separate<6>(edit grid, is_joining)
+    7 => separate<7>(edit grid, is_joining)
+    8 => separate<8>(edit grid, is_joining)
+    10 => separate<10>(edit grid, is_joining)
+    12 => separate<12>(edit grid, is_joining)
+    14 => separate<14>(edit grid, is_joining)
+    16 => separate<16>(edit grid, is_joining)
+    else => panic("a grid of more than eight blocks has an even number")
+  }
+}
+
+inline fn separate<blocks>(edit grid: [F32], is_joining: Bool) {
+  require grid.size == blocks * block_size
+
+  for row in 0..block_rows {
+    first_row = if is_joining { block_rows - 1 - row } else { row }
+    var rows = load<blocks>(grid, block => {
+      first_block = if is_joining { blocks / 2 - 1 - block } else { block }
+      if block < blocks / 2 { start_of(first_block, first_row) } else { start_of(block, row) }
+    })
+
+    sort_bitonic_columns(edit rows)
+
+    // A bitonic block is still bitonic upside down, so the rows needn't be turned back.
+    store(
+      rows,
+      edit grid,
+      block => start_of(block, if block < blocks / 2 { first_row } else { row }),
     )
-  } else {
-    sort_carrying<K, I, I, lanes, height>(
-      edit keys,
-      edit indexes,
-      start,
-      index => index,
-      index => index,
-    )
   }
 }
 
-// While the window is in registers, each index is held as a Carried.
-inline fn sort_carrying<K: Item, I: Item, Carried: Item, lanes, height>(
-  edit keys: [K],
-  edit indexes: [I],
-  start: Size,
-  pack: fn(I) -> Carried,
-  unpack: fn(Carried) -> I,
-) {
-  var window = Window {
-    keys: load<K, K, lanes, height>(keys, start, key => key),
-    indexes: load<I, Carried, lanes, height>(indexes, start, pack),
-  }
+inline fn start_of(block: Int, row: Int) -> Int { block * block_size + row * lanes }
 
-  window.sort_columns()
-  window.merge_columns<2>()
-  window.merge_columns<4>()
-  window.merge_columns<8>()
-  if lanes == 16 { window.merge_columns<16>() }
-
-  store_transposed(edit window.keys, edit keys, start, key => key)
-  if is_attached<I>() {
-    store_transposed(edit window.indexes, edit indexes, start, unpack)
+// Sorts each block's bitonic columns.
+simd fn finish_blocks<height>(edit grid: [F32]) {
+  for block in 0..grid.size / (height * lanes) {
+    var rows = load<height>(grid, row => (block * height + row) * lanes)
+    sort_bitonic_columns(edit rows)
+    store(rows, edit grid, row => (block * height + row) * lanes)
   }
 }
 
-type Grid<T, lanes, height> = [[T; lanes]; height]
+// Lists the codes of a grid, reading down each column in turn.
+simd fn transpose<height>(grid: [F32], edit sorted: [u32]) {
+  blocks = grid.size / (height * lanes)
+  for block in 0..blocks {
+    var rows = load<height>(grid, row => (block * height + row) * lanes)
+    for step in 1..=log2(height) {
+      distance = height >> step
+      for row in 0..height {
+        if row & distance == 0 { zip(edit rows, row, row | distance, lanes) }
+      }
+    }
 
-// The indexes have a grid of their own, and not a place in each row. Rows that carried unused
-// indexes made the compiler leave out the version for AVX-512.
-type Window<K: Item, I: Item, lanes, height> {
-  keys: Grid<K, lanes, height>,
-  indexes: Grid<I, lanes, height>,
-}
-
-// Leaves the smaller key of each lane in row `low`, and the larger in row `high`.
-inline fn Window.exchange(edit self, low: Int, high: Int) {
-  a = @keys[low]
-  b = @keys[high]
-  if is_attached<I>() {
-    a_indexes = @indexes[low]
-    b_indexes = @indexes[high]
-    for lane in 0..lanes {
-      @indexes[low][lane] = if b[lane] < a[lane] { b_indexes[lane] } else { a_indexes[lane] }
-      @indexes[high][lane] = if b[lane] < a[lane] { a_indexes[lane] } else { b_indexes[lane] }
+    for row in 0..height {
+      edit codes = sorted.chunk(row * blocks + block, lanes)
+      for lane in 0..lanes { codes[lane] = rows[row][lane].bits() -% smallest_normal_bits }
     }
   }
+}
 
-  // `min` and `max` would reorder -0.0 and 0.0, and so part them from their indexes.
+type Rows<count> = [[F32; lanes]; count]
+
+inline fn load<count>(grid: [F32], row_start: fn(Int) -> Int) -> Rows<count> {
+  var rows: Rows<count> = [[0; lanes]; count]
+  for row in 0..count {
+    start = row_start(row)
+    cells = grid[start..start + lanes]
+    for lane in 0..lanes { rows[row][lane] = cells[lane] }
+  }
+
+  rows
+}
+
+inline fn store<count>(rows: Rows<count>, edit grid: [F32], row_start: fn(Int) -> Int) {
+  for row in 0..count {
+    start = row_start(row)
+    edit cells = grid[start..start + lanes]
+    for lane in 0..lanes { cells[lane] = rows[row][lane] }
+  }
+}
+
+// Leaves the smaller code of each lane in row `low`, and the larger in row `high`.
+inline fn exchange<count>(edit rows: Rows<count>, low: Int, high: Int) {
+  a = rows[low]
+  b = rows[high]
+
+  // Each of these is one instruction. `min` and `max` would also look for NaNs.
   for lane in 0..lanes {
-    smaller = if b[lane] < a[lane] { b[lane] } else { a[lane] }
-    @keys[low][lane] = smaller
-    @keys[high][lane] = K.larger(a[lane], b[lane], smaller)
+    rows[low][lane] = if a[lane] < b[lane] { a[lane] } else { b[lane] }
+    rows[high][lane] = if a[lane] > b[lane] { a[lane] } else { b[lane] }
   }
 }
 
@@ -116,114 +236,72 @@ const network_of_16: [u8; 60] = [
   0x67, 0x89,
 ]
 
-inline fn Window.sort_columns(edit self) {
-  if height == 2 { @apply(network_of_2) }
-  if height == 4 { @apply(network_of_4) }
-  if height == 8 { @apply(network_of_8) }
-  if height == 16 { @apply(network_of_16) }
+inline fn sort_columns<count>(edit rows: Rows<count>) {
+  if count == 2 { apply(network_of_2, edit rows, 0, count) }
+  if count == 4 { apply(network_of_4, edit rows, 0, count) }
+  if count == 8 { apply(network_of_8, edit rows, 0, count) }
+  if count == 16 { apply(network_of_16, edit rows, 0, count) }
 }
 
-inline fn Window.apply<K, I, lanes, height, count>(edit self, network: [u8; count]) {
-  for step in 0..count { @exchange(network[step] >> 4, network[step] & 15) }
-}
-
-// Merges pairs of sorted runs into runs of `width` columns. A run reads down each column in turn.
-inline fn Window.merge_columns<K, I, lanes, height, width>(edit self) {
-  for top in 0..height / 2 {
-    bottom = height - 1 - top
-
-    // Reversing the second run of each pair makes the pair bitonic.
-    mirror(edit @keys, top, bottom, width)
-    if is_attached<I>() { mirror(edit @indexes, top, bottom, width) }
-
-    // The first zip lines up the keys that were half a run apart, the next those a quarter apart,
-    // and so on. One more zip puts every key back in its own row.
-    for _ in 0..log2(width) {
-      @zip(top, bottom, width)
-      @exchange(top, bottom)
+// Halves the columns for as long as their height is even, and then sorts what's left of them.
+inline fn sort_bitonic_columns<count>(edit rows: Rows<count>) {
+  halvings = count.trailing_zeros()
+  for step in 1..=halvings {
+    distance = count >> step
+    for row in 0..count {
+      if row / distance % 2 == 0 { exchange(edit rows, row, row + distance) }
     }
-
-    @zip(top, bottom, width)
   }
 
-  // The remaining steps of the merge are within each column.
-  for step in 0..log2(height) {
-    distance = height >> (step + 1)
-    for row in 0..height {
-      if row & distance == 0 { @exchange(row, row | distance) }
-    }
+  odd = count >> halvings
+  if odd > 1 {
+    for group in 0..count / odd { apply(network_of_8, edit rows, group * odd, odd) }
   }
 }
 
-inline fn Window.zip(edit self, top: Int, bottom: Int, width: Int) {
-  zip(edit @keys, top, bottom, width)
-  if is_attached<I>() { zip(edit @indexes, top, bottom, width) }
+// Sorts `height` rows from `first` on. A network sorts fewer rows if it skips the missing ones.
+inline fn apply<steps, count>(
+  network: [u8; steps],
+  edit rows: Rows<count>,
+  first: Int,
+  height: Int,
+) {
+  for step in 0..steps {
+    (low, high) = (Int(network[step] >> 4), Int(network[step] & 15))
+    if high < height { exchange(edit rows, first + low, first + high) }
+  }
 }
 
 // Interleaves each group of `width` lanes of two rows: abcd and wxyz become awbx and cydz.
-inline fn zip<T: Item, lanes, height>(
-  edit grid: Grid<T, lanes, height>,
-  top: Int,
-  bottom: Int,
-  width: Int,
-) {
-  a = grid[top]
-  b = grid[bottom]
+inline fn zip<count>(edit rows: Rows<count>, top: Int, bottom: Int, width: Int) {
+  a = rows[top]
+  b = rows[bottom]
   for lane in 0..lanes {
     from = lane / width * width + lane % width / 2
-    grid[top][lane] = if lane % 2 == 0 { a[from] } else { b[from] }
-    grid[bottom][lane] = if lane % 2 == 0 { a[from + width / 2] } else { b[from + width / 2] }
+    rows[top][lane] = if lane % 2 == 0 { a[from] } else { b[from] }
+    rows[bottom][lane] = if lane % 2 == 0 { a[from + width / 2] } else { b[from + width / 2] }
+  }
+}
+
+// Swaps every other group of `width` lanes: with a width of 2, abcd and wxyz become abwx and cdyz.
+inline fn trade<count>(edit rows: Rows<count>, top: Int, bottom: Int, width: Int) {
+  a = rows[top]
+  b = rows[bottom]
+  for lane in 0..lanes {
+    rows[top][lane] = if lane & width == 0 { a[lane] } else { b[lane ^ width] }
+    rows[bottom][lane] = if lane & width == 0 { a[lane ^ width] } else { b[lane] }
   }
 }
 
 // Swaps and reverses the second half of each group of `width` lanes: abcd and wxyz become abzy and
 // wxdc.
-inline fn mirror<T: Item, lanes, height>(
-  edit grid: Grid<T, lanes, height>,
-  top: Int,
-  bottom: Int,
-  width: Int,
-) {
-  a = grid[top]
-  b = grid[bottom]
+inline fn mirror<count>(edit rows: Rows<count>, top: Int, bottom: Int, width: Int) {
+  a = rows[top]
+  b = rows[bottom]
   for lane in 0..lanes {
     opposite = lane ^ (width / 2 - 1)
-    grid[top][lane] = if lane % width < width / 2 { a[lane] } else { b[opposite] }
-    grid[bottom][lane] = if lane % width < width / 2 { b[lane] } else { a[opposite] }
-  }
-}
-
-inline fn load<S: Item, T: Item, lanes, height>(
-  items: [S],
-  start: Size,
-  pack: fn(S) -> T,
-) -> Grid<T, lanes, height> {
-  var grid: Grid<T, lanes, height> = [[0; lanes]; height]
-  if is_attached<T>() {
-    for row in 0..height {
-      for lane in 0..lanes { grid[row][lane] = pack(items[start + row * lanes + lane]) }
-    }
-  }
-
-  grid
-}
-
-// Stores a run that reads down the columns, after making it read along the rows.
-inline fn store_transposed<S: Item, T: Item, lanes, height>(
-  edit grid: Grid<T, lanes, height>,
-  edit items: [S],
-  start: Size,
-  unpack: fn(T) -> S,
-) {
-  for step in 0..log2(height) {
-    distance = height >> (step + 1)
-    for row in 0..height {
-      if row & distance == 0 { zip(edit grid, row, row | distance, lanes) }
-    }
-  }
-
-  for row in 0..height {
-    for lane in 0..lanes { items[start + row * lanes + lane] = unpack(grid[row][lane]) }
+    rows[top][lane] = if lane % width < width / 2 { a[lane] } else { b[opposite] }
+    rows[bottom][lane] = if lane % width < width / 2 { b[lane] } else { a[opposite] }
   }
 }
 

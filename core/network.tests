@@ -1,31 +1,21 @@
 // A network that sorts, or merges, every input of zeros and ones does so for every input. The first
-// two tests try all such inputs on each stage of each network.
+// three tests try all such inputs on its stages.
 
-import ./checks { Shape, expect_own_indexes, positions, shaped, sorted_between }
-import ./items { NoIndex }
+import ./checks { Shape, shaped }
 
-// Makes a window of zeros and ones, from a function of each key's column and row.
-fn window_of<lanes, height>(is_one: fn(Int, Int) -> Bool) -> Window<u8, NoIndex, lanes, height> {
-  var window = Window<u8, NoIndex, lanes, height> {
-    keys: [[0; lanes]; height],
-    indexes: [[0; lanes]; height],
-  }
-
-  for row in 0..height {
-    for column in 0..lanes { window.keys[row][column] = u8(is_one(column, row)) }
-  }
-
-  window
+// Makes a grid of zeros and ones, from a function of each code's column and row.
+fn grid_of(height: Size, is_one: fn(Int, Int) -> Bool) -> List<F32> {
+  List.filled_by(height * lanes, at => F32(Int(is_one(at % lanes, at / lanes))))
 }
 
 fn expect_columns_sorted<height>() {
-  for first in 0..1 << height by 8 {
-    var window = window_of<8, height>((column, row) => ((first + column) >> row) & 1 == 1)
-    window.sort_columns()
-    expected = window_of<8, height>(
-      (column, row) => row >= height - ((first + column) % (1 << height)).count_ones()
+  for first in 0..1 << height by lanes {
+    var grid = grid_of(height, (column, row) => ((first + column) >> row) & 1 == 1)
+    sort_blocks<height>(edit grid)
+    expect grid == grid_of(
+      height,
+      (column, row) => row >= height - ((first + column) % (1 << height)).count_ones(),
     )
-    expect window.keys == expected.keys
   }
 }
 
@@ -36,34 +26,30 @@ test "each column network sorts every column of zeros and ones" {
   expect_columns_sorted<16>()
 }
 
-fn expect_runs_merged<lanes, height, width>() {
+fn expect_runs_merged<height, width>() {
   run = width / 2 * height
   for first_zeros in 0..=run {
     for second_zeros in 0..=run {
-      var window = window_of<lanes, height>((column, row) => {
+      var grid = grid_of(height, (column, row) => {
         at = column % width * height + row
         if at < run { at >= first_zeros } else { at - run >= second_zeros }
       })
 
-      window.merge_columns<width>()
+      merge_runs<height, width>(edit grid)
       zeros = first_zeros + second_zeros
-      expected = window_of<lanes, height>((column, row) => column % width * height + row >= zeros)
-      expect window.keys == expected.keys
+      expect grid == grid_of(height, (column, row) => column % width * height + row >= zeros)
     }
   }
 }
 
 fn expect_every_merge<height>() {
-  expect_runs_merged<8, height, 2>()
-  expect_runs_merged<8, height, 4>()
-  expect_runs_merged<8, height, 8>()
-  expect_runs_merged<16, height, 2>()
-  expect_runs_merged<16, height, 4>()
-  expect_runs_merged<16, height, 8>()
-  expect_runs_merged<16, height, 16>()
+  expect_runs_merged<height, 2>()
+  expect_runs_merged<height, 4>()
+  expect_runs_merged<height, 8>()
+  expect_runs_merged<height, 16>()
 }
 
-test "each merge joins every two sorted runs of zeros and ones" {
+test "each merge in a block joins every two sorted runs of zeros and ones" {
   set_time_limit(120s)
   expect_every_merge<2>()
   expect_every_merge<4>()
@@ -71,28 +57,46 @@ test "each merge joins every two sorted runs of zeros and ones" {
   expect_every_merge<16>()
 }
 
-fn expect_window_sorted<K: Item, lanes, height>(input: [K], start: Size) {
-  var keys = copy input, indexes = positions(input.size)
-  sort_window<K, u32, lanes, height>(edit keys, edit indexes, start)
-  expect keys == sorted_between(input, start, start + lanes * height)
-  expect_own_indexes(input, keys, indexes)
+test "a tall grid sorts every bitonic column of zeros and ones, and joins every two halves" {
+  set_time_limit(120s)
+  blocks = each(2, 3, 4, 5, 6, 7, 8, 10, 12, 14, 16)
+  height = blocks * block_rows
+  middle = blocks / 2 * block_rows
+  for first in 0..height {
+    for second in 0..=height by lanes {
+      var bitonic = grid_of(height, (column, row) => (first + row) % height >= second + column)
+      separate_blocks(edit bitonic, is_joining: false)
+      finish_blocks<block_rows>(edit bitonic)
+      expect bitonic == grid_of(height, (column, row) => row >= second + column)
+
+      if first > middle or second > height - middle { continue }
+      var halves = grid_of(height, (column, row) => {
+        if row < middle { row >= first } else { row - middle >= second + column }
+      })
+
+      separate_blocks(edit halves, is_joining: true)
+      finish_blocks<block_rows>(edit halves)
+      expect halves
+        == grid_of(height, (column, row) => row >= first + min(second + column, height - middle))
+    }
+  }
 }
 
-fn expect_windows_sorted<K: Item, lanes>(input: [K], start: Size) {
-  expect_window_sorted<K, lanes, 2>(input, start)
-  expect_window_sorted<K, lanes, 4>(input, start)
-  expect_window_sorted<K, lanes, 8>(input, start)
-  expect_window_sorted<K, lanes, 16>(input, start)
+fn expect_sorted(shape: Shape, size: Size, seed: Int) {
+  codes = shaped(shape, size, seed).map(key => u32(key.floor_mod(code_limit)))
+  var cells = codes.map(cell), sorted = List.filled(max_size, u32(0))
+  cells.grow_to(max_size, 0)
+  sort(edit cells, size, edit sorted)
+  expect sorted[..size] == codes.sorted()
 }
 
-test "sorts its window, and touches nothing else" (shape: Shape, start: u8, seed: u32) {
-  input = shaped(shape, 520, seed)
-  expect_windows_sorted<Int, 8>(input, start)
-  expect_windows_sorted<F32, 16>(input.map(key => F32(key)), start)
+test "sorts grids of every height, both full and barely begun" {
+  for rows in 1..=max_size / lanes {
+    expect_sorted(:scattered, rows * lanes, rows)
+    expect_sorted(:scattered, rows * lanes - 15, rows)
+  }
 }
 
-test "a zero keeps its sign and its index" (seed: u32) {
-  input = shaped(:two_values, 256, seed).map(key => if key == 0 { 0.0 } else { -0.0 })
-  expect_windows_sorted<F64, 8>(input, 0)
-  expect_windows_sorted<F32, 16>(input.map(key => F32(key)), 0)
+test "sorts any shape, with the least and the greatest codes" (shape: Shape, seed: u32) {
+  expect_sorted(shape, Int(seed) * 997 % (max_size + 1), seed)
 }

@@ -1,44 +1,52 @@
-// Chooses a pivot from a sorted sample of a range.
+// Chooses a pivot from a sorted sample of a list.
 
 import ./items { Item, NoIndex, no_indexes }
-import ./network
+import ./ranks { Ranks }
+import ./scans { is_nan }
+import ./small { Scratch }
 
-// A range of at least this many rows is worth a sample of 16 rows, in place of 2.
-const large_range_rows = 1024
+// The fewest keys that a pivot can be chosen from.
+pub const min_size = 32
 
 // 2^64 divided by the golden ratio. Its multiples spread evenly, and have no short period.
 const golden_step: u64 = 0x9e37_79b9_7f4a_7c15
 
-// Where the keys that equal the pivot go. They join a side if the sample shows that neither side
-// will then be empty, and otherwise they're set apart in the middle.
-pub type Ties = go_left | go_right | set_apart
+pub data Pivot<K: Item> {
+  // Keys that are at most this go left. Unless `is_alone`, the sample has keys on both sides of it.
+  limit: K,
+  // Whether every key in the sample equals the limit.
+  is_alone: Bool,
+}
 
-pub data Pivot<K: Item> { key: K, ties: Ties }
+// A NaN in the sample counts as infinity.
+pub fn choose<K: Item>(keys: [K], wanted: Ranks) -> Pivot<K> {
+  require min_size <= keys.size, wanted.to <= keys.size
 
-// The ranks that the caller wants in order, which are `from..to`.
-pub data Ranks { from: Size, to: Size }
-
-// Chooses a pivot from `keys[start..end]`, which must hold no NaN.
-pub fn choose<K: Item, lanes>(keys: [K], start: Size, end: Size, wanted: Ranks) -> Pivot<K> {
-  require start + 2 * lanes <= end <= keys.size, start < wanted.to, wanted.from < end
-
-  if end - start >= large_range_rows * lanes {
-    from_sample(sorted_sample<K, lanes, 16>(keys, start, end), aim(16 * lanes, start, end, wanted))
+  if keys.size < 1 << 16 {
+    choose_among<K, min_size>(keys, wanted)
+  } else if keys.size < 1 << 22 {
+    choose_among<K, 256>(keys, wanted)
   } else {
-    from_sample(sorted_sample<K, lanes, 2>(keys, start, end), aim(2 * lanes, start, end, wanted))
+    choose_among<K, 2048>(keys, wanted)
   }
 }
 
+fn choose_among<K: Item, count>(keys: [K], wanted: Ranks) -> Pivot<K> {
+  var sorted = sample<K, count>(keys), indexes = no_indexes()
+  var scratch = Scratch<K, NoIndex, count> {}
+  small.sort(edit sorted, edit indexes, edit scratch)
+  from_sample(sorted, aim(count, keys.size, wanted))
+}
+
 // Returns the pivot's rank in the sample. That's the median, unless all the wanted ranks are in one
-// half of the range. Then it's just past them, so that one split rules out most of the keys.
-inline fn aim(sample_size: Size, start: Size, end: Size, wanted: Ranks) -> Int {
-  stretch = (end - start) / sample_size
-  middle = (start + end) / 2
+// half of the list. Then it's just past them, so that one split rules out most of the keys.
+inline fn aim(sample_size: Size, size: Size, wanted: Ranks) -> Int {
+  stretch = size / sample_size
   median = sample_size / 2
-  if wanted.to < middle {
-    min(median, with_margin((wanted.to - start) / stretch))
-  } else if wanted.from > middle {
-    max(median, sample_size - 1 - with_margin((end - wanted.from) / stretch))
+  if wanted.to < size / 2 {
+    min(median, with_margin(wanted.to / stretch))
+  } else if wanted.from > size / 2 {
+    max(median, sample_size - 1 - with_margin((size - wanted.from) / stretch))
   } else {
     median
   }
@@ -47,27 +55,29 @@ inline fn aim(sample_size: Size, start: Size, end: Size, wanted: Ranks) -> Int {
 // A pivot that falls short wastes a whole pass, so this adds about two standard deviations.
 fn with_margin(sample_rank: Size) -> Int { sample_rank + 2 * (sample_rank + 1).isqrt() }
 
-fn from_sample<K: Item>(sample: [K], rank: Int) -> Pivot<K> {
-  require 0 <= rank < sample.size
+// The keys that tie with the one at `rank` go to the side that leaves the split more even.
+fn from_sample<K: Item>(sorted: [K], rank: Int) -> Pivot<K> {
+  require 0 <= rank < sorted.size
 
-  key = sample[rank]
-  if sample[0] < key { return Pivot { key, ties: :go_right } }
-  Pivot { key, ties: if key < sample[sample.size - 1] { :go_left } else { :set_apart } }
+  key = sorted[rank]
+  below = sorted.count(other => other < key)
+  above = sorted.count(other => other > key)
+  if below > above and key.previous() is some(limit) { return Pivot { limit, is_alone: false } }
+  Pivot { limit: key, is_alone: above == 0 }
 }
 
-// Takes one key from each of equal stretches of the range. The place within a stretch varies, so
+// Takes one key from each of equal stretches of the list. The place within a stretch varies, so
 // that a repeating pattern can't line up with the sample.
-fn sorted_sample<K: Item, lanes, height>(keys: [K], start: Size, end: Size) -> [K; lanes * height] {
-  require start + lanes * height <= end <= keys.size
+fn sample<K: Item, count>(keys: [K]) -> [K; count] {
+  require count <= keys.size
 
-  stretch = (end - start) / (lanes * height)
-  var sample: [K; lanes * height] = [0; lanes * height], indexes = no_indexes()
-  var phase = u64(start + end) *% golden_step
-  for at in 0..lanes * height {
+  stretch = keys.size / count
+  var taken: [K; count] = [0; count], phase = u64(keys.size) *% golden_step
+  for at in 0..count {
     phase = phase +% golden_step
-    sample[at] = keys[start + at * stretch + Int(phase.mul_high(u64(stretch)))]
+    key = keys[at * stretch + Int(phase.mul_high(u64(stretch)))]
+    taken[at] = if K.infinite() is some(infinity) and is_nan(key) { infinity } else { key }
   }
 
-  network.sort_window<K, NoIndex, lanes, height>(edit sample, edit indexes, 0)
-  sample
+  taken
 }

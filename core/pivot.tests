@@ -1,26 +1,30 @@
 import ./checks { Shape, shaped }
 
 test "ties go where they leave neither side empty" {
-  expect from_sample([1, 2, 2, 2], 2) == Pivot { key: 2, ties: :go_right }
-  expect from_sample([1, 1, 1, 2], 2) == Pivot { key: 1, ties: :go_left }
-  expect from_sample([1, 1, 1, 1], 2) == Pivot { key: 1, ties: :set_apart }
+  expect from_sample([1, 5, 5, 5], 2) == Pivot { limit: 4, is_alone: false }
+  expect from_sample([1, 1, 1, 5], 2) == Pivot { limit: 1, is_alone: false }
+  expect from_sample([1, 1, 1, 1], 2) == Pivot { limit: 1, is_alone: true }
 }
 
 test "the pivot is in the middle half of any ordinary shape" {
-  keys = shaped(each(Shape.all), each(1024, 16_384))
-  pivot = choose<Int, 8>(keys, 0, keys.size, Ranks { from: 0, to: keys.size }).key
-  expect keys.count(key => key < pivot) <= keys.size * 3 / 4
-  expect keys.count(key => key > pivot) <= keys.size * 3 / 4
+  keys = shaped(each(Shape.all), each(1024, 16_384, 70_000))
+  limit = choose(keys, Ranks { from: 0, to: keys.size }).limit
+
+  // The pivot is the limit if its ties go left, and the next integer if they go right.
+  expect [limit, limit + 1].any(pivot => {
+    max(keys.count(key => key < pivot), keys.count(key => key > pivot)) <= keys.size * 3 / 4
+  })
 }
 
-test "the sample comes from its own range" (start: u8, extra: u8) {
-  end = Int(start) + 16 + extra
-  sample = sorted_sample<Int, 8, 2>(shaped(:rising, 600), start, end)
-  expect sample.is_sorted() and start <= sample[0] and sample[15] < end
+test "the sample has a key from each stretch" (extra: u8) {
+  size = min_size + Int(extra)
+  for at, key in sample<Int, min_size>(shaped(:rising, size)) {
+    expect key / (size / min_size) == at
+  }
 }
 
 test "the pivot is just past ranks that are near an end" {
-  keys = shaped(:rising, 10_000)
-  expect 100 < choose<Int, 8>(keys, 0, 10_000, Ranks { from: 0, to: 100 }).key < 500
-  expect 9500 < choose<Int, 8>(keys, 0, 10_000, Ranks { from: 9900, to: 9901 }).key < 9900
+  keys = shaped(:rising, 100_000)
+  expect 1000 < choose(keys, Ranks { from: 0, to: 1000 }).limit < 5000
+  expect 95_000 < choose(keys, Ranks { from: 99_000, to: 99_001 }).limit < 99_000
 }

@@ -1,45 +1,45 @@
-// Splits a list around pivots until each part fits a sorting network, or holds no rank that's
+// Splits a list around pivots until each part fits the sorting network, or holds no rank that's
 // wanted.
 //
-// Throughout, no key before a part is greater than any key in it, and no key after it is less.
+// A NaN goes right at every split. So only the last part can hold any, and they needn't be looked
+// for until that part is small.
 
 import ./heapsort
-import ./items { IndexItem, Item, are_paired, beside }
-import ./network { sort_window }
+import ./items { Item, are_paired, beside }
 import ./partition { partition }
-import ./pivot { Ranks }
+import ./pivot
+import ./ranks { Ranks }
 import ./scans { is_rising }
+import ./small { Scratch }
 
 // Counts the keys that went through each slow step, so that tests can limit the work without a
 // clock.
 pub data Work { split: Int = 0, heapsorted: Int = 0 }
 
-// Puts the wanted ranks in order, among keys that hold no NaN.
-pub fn sort<K: Item, I: IndexItem, lanes>(
-  edit keys: [K],
-  edit indexes: [I],
-  wanted: Ranks,
-) -> Work {
-  require are_paired(keys, indexes)
+// Puts the wanted ranks in order, with any NaNs last.
+pub fn sort<K: Item, I: Item>(edit keys: [K], edit indexes: [I], wanted: Ranks) -> Work {
+  require are_paired(keys, indexes), wanted.to <= keys.size
 
-  var work = Work {}
-  if keys.size < 2 * lanes {
-    // Even the smallest network's window wouldn't fit.
-    heapsort.sort(edit keys, edit indexes, 0, keys.size)
-  } else {
-    whole = Part { start: 0, end: keys.size, patience: keys.size.bit_width() }
-    sort_part<K, I, lanes>(edit keys, edit indexes, whole, wanted, edit work)
+  whole = Part {
+    size: keys.size,
+    wanted,
+    patience: keys.size.bit_width(),
+    may_hold_nan: K.infinite() is not none,
   }
 
-  work
+  // Scratch space is cleared as it's made, which would take longer than sorting a short list.
+  if keys.size <= 128 {
+    sort_with_scratch<K, I, 128>(edit keys, edit indexes, whole)
+  } else if keys.size <= 1024 {
+    sort_with_scratch<K, I, 1024>(edit keys, edit indexes, whole)
+  } else {
+    sort_with_scratch<K, I, small.max_size>(edit keys, edit indexes, whole)
+  }
 }
 
-// A range that's still to be sorted. After `patience` more lopsided splits, heapsort takes over.
-type Part { start: Size, end: Size, patience: Size } where start <= end
-
-fn Part.size(self) -> Size { @end - @start }
-
-fn Part.overlaps(self, ranks: Ranks) -> Bool { max(@start, ranks.from) < min(@end, ranks.to) }
+// Describes keys that are still to be sorted. After `patience` more lopsided splits, heapsort takes
+// over.
+type Part { size: Size, wanted: Ranks, patience: Size, may_hold_nan: Bool }
 
 // One side of a split. The split was lopsided if that side kept over seven eighths of the keys.
 fn Part.side(self, start: Size, end: Size) -> Part {
@@ -47,117 +47,94 @@ fn Part.side(self, start: Size, end: Size) -> Part {
 
   // So a key goes through at most about 6 log2(n) splits.
   claim result.patience < @patience
-    or (result.patience == @patience and result.size() <= @size() - @size() / 8)
+    or (result.patience == @patience and result.size <= @size - @size / 8)
 
-  is_lopsided = (end - start) * 8 > @size() * 7
-  Part { start, end, patience: @patience - Int(is_lopsided) }
+  is_lopsided = (end - start) * 8 > @size * 7
+  Part {
+    size: end - start,
+    wanted: @wanted.between(start, end),
+    patience: @patience - Int(is_lopsided),
+    may_hold_nan: @may_hold_nan and end == @size,
+  }
 }
 
-fn sort_part<K: Item, I: IndexItem, lanes>(
+// The network sorts every key, so it's left until most of them are wanted.
+fn Part.suits_network(self) -> Bool {
+  @size <= small.max_size and @size <= 128 + 2 * @wanted.size()
+}
+
+fn sort_with_scratch<K: Item, I: Item, capacity>(
   edit keys: [K],
   edit indexes: [I],
   part: Part,
-  wanted: Ranks,
+) -> Work {
+  var scratch = Scratch<K, I, capacity> {}, work = Work {}
+  sort_part(edit keys, edit indexes, part, edit scratch, edit work)
+  work
+}
+
+fn sort_part<K: Item, I: Item, capacity>(
+  edit keys: [K],
+  edit indexes: [I],
+  part: Part,
+  edit scratch: Scratch<K, I, capacity>,
   edit work: Work,
 ) {
-  require part.end <= keys.size, are_paired(keys, indexes)
-  decreases (part.patience, part.size())
+  require part.size == keys.size, are_paired(keys, indexes)
+  decreases (part.patience, part.size)
 
-  if part.size() <= 1 or not part.overlaps(wanted) { return }
-  if sort_by_network<K, I, lanes>(edit keys, edit indexes, part) { return }
-  if part.patience == 0 {
-    work.heapsorted += part.size()
-    heapsort.sort(edit keys, edit indexes, part.start, part.end)
+  if part.size <= 1 or part.wanted.size() == 0 { return }
+  if part.suits_network() or part.patience == 0 {
+    numbers = if part.may_hold_nan { move_nans_last(edit keys, edit indexes) } else { part.size }
+    if part.suits_network() {
+      small.sort(edit keys[..numbers], edit beside(edit indexes, 0, numbers), edit scratch)
+    } else {
+      work.heapsorted += numbers
+      heapsort.sort(edit keys, edit indexes, 0, numbers)
+    }
+
     return
   }
 
-  work.split += part.size()
-  (left_end, right_start) =
-    split<K, I, lanes>(edit keys, edit indexes, part.start, part.end, wanted)
-  left = part.side(part.start, left_end)
-  right = part.side(right_start, part.end)
+  work.split += part.size
+  (left_end, right_start) = split(edit keys, edit indexes, part.wanted)
+  for (start, end) in [(0, left_end), (right_start, part.size)] {
+    side = part.side(start, end)
 
-  // allow(deep-input): the claim on `Part.side` keeps the depth logarithmic.
-  sort_part<K, I, lanes>(edit keys, edit indexes, left, wanted, edit work)
-  sort_part<K, I, lanes>(edit keys, edit indexes, right, wanted, edit work)
-}
-
-// Sorts a part with the smallest network that covers it, or returns false if there's none.
-fn sort_by_network<K: Item, I: IndexItem, lanes>(
-  edit keys: [K],
-  edit indexes: [I],
-  part: Part,
-) -> Bool {
-  sort_if_covered<K, I, lanes, 2>(edit keys, edit indexes, part)
-    or sort_if_covered<K, I, lanes, 4>(edit keys, edit indexes, part)
-    or sort_if_covered<K, I, lanes, 8>(edit keys, edit indexes, part)
-    or sort_if_covered<K, I, lanes, 16>(edit keys, edit indexes, part)
-}
-
-// The window is filled up with the part's neighbors, so it needs no padding. They're already on
-// the correct sides of the part and of each other, so sorting keeps them there.
-inline fn sort_if_covered<K: Item, I: IndexItem, lanes, height>(
-  edit keys: [K],
-  edit indexes: [I],
-  part: Part,
-) -> Bool {
-  window_size = height * lanes
-  if part.size() > window_size or window_size > keys.size { return false }
-  sort_window<K, I, lanes, height>(
-    edit keys,
-    edit indexes,
-    min(part.start, keys.size - window_size),
-  )
-  true
-}
-
-// Partitions a range, and returns where its left side ends and its right side starts. Any keys
-// between the two are already where they belong.
-fn split<K: Item, I: IndexItem, lanes>(
-  edit keys: [K],
-  edit indexes: [I],
-  start: Size,
-  end: Size,
-  wanted: Ranks,
-) -> (Size, Size) {
-  require start + 2 * lanes <= end <= keys.size, are_paired(keys, indexes)
-
-  chosen = pivot.choose<K, lanes>(keys, start, end, wanted)
-  match chosen.ties {
-    :go_left => {
-      middle = partition_up_to<K, I, lanes>(edit keys, edit indexes, start, end, chosen.key)
-      (middle, middle)
-    }
-    :go_right => {
-      middle = partition_below<K, I, lanes>(edit keys, edit indexes, start, end, chosen.key)
-      (middle, middle)
-    }
-    :set_apart => {
-      // Most likely all the keys are equal, and reading them is cheaper than moving them twice.
-      if is_rising(keys[start..end]) { return (start, end) }
-      left_end = partition_below<K, I, lanes>(edit keys, edit indexes, start, end, chosen.key)
-      (left_end, partition_up_to<K, I, lanes>(edit keys, edit indexes, left_end, end, chosen.key))
-    }
+    // allow(deep-input): the claim on `Part.side` keeps the depth logarithmic.
+    sort_part(
+      edit keys[start..end],
+      edit beside(edit indexes, start, end),
+      side,
+      edit scratch,
+      edit work,
+    )
   }
 }
 
-fn partition_below<K: Item, I: Item, lanes>(
-  edit keys: [K],
-  edit indexes: [I],
-  start: Size,
-  end: Size,
-  limit: K,
-) -> Size {
-  if not keys[start..end].any(key => key < limit) { return start }
-  partition_up_to<K, I, lanes>(edit keys, edit indexes, start, end, limit.previous())
+// Returns how many keys aren't NaNs.
+fn move_nans_last<K: Item, I: Item>(edit keys: [K], edit indexes: [I]) -> Size {
+  if K.infinite() is some(infinity) and keys.any(scans.is_nan) {
+    partition(edit keys, edit indexes, infinity)
+  } else {
+    keys.size
+  }
 }
 
-fn partition_up_to<K: Item, I: Item, lanes>(
-  edit keys: [K],
-  edit indexes: [I],
-  start: Size,
-  end: Size,
-  limit: K,
-) -> Size {
-  start + partition(edit keys[start..end], edit beside(edit indexes, start, end), limit)
+// Partitions a list, and returns where its left side ends and its right side starts. Any keys
+// between the two are already where they belong.
+fn split<K: Item, I: Item>(edit keys: [K], edit indexes: [I], wanted: Ranks) -> (Size, Size) {
+  require pivot.min_size <= keys.size, are_paired(keys, indexes)
+
+  chosen = pivot.choose(keys, wanted)
+
+  // Most likely all the keys are then equal, and reading them is cheaper than moving them twice.
+  if chosen.is_alone and is_rising(keys) { return (0, keys.size) }
+  middle = partition(edit keys, edit indexes, chosen.limit)
+  if not chosen.is_alone { return (middle, middle) }
+
+  // The keys that equal the pivot are set apart. Only NaNs come after infinity.
+  right_start = if chosen.limit == K.infinite() { keys.size } else { middle }
+  below = chosen.limit.previous() else return (0, right_start)
+  (partition(edit keys[..middle], edit beside(edit indexes, 0, middle), below), right_start)
 }

@@ -1,60 +1,49 @@
 import ./checks { Shape, expect_own_indexes, positions, shaped }
 
-fn expect_sorted<lanes>(input: [Int]) -> Work {
+fn expect_sorted<K: Item>(input: [K]) -> Work {
   var keys = copy input, indexes = positions(input.size)
-  work = sort<Int, u32, lanes>(edit keys, edit indexes, Ranks { from: 0, to: input.size })
+  work = sort(edit keys, edit indexes, Ranks { from: 0, to: input.size })
   expect keys == input.sorted()
   expect_own_indexes(input, keys, indexes)
   work
 }
 
-test "sorts a list of every size up to 600" {
+test "sorts a list of every size up to 600, and those around each size of scratch space" {
   shape = each(Shape.scattered, :few_values, :mostly_one)
-  for size in 0..=600 {
-    _ = expect_sorted<8>(shaped(shape, size, size))
-    _ = expect_sorted<16>(shaped(shape, size, size))
+  for size in positions(601) + [1024, 1025, 4096, 4097] {
+    input = shaped(shape, size, size)
+    _ = expect_sorted(input)
+    _ = expect_sorted(input.map(key => i32.wrap(key)))
   }
 }
 
 test "ordinary shapes split evenly, and never need the fallback" {
   input = shaped(each(Shape.all), 1 << 16)
-  work = expect_sorted<8>(input)
+  work = expect_sorted(input)
 
-  // Exact halves would reach a window of 128 keys in nine splits.
-  expect work.split <= 11 * input.size
+  // Exact halves would reach the network in four splits.
+  expect work.split <= 5 * input.size
   expect work.heapsorted == 0
 }
 
 // Makes an input whose first splits are all as lopsided as can be. It follows a sort whose keys are
 // still undecided, and makes each key that gets sampled the smallest of those that remain.
-fn hostile<lanes>(size: Size, splits: Int, wanted: Ranks) -> List<Int> {
-  var keys = List.filled_by(size, at => size + at), origins = positions(size)
+fn hostile(size: Size, splits: Int, wanted: Ranks) -> List<Int> {
+  // The keys are even, so that a limit shows which of them is the pivot.
+  var keys = List.filled_by(size, at => 2 * (size + at)), origins = positions(size)
   var start: Size = 0, next_value = 0
   for _ in 0..splits {
+    still_wanted = wanted.between(start, size)
     loop {
-      chosen = pivot.choose<Int, lanes>(keys, start, size, wanted).key
-      if chosen < size { break }
-      expect chosen < 2 * size
+      chosen = pivot.choose(keys[start..], still_wanted).limit.round_up(2)
+      if chosen < 2 * size { break }
       keys[keys.find(chosen) else panic("the pivot is one of the keys")] = next_value
-      next_value += 1
+      next_value += 2
     }
 
-    (left_end, right_start) = split<Int, u32, lanes>(edit keys, edit origins, start, size, wanted)
-
-    // The left side's window sorts the first keys of the right side too, so they're decided now.
-    // They become the largest of all, so that they stay on the right.
-    expect left_end - start <= 2 * lanes
-    for edit key in keys[start..start + 2 * lanes] {
-      if size <= key < 2 * size { key += size }
-    }
-
-    _ = sort_by_network<Int, u32, lanes>(edit keys, edit origins, Part {
-      start,
-      end: left_end,
-      patience: 0,
-    })
-
-    start = right_start
+    (left_end, right_start) = split(edit keys[start..], edit origins[start..], still_wanted)
+    expect left_end <= pivot.min_size
+    start += right_start
   }
 
   var input = List.filled(size, 0)
@@ -63,37 +52,32 @@ fn hostile<lanes>(size: Size, splits: Int, wanted: Ranks) -> List<Int> {
 }
 
 test "hostile input is handed to the fallback after log n splits" {
-  size = 4000
-  all = Ranks { from: 0, to: size }
-  work = if each(8, 16) == 8 {
-    expect_sorted<8>(hostile<8>(size, 40, all))
-  } else {
-    expect_sorted<16>(hostile<16>(size, 40, all))
-  }
-
-  expect work.split <= 12 * size
+  size = 8000
+  input = hostile(size, 40, Ranks { from: 0, to: size })
+  work = if each(true, false) { expect_sorted(input) } else { expect_sorted(input.map(F32)) }
+  expect work.split <= 13 * size
   expect size * 9 / 10 < work.heapsorted < size
 }
 
 test "input that's hostile to a partial sort is handed to the fallback too" {
-  wanted = Ranks { from: 2000, to: 2300 }
-  input = hostile<8>(4000, 40, wanted)
-  var keys = copy input, indexes = positions(4000)
-  work = sort<Int, u32, 8>(edit keys, edit indexes, wanted)
-  expect work.split <= 12 * 4000 and work.heapsorted > 3600
-  expect keys[..2000].sorted() + keys[2000..2300].list() + keys[2300..].sorted() == input.sorted()
+  wanted = Ranks { from: 4000, to: 4600 }
+  input = hostile(8000, 40, wanted)
+  var keys = copy input, indexes = positions(8000)
+  work = sort(edit keys, edit indexes, wanted)
+  expect work.split <= 13 * 8000 and work.heapsorted > 7200
+  expect keys[..4000].sorted() + keys[4000..4600].list() + keys[4600..].sorted() == input.sorted()
   expect_own_indexes(input, keys, indexes)
 }
 
 // How many times over the list is split to find some ranks.
 fn passes(shape: Shape, from: Size, to: Size) -> F64 {
   var keys = shaped(shape, 100_000), indexes = positions(100_000)
-  work = sort<Int, u32, 8>(edit keys, edit indexes, Ranks { from, to })
+  work = sort(edit keys, edit indexes, Ranks { from, to })
   expect work.heapsorted == 0
   F64(work.split) / 100_000.0
 }
 
-test "a few ranks take a few passes, where a full sort takes ten" {
+test "a few ranks take a few passes, where a full sort takes five" {
   expect passes(:scattered, 0, 100) < 1.2
   expect passes(:scattered, 99_900, 100_000) < 1.2
   expect passes(:scattered, 500, 500) == 0.0

@@ -1,0 +1,160 @@
+// Sorts a few thousand keys at most, by way of the sorting network.
+//
+// The network only sorts codes of about 31 bits. A key's code has the leading bits of its distance
+// from the least key, and then its position. So the sorted codes say where to fetch each key and
+// index from, and neither has to go through the network. Keys that were too close for their codes
+// to tell apart are sorted again afterward, among themselves.
+
+import ./items { Item, are_paired, beside, is_attached }
+import ./network
+import ./scans { bounds, rising_size }
+
+pub const max_size = network.max_size
+
+// Up to this many keys are sorted sooner by insertion than their codes could be made.
+pub const insertion_size = 16
+
+// Room for sorting up to `capacity` keys, which is a power of two from 32 to `max_size`.
+pub data Scratch<K: Item, I: Item, capacity> {
+  cells: [F32; capacity] = [0; capacity],
+  codes: [u32; capacity] = [0; capacity],
+  keys: [K; capacity] = [0; capacity],
+  indexes: [I; capacity] = [0; capacity],
+}
+
+// Sorts keys that hold no NaN.
+pub fn sort<K: Item, I: Item, capacity>(
+  edit keys: [K],
+  edit indexes: [I],
+  edit scratch: Scratch<K, I, capacity>,
+) {
+  require keys.size <= capacity, are_paired(keys, indexes)
+  decreases keys.size
+
+  size = keys.size
+  if size <= insertion_size { return sort_by_insertion(edit keys, edit indexes) }
+  (least, greatest) = bounds(keys)
+  if least == greatest { return }
+
+  coding = choose_coding<K, I>(least, greatest, size)
+  coding.encode(keys, edit scratch.cells)
+  network.sort(edit scratch.cells, size, edit scratch.codes)
+  if coding.position_bits == 0 { return coding.decode(scratch.codes, edit keys) }
+
+  mask = coding.position_mask()
+  fetch(edit keys, edit scratch.keys, scratch.codes, mask)
+  fetch(edit indexes, edit scratch.indexes, scratch.codes, mask)
+  if coding.shift == 0 and not coding.is_upper { return }
+
+  // Each round tells 18 more bits apart, so a 64-bit key goes through at most four.
+  var at = rising_size(keys)
+  while at < size {
+    decreases size - at
+
+    step = coding.step(keys[at])
+    var start = at, end = at + 1
+    while start > 0 and coding.step(keys[start - 1]) == step { start -= 1 }
+    while end < size and coding.step(keys[end]) == step { end += 1 }
+    if end - start == size {
+      panic("the least and the greatest key are on different steps")
+    }
+
+    sort(edit keys[start..end], edit beside(edit indexes, start, end), edit scratch)
+    at = end + rising_size(keys[end..])
+  }
+}
+
+// How keys become codes. A key's step is its ordinal's distance from `base`, less `shift` low bits.
+type Coding {
+  base: u64,
+  shift: Int where 0 <= it < 64,
+  position_bits: Int where 0 <= it <= 12,
+  // Whether it goes by the upper halves of i128s.
+  is_upper: Bool,
+}
+
+fn choose_coding<K: Item, I: Item>(least: K, greatest: K, size: Size) -> Coding {
+  require 1 < size <= max_size
+
+  // A float's bound may be a zero, and the other zero's ordinal is then just outside it.
+  margin = u64(K.infinite() is not none)
+  is_upper = least.upper_ordinal() != greatest.upper_ordinal()
+  base = ordinal(least, is_upper) - margin
+  span = ordinal(greatest, is_upper) + margin - base
+
+  // Bare keys that are close together can be made again from their codes.
+  if not is_attached<I>() and K.bytes <= 8 and span < network.code_limit {
+    return Coding { base, shift: 0, position_bits: 0, is_upper }
+  }
+
+  position_bits = (size - 1).bit_width()
+  steps = network.code_limit >> position_bits
+  shift = max(0, span.bit_width() - steps.bit_width())
+  Coding { base, shift: shift + Int(span >> shift >= steps), position_bits, is_upper }
+}
+
+inline fn ordinal<K: Item>(key: K, is_upper: Bool) -> u64 {
+  if K.bytes > 8 and is_upper { key.upper_ordinal() } else { key.ordinal() }
+}
+
+inline fn Coding.position_mask(self) -> u32 { (u32(1) << @position_bits) - 1 }
+
+inline fn Coding.step<K: Item>(self, key: K) -> u32 {
+  if K.bytes <= 4 {
+    // This keeps narrow keys in narrow lanes.
+    (u32.wrap(key.ordinal()) -% u32.wrap(@base)) >> (@shift % 32)
+  } else {
+    u32.wrap((ordinal(key, @is_upper) -% @base) >> @shift)
+  }
+}
+
+const lanes = 16
+
+simd fn Coding.encode<K: Item>(self, keys: [K], edit cells: [F32]) {
+  require lanes <= keys.size <= cells.size <= max_size
+
+  mask = @position_mask()
+  for row in 0..keys.size.ceil_div(lanes) {
+    start = min(row * lanes, keys.size - lanes)
+    var codes = [u32(0); lanes]
+    for lane in 0..lanes { codes[lane] = @step(keys[start + lane]) <<% @position_bits }
+    for lane in 0..lanes { codes[lane] |= (u32(start) + u32(lane)) & mask }
+    for lane in 0..lanes { cells[start + lane] = network.cell(codes[lane]) }
+  }
+}
+
+simd fn Coding.decode<K: Item>(self, codes: [u32], edit keys: [K]) {
+  require keys.size <= codes.size
+
+  for at in 0..keys.size {
+    keys[at] = K.from_ordinal(
+      if K.bytes <= 4 { u64(u32.wrap(@base) +% codes[at]) } else { @base +% u64(codes[at]) }
+    )
+  }
+}
+
+// Replaces each item with the one at its sorted code's position.
+fn fetch<T: Item, capacity>(edit items: [T], edit spare: [T; capacity], codes: [u32], mask: u32) {
+  require items.size <= min(capacity, codes.size), mask < capacity
+
+  spare[..items.size].copy_from(items)
+  for at in 0..items.size { items[at] = spare[codes[at] & mask] }
+}
+
+fn sort_by_insertion<K: Item, I: Item>(edit keys: [K], edit indexes: [I]) {
+  require are_paired(keys, indexes)
+
+  for next in 1..keys.size {
+    key = keys[next]
+    index: I = if is_attached<I>() { indexes[next] } else { 0 }
+    var at = next
+    while at > 0 and key < keys[at - 1] {
+      keys[at] = keys[at - 1]
+      if is_attached<I>() { indexes[at] = indexes[at - 1] }
+      at -= 1
+    }
+
+    keys[at] = key
+    if is_attached<I>() { indexes[at] = index }
+  }
+}
