@@ -1,4 +1,4 @@
-// Sorts one long list of numbers in place, with vector instructions.
+// Sorts one long list of numbers in place, with vector instructions, on every core.
 //
 //     var prices: List<F64> = [9.5, 2.0, 4.25], rows: List<u32> = [0, 1, 2]
 //     lanesort.sort_indexed(edit prices, edit rows)   // [2, 4.25, 9.5] and [1, 2, 0]
@@ -9,7 +9,7 @@
 pub module
 
 import ./core/items { IndexItem, Item, no_indexes }
-import ./core/ranks { Ranks }
+import ./core/ranks { Ranks, has_ranks_in_place }
 import ./core/quicksort
 import ./core/scans { is_falling, is_rising }
 
@@ -27,7 +27,6 @@ pub fn sort_smallest<K: Item>(edit keys: [K], count: Size) {
 pub fn sort_ranks<K: Item>(edit keys: [K], from: Size, to: Size) {
   require from <= to <= keys.size
   claim terminates
-  claim never allocates
   tested claim from == to or has_ranks_in_place(keys, from, to)
 
   var indexes = no_indexes()
@@ -61,20 +60,10 @@ pub fn sort_ranks_indexed<K: Item, I: IndexItem>(
 ) {
   require indexes.size == keys.size, from <= to <= keys.size
   claim terminates
-  claim never allocates
   tested claim from == to or has_ranks_in_place(keys, from, to)
 
   order(edit keys, edit indexes, Ranks { from, to })
 }
-
-spec fn has_ranks_in_place<K: Item>(keys: [K], from: Int, to: Int) -> Bool {
-  (every at in 0..from { may_precede(keys[at], keys[from]) })
-    and (every at in from + 1..to { may_precede(keys[at - 1], keys[at]) })
-    and (every at in to..keys.size { may_precede(keys[to - 1], keys[at]) })
-}
-
-// Anything may come before a NaN, and a NaN before nothing else.
-spec fn may_precede<K: Item>(a: K, b: K) -> Bool { a <= b or b != b }
 
 fn order<K: Item, I: Item>(edit keys: [K], edit indexes: [I], wanted: Ranks) {
   if wanted.from == wanted.to or is_rising(keys) { return }

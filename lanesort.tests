@@ -181,3 +181,10 @@ test "asking for no ranks changes nothing" {
   sort_ranks(edit keys, rank, rank)
   expect keys == [3, 2, 1]
 }
+
+test "sorts lists that are long enough to share among cores" {
+  set_time_limit(120s)
+  input = floats(each(Shape.all), 300_000, each(0, 3), 1)
+  expect_sorts(input)
+  expect_sorts_ranks(input, 200_000, 290_000)
+}

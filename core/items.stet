@@ -157,10 +157,14 @@ pub inline fn copy_entries<K: Item, I: Item>(
   }
 }
 
+// How many indexes belong to `key_count` keys.
+pub inline fn index_count<I: Item>(key_count: Int) -> Int {
+  if is_attached<I>() { key_count } else { 0 }
+}
+
 // The indexes that belong to `keys[start..end]`.
 pub fn beside<I: Item>(indexes: [I], start: Int, end: Int) -> edit [I] {
-  scale = Int(is_attached<I>())
-  indexes[scale * start..scale * end]
+  indexes[index_count<I>(start)..index_count<I>(end)]
 }
 
 const cache_line_bytes = 64

@@ -11,7 +11,7 @@
 //
 // The room comes from setting aside a batch of keys from each end before anything is stored.
 
-import ./items { Item, are_paired, copy_entries, is_attached, swap_entries }
+import ./items { Item, are_paired, beside, copy_entries, swap_entries }
 import ./rows { Row, lanes, load_rows }
 
 // A block is the rows that are in registers together.
@@ -36,13 +36,10 @@ pub simd fn partition<K: Item, I: Item>(edit keys: [K], edit indexes: [I], limit
 
   size = keys.size - keys.size % block_size
   batches = max(0, size / batch_size - 2)
-  held = size - batches * batch_size
-  var left = 0, gap = size, unread_start = min(held, batch_size)
-  var held_keys: [K; 3 * batch_size] = [0; 3 * batch_size]
-  var held_indexes: [I; 3 * batch_size] = [0; 3 * batch_size]
-  rest = held - unread_start
-  copy_entries(keys, indexes, 0, edit held_keys, edit held_indexes, 0, unread_start)
-  copy_entries(keys, indexes, size - rest, edit held_keys, edit held_indexes, unread_start, rest)
+  var held = Held<K, I> {}, left = 0, gap = size, unread_start = min(size, batch_size)
+  unread_end = unread_start + batches * batch_size
+  held.push(keys, indexes, 0, unread_start)
+  held.push(keys, indexes, unread_end, size - unread_end)
 
   for later_batches in reverse 0..batches {
     // The free room adds up to at least two batches, so the end that isn't read has room for one.
@@ -60,12 +57,84 @@ pub simd fn partition<K: Item, I: Item>(edit keys: [K], edit indexes: [I], limit
   }
 
   // The gap is a whole number of rows, so a row's two stores are either apart or the same.
-  for at in 0..held by block_size {
-    block = load_rows<K, I, block_rows>(held_keys, held_indexes, at)
-    left += squeeze_into_gap(edit keys, edit indexes, left, held - at, block, limit)
+  for at in 0..held.size by block_size {
+    block = load_rows<K, I, block_rows>(held.keys, held.indexes, at)
+    left += squeeze_into_gap(edit keys, edit indexes, left, held.size - at, block, limit)
   }
 
   partition_singly(edit keys, edit indexes, left, size, limit)
+}
+
+// Partitions each of two lists, and returns how many keys are at most `limit` in each. On the way
+// it moves nearly as many of those as it can to the low list, and of the others to the high one.
+pub simd fn partition_pair<K: Item, I: Item>(
+  edit low_keys: [K],
+  edit low_indexes: [I],
+  edit high_keys: [K],
+  edit high_indexes: [I],
+  limit: K,
+) -> (Size, Size) {
+  require are_paired(low_keys, low_indexes), are_paired(high_keys, high_indexes)
+
+  // The two are treated as the ends of one list, until either has no batch left to read.
+  var left = 0, right: Int = high_keys.size
+  if min(low_keys.size, high_keys.size) >= batch_size and K.bytes <= 8 {
+    var held = Held<K, I> {}, unread_start = batch_size, unread_end = right - batch_size
+    held.push(low_keys, low_indexes, 0, batch_size)
+    held.push(high_keys, high_indexes, unread_end, batch_size)
+    while unread_start + batch_size <= low_keys.size and unread_end >= batch_size {
+      decreases low_keys.size - unread_start + unread_end
+
+      from_low = unread_start - left < batch_size
+      for step in 0..batch_size / block_size {
+        block = if from_low {
+          load_block(low_keys, low_indexes, unread_start + step * block_size, 1)
+        } else {
+          load_block(high_keys, high_indexes, unread_end - (step + 1) * block_size, -1)
+        }
+
+        went_left = squeeze_apart(
+          edit low_keys[left..left + block_size],
+          edit beside(edit low_indexes, left, left + block_size),
+          edit high_keys[right - block_size..right],
+          edit beside(edit high_indexes, right - block_size, right),
+          block,
+          limit,
+        )
+
+        left += went_left
+        right -= block_size - went_left
+      }
+
+      if from_low { unread_start += batch_size } else { unread_end -= batch_size }
+    }
+
+    held.pop(edit low_keys, edit low_indexes, left, unread_start - left)
+    held.pop(edit high_keys, edit high_indexes, unread_end, right - unread_end)
+  }
+
+  size = low_keys.size
+  (
+    left + partition(edit low_keys[left..], edit beside(edit low_indexes, left, size), limit),
+    partition(edit high_keys[..right], edit beside(edit high_indexes, 0, right), limit),
+  )
+}
+
+// Entries that are set aside to make room.
+type Held<K: Item, I: Item> {
+  keys: [K; 3 * batch_size] = [0; 3 * batch_size],
+  indexes: [I; 3 * batch_size] = [0; 3 * batch_size],
+  size: Size = 0,
+}
+
+inline fn Held.push(edit self, keys: [K], indexes: [I], from: Int, count: Int) {
+  copy_entries(keys, indexes, from, edit @keys, edit @indexes, @size, count)
+  @size += count
+}
+
+inline fn Held.pop(edit self, edit keys: [K], edit indexes: [I], to: Int, count: Int) {
+  @size -= count
+  copy_entries(@keys, @indexes, @size, edit keys, edit indexes, to, count)
 }
 
 type Block<K: Item, I: Item> = [Row<K, I>; block_rows]
@@ -111,9 +180,33 @@ inline fn squeeze_into_gap<K: Item, I: Item>(
   went_left
 }
 
+// Squeezes a block's keys to the front of one block of room and the back of another, and returns
+// how many went to the first.
+inline fn squeeze_apart<K: Item, I: Item>(
+  edit low_keys: [K],
+  edit low_indexes: [I],
+  edit high_keys: [K],
+  edit high_indexes: [I],
+  block: Block<K, I>,
+  limit: K,
+) -> Int {
+  var went_left = 0
+  for row in 0..block_rows {
+    invariant 0 <= went_left <= row * lanes
+
+    mask = block[row].mask_up_to(limit)
+    squeezed = block[row].squeezed(mask)
+    squeezed.store(edit low_keys, edit low_indexes, went_left)
+    squeezed.store(edit high_keys, edit high_indexes, block_size - (row + 1) * lanes + went_left)
+    went_left += mask.count_ones()
+  }
+
+  went_left
+}
+
 // Lomuto's partition without its branch, for the keys that don't fill a block, or are too wide for
 // a vector's lanes. Those before `start` are already partitioned at `boundary`.
-inline fn partition_singly<K: Item, I: Item>(
+pub inline fn partition_singly<K: Item, I: Item>(
   edit keys: [K],
   edit indexes: [I],
   boundary: Size,

@@ -16,6 +16,8 @@ pub data Pivot<K: Item> {
   limit: K,
   // Whether every key in the sample equals the limit.
   is_alone: Bool,
+  // About how many keys will go left.
+  left_size: Size,
 }
 
 // A NaN in the sample counts as infinity.
@@ -35,7 +37,12 @@ fn choose_among<K: Item, count>(keys: [K], wanted: Ranks) -> Pivot<K> {
   var sorted = sample<K, count>(keys), indexes = no_indexes()
   var scratch = Scratch<K, NoIndex, count> {}
   small.sort(edit sorted, edit indexes, edit scratch)
-  from_sample(sorted, aim(count, keys.size, wanted))
+  limit = limit_at(sorted, aim(count, keys.size, wanted))
+  Pivot {
+    limit,
+    is_alone: sorted[0] == sorted[count - 1],
+    left_size: keys.size / count * sorted.count(key => key <= limit),
+  }
 }
 
 // Returns the pivot's rank in the sample. That's the median, unless all the wanted ranks are in one
@@ -56,14 +63,13 @@ inline fn aim(sample_size: Size, size: Size, wanted: Ranks) -> Int {
 fn with_margin(sample_rank: Size) -> Int { sample_rank + 2 * (sample_rank + 1).isqrt() }
 
 // The keys that tie with the one at `rank` go to the side that leaves the split more even.
-fn from_sample<K: Item>(sorted: [K], rank: Int) -> Pivot<K> {
+fn limit_at<K: Item>(sorted: [K], rank: Int) -> K {
   require 0 <= rank < sorted.size
 
   key = sorted[rank]
   below = sorted.count(other => other < key)
   above = sorted.count(other => other > key)
-  if below > above and key.previous() is some(limit) { return Pivot { limit, is_alone: false } }
-  Pivot { limit: key, is_alone: above == 0 }
+  if below > above and key.previous() is some(limit) { limit } else { key }
 }
 
 // Takes one key from each of equal stretches of the list. The place within a stretch varies, so

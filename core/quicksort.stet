@@ -6,40 +6,52 @@
 
 import ./heapsort
 import ./items { Item, are_paired, beside }
+import ./moves { task_size }
 import ./partition { partition }
-import ./pivot
+import ./pivot { Pivot }
 import ./ranks { Ranks }
 import ./scans { is_rising }
 import ./small { Scratch }
+import ./spread
 
 // Counts the keys that went through each slow step, so that tests can limit the work without a
 // clock.
 pub data Work { split: Int = 0, heapsorted: Int = 0 }
 
+fn Work.plus(self, other: Work) -> Work {
+  Work { split: @split + other.split, heapsorted: @heapsorted + other.heapsorted }
+}
+
 // Puts the wanted ranks in order, with any NaNs last.
 pub fn sort<K: Item, I: Item>(edit keys: [K], edit indexes: [I], wanted: Ranks) -> Work {
   require are_paired(keys, indexes), wanted.to <= keys.size
 
-  whole = Part {
-    size: keys.size,
-    wanted,
-    patience: keys.size.bit_width(),
-    may_hold_nan: K.infinite() is not none,
-  }
+  sort_shared(edit keys, edit indexes, whole(keys, wanted))
+}
 
-  // Scratch space is cleared as it's made, which would take longer than sorting a short list.
-  if keys.size <= 128 {
-    sort_with_scratch<K, I, 128>(edit keys, edit indexes, whole)
-  } else if keys.size <= 1024 {
-    sort_with_scratch<K, I, 1024>(edit keys, edit indexes, whole)
-  } else {
-    sort_with_scratch<K, I, small.max_size>(edit keys, edit indexes, whole)
-  }
+// Like `sort`, but it starts no thread and allocates nothing.
+pub fn sort_on_one_core<K: Item, I: Item>(
+  edit keys: [K],
+  edit indexes: [I],
+  wanted: Ranks,
+) -> Work {
+  require are_paired(keys, indexes), wanted.to <= keys.size
+
+  sort_alone(edit keys, edit indexes, whole(keys, wanted))
 }
 
 // Describes keys that are still to be sorted. After `patience` more lopsided splits, heapsort takes
 // over.
 type Part { size: Size, wanted: Ranks, patience: Size, may_hold_nan: Bool }
+
+fn whole<K: Item>(keys: [K], wanted: Ranks) -> Part {
+  Part {
+    size: keys.size,
+    wanted,
+    patience: keys.size.bit_width(),
+    may_hold_nan: K.infinite() is not none,
+  }
+}
 
 // One side of a split. The split was lopsided if that side kept over seven eighths of the keys.
 fn Part.side(self, start: Size, end: Size) -> Part {
@@ -61,6 +73,53 @@ fn Part.side(self, start: Size, end: Size) -> Part {
 // The network sorts every key, so it's left until most of them are wanted.
 fn Part.suits_network(self) -> Bool {
   @size <= small.max_size and @size <= 128 + 2 * @wanted.size()
+}
+
+// Sorts the two sides of each split at the same time, until they're too short to share.
+fn sort_shared<K: Item, I: Item>(edit keys: [K], edit indexes: [I], part: Part) -> Work {
+  require part.size == keys.size, are_paired(keys, indexes)
+  decreases (part.patience, part.size)
+
+  if part.wanted.size() == 0 { return Work {} }
+  if part.size < 2 * task_size or part.patience == 0 {
+    return sort_alone(edit keys, edit indexes, part)
+  }
+
+  chosen = pivot.choose(keys, part.wanted)
+  (left_end, right_start) = if chosen.is_alone or part.size < spread_size {
+    split(edit keys, edit indexes, chosen)
+  } else {
+    middle = spread.partition(edit keys, edit indexes, chosen.limit, chosen.left_size)
+    (middle, middle)
+  }
+
+  sides = [part.side(0, left_end), part.side(right_start, part.size)]
+  (left, right) = moves.on_both_sides(
+    edit keys,
+    edit indexes,
+    left_end,
+    right_start,
+    (side, edit side_keys, edit side_indexes) => {
+      // allow(deep-input): the claim on `Part.side` keeps the depth logarithmic.
+      sort_shared(edit side_keys, edit side_indexes, sides[side])
+    },
+  )
+
+  left.plus(right).plus(Work { split: part.size })
+}
+
+// A shorter part is partitioned by one core.
+const spread_size = 1 << 21
+
+// Scratch space is cleared as it's made, so a short list gets less of it.
+fn sort_alone<K: Item, I: Item>(edit keys: [K], edit indexes: [I], part: Part) -> Work {
+  if keys.size <= 128 {
+    sort_with_scratch<K, I, 128>(edit keys, edit indexes, part)
+  } else if keys.size <= 1024 {
+    sort_with_scratch<K, I, 1024>(edit keys, edit indexes, part)
+  } else {
+    sort_with_scratch<K, I, small.max_size>(edit keys, edit indexes, part)
+  }
 }
 
 fn sort_with_scratch<K: Item, I: Item, capacity>(
@@ -97,7 +156,7 @@ fn sort_part<K: Item, I: Item, capacity>(
   }
 
   work.split += part.size
-  (left_end, right_start) = split(edit keys, edit indexes, part.wanted)
+  (left_end, right_start) = split(edit keys, edit indexes, pivot.choose(keys, part.wanted))
   for (start, end) in [(0, left_end), (right_start, part.size)] {
     side = part.side(start, end)
 
@@ -123,10 +182,8 @@ fn move_nans_last<K: Item, I: Item>(edit keys: [K], edit indexes: [I]) -> Size {
 
 // Partitions a list, and returns where its left side ends and its right side starts. Any keys
 // between the two are already where they belong.
-fn split<K: Item, I: Item>(edit keys: [K], edit indexes: [I], wanted: Ranks) -> (Size, Size) {
-  require pivot.min_size <= keys.size, are_paired(keys, indexes)
-
-  chosen = pivot.choose(keys, wanted)
+fn split<K: Item, I: Item>(edit keys: [K], edit indexes: [I], chosen: Pivot<K>) -> (Size, Size) {
+  require are_paired(keys, indexes)
 
   // Most likely all the keys are then equal, and reading them is cheaper than moving them twice.
   if chosen.is_alone and is_rising(keys) { return (0, keys.size) }

@@ -41,7 +41,8 @@ fn hostile(size: Size, splits: Int, wanted: Ranks) -> List<Int> {
       next_value += 2
     }
 
-    (left_end, right_start) = split(edit keys[start..], edit origins[start..], still_wanted)
+    (left_end, right_start) =
+      split(edit keys[start..], edit origins[start..], pivot.choose(keys[start..], still_wanted))
     expect left_end <= pivot.min_size
     start += right_start
   }

@@ -1,0 +1,19 @@
+import ./checks { Shape, expect_own_indexes, positions, shaped }
+
+fn expect_partition(input: [Int], limit: Int, expected: Size) {
+  var keys = copy input, indexes = positions(input.size)
+  middle = partition(edit keys, edit indexes, limit, expected)
+  expect keys[..middle].all(key => key <= limit) and keys[middle..].all(key => key > limit)
+  expect_own_indexes(input, keys, indexes)
+}
+
+test "partitions any shape, however good the estimate is" (shape: Shape, share: u8, seed: u32) {
+  input = shaped(shape, 1 + Int(seed) * 997 % 40_000, seed)
+  limit = input[Int(seed) % input.size]
+  expect_partition(input, limit, input.count(key => key <= limit))
+  expect_partition(input, limit, input.size * share / 255)
+}
+
+test "all the keys may go to one side" {
+  expect_partition(shaped(:equal, 30_001), each(6, 7), each(0, 15_000, 30_001))
+}

@@ -1,0 +1,30 @@
+// These calls share their sorting code with lanesort's, whose tests try every type of key.
+
+import ./core/checks { Shape, expect_own_indexes, positions, shaped }
+
+test "each call gives the plain sort's keys" (shape: Shape, seed: u32) {
+  input = shaped(shape, Int(seed) * 997 % 10_000, seed)
+  expected = input.sorted()
+  (third, half) = (input.size / 3, input.size / 2)
+
+  var all = copy input, smallest = copy input, ranks = copy input
+  sort(edit all)
+  sort_smallest(edit smallest, third)
+  sort_ranks(edit ranks, third, half)
+  expect all == expected and smallest[..third] == expected[..third]
+  expect ranks[third..half] == expected[third..half]
+  expect smallest.sorted() == expected and ranks.sorted() == expected
+}
+
+test "each indexed call keeps the indexes with their keys, and puts NaNs last" {
+  input = shaped(each(Shape.all), 9000).map(F64) + List.filled(each(0, 50), F64.nan())
+  var keys = copy input, indexes = positions(input.size)
+  match each(0..3) {
+    0 => sort_indexed(edit keys, edit indexes)
+    1 => sort_smallest_indexed(edit keys, edit indexes, 9001)
+    else => sort_ranks_indexed(edit keys, edit indexes, 8000, 9000)
+  }
+
+  expect keys[8000..9000] == input.sorted()[8000..9000] and keys[9000..].all(key => key.is_nan())
+  expect_own_indexes(input, keys, indexes)
+}
