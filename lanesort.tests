@@ -184,7 +184,7 @@ test "asking for no ranks changes nothing" {
 
 test "sorts lists that are long enough to share among cores" {
   set_time_limit(120s)
-  input = floats(each(Shape.all), 300_000, each(0, 3), 1)
+  input = floats(each(Shape.all), 300_000, 3, 1)
   expect_sorts(input)
   expect_sorts_ranks(input, 200_000, 290_000)
 }

@@ -175,3 +175,14 @@ pub inline fn prefetch<T: Item, count>(items: [T], start: Int) {
     items.prefetch(start + line * cache_line_bytes / T.bytes)
   }
 }
+
+// How many keys a pass that only reads looks at in one step.
+pub const scan_size = 64
+
+const page_bytes = 4096
+
+// Prefetches for a scan that's at `start`, and goes in `direction`, which is 1 or -1. The
+// processor's own prefetcher stops at the end of each page.
+pub inline fn read_ahead<K: Item>(keys: [K], start: Size, direction: Int) {
+  prefetch<K, scan_size>(keys, start + direction * (page_bytes / K.bytes))
+}

@@ -18,6 +18,8 @@ pub data Pivot<K: Item> {
   is_alone: Bool,
   // About how many keys will go left.
   left_size: Size,
+  // Whether nearly every key seems to be on its side already.
+  moves_few: Bool,
 }
 
 // A NaN in the sample counts as infinity.
@@ -34,14 +36,17 @@ pub fn choose<K: Item>(keys: [K], wanted: Ranks) -> Pivot<K> {
 }
 
 fn choose_among<K: Item, count>(keys: [K], wanted: Ranks) -> Pivot<K> {
-  var sorted = sample<K, count>(keys), indexes = no_indexes()
+  taken = sample<K, count>(keys)
+  var sorted = copy taken, indexes = no_indexes()
   var scratch = Scratch<K, NoIndex, count> {}
   small.sort(edit sorted, edit indexes, edit scratch)
   limit = limit_at(sorted, aim(count, keys.size, wanted))
+  going_left = sorted.count(key => key <= limit)
   Pivot {
     limit,
     is_alone: sorted[0] == sorted[count - 1],
-    left_size: keys.size / count * sorted.count(key => key <= limit),
+    left_size: keys.size / count * going_left,
+    moves_few: taken[going_left..].count(key => key <= limit) <= count / 20,
   }
 }
 

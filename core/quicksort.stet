@@ -89,7 +89,7 @@ fn sort_shared<K: Item, I: Item>(edit keys: [K], edit indexes: [I], part: Part) 
   (left_end, right_start) = if chosen.is_alone or part.size < spread_size {
     split(edit keys, edit indexes, chosen)
   } else {
-    middle = spread.partition(edit keys, edit indexes, chosen.limit, chosen.left_size)
+    middle = spread.partition(edit keys, edit indexes, chosen)
     (middle, middle)
   }
 

@@ -1,8 +1,14 @@
 import ./checks { Shape, expect_own_indexes, positions, shaped }
 
-fn expect_partition(input: [Int], limit: Int, expected: Size) {
+fn expect_partition(input: [Int], limit: Int, left_size: Size) {
   var keys = copy input, indexes = positions(input.size)
-  middle = partition(edit keys, edit indexes, limit, expected)
+  middle = partition(edit keys, edit indexes, Pivot {
+    limit,
+    is_alone: false,
+    left_size,
+    moves_few: each(false, true),
+  })
+
   expect keys[..middle].all(key => key <= limit) and keys[middle..].all(key => key > limit)
   expect_own_indexes(input, keys, indexes)
 }
