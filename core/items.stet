@@ -29,7 +29,7 @@ pub trait Item: Number {
   // Positive infinity, if the type has it. Then it has NaNs too.
   infinite() -> Self? uses nothing { none }
 
-  // A 64-bit item's own bits, for moving it. Narrower items move as they are.
+  // Like the ordinal, but in no order, and so cheaper to get.
   word(self) -> u64 uses nothing { @ordinal() }
   from_word(word: u64) -> Self uses nothing { Self.from_ordinal(word) }
 }
@@ -98,6 +98,8 @@ F32 is Item {
   bytes = 4
   fn ordinal(self) -> u64 { @ordered_bits() }
   fn from_ordinal(ordinal: u64) -> F32 { F32.from_ordered_bits(u32.wrap(ordinal)) }
+  fn word(self) -> u64 { @bits() }
+  fn from_word(word: u64) -> F32 { F32.from_bits(u32.wrap(word)) }
   fn infinite() -> F32? { F32.infinity() }
 }
 

@@ -14,13 +14,19 @@ const golden_step: u64 = 0x9e37_79b9_7f4a_7c15
 pub data Pivot<K: Item> {
   // Keys that are at most this go left. Unless `is_alone`, the sample has keys on both sides of it.
   limit: K,
-  // Whether every key in the sample equals the limit.
-  is_alone: Bool,
   // About how many keys will go left.
   left_size: Size,
   // Whether nearly every key seems to be on its side already.
   moves_few: Bool,
+  // The ends of the sample.
+  least: K,
+  greatest: K,
+  // A rough number of distinct values in the list, going by how many the sample repeats.
+  variety: Size,
 }
+
+// Whether every key in the sample equals the limit.
+pub fn Pivot.is_alone(self) -> Bool { @least == @greatest }
 
 // A NaN in the sample counts as infinity.
 pub fn choose<K: Item>(keys: [K], wanted: Ranks) -> Pivot<K> {
@@ -42,11 +48,15 @@ fn choose_among<K: Item, count>(keys: [K], wanted: Ranks) -> Pivot<K> {
   small.sort(edit sorted, edit indexes, edit scratch)
   limit = limit_at(sorted, aim(count, keys.size, wanted))
   going_left = sorted.count(key => key <= limit)
+  var repeats = 0
+  for at in 1..count { repeats += Int(sorted[at - 1] == sorted[at]) }
   Pivot {
     limit,
-    is_alone: sorted[0] == sorted[count - 1],
     left_size: keys.size / count * going_left,
     moves_few: taken[going_left..].count(key => key <= limit) <= count / 20,
+    least: sorted[0],
+    greatest: sorted[count - 1],
+    variety: count * (count - repeats) / (2 * repeats + 1),
   }
 }
 

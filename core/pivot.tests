@@ -3,7 +3,7 @@ import ./checks { Shape, shaped }
 test "ties go where they leave neither side empty" {
   expect limit_at([1, 5, 5, 5], 2) == 4
   expect limit_at([1, 1, 1, 5], 2) == 1
-  expect choose([1; 32], Ranks { from: 0, to: 32 }) is Pivot { limit: 1, is_alone: true, .. }
+  expect choose([1; 32], Ranks { from: 0, to: 32 }) is Pivot { limit: 1, least: 1, greatest: 1, .. }
 }
 
 test "the pivot is in the middle half of any ordinary shape" {

@@ -5,7 +5,7 @@
 // for until that part is small.
 
 import ./heapsort
-import ./items { Item, are_paired, beside }
+import ./items { Item, are_paired, beside, is_attached }
 import ./moves { task_size }
 import ./partition { partition }
 import ./pivot { Pivot }
@@ -13,6 +13,7 @@ import ./ranks { Ranks }
 import ./scans { is_rising }
 import ./small { Scratch }
 import ./spread
+import ./tally
 
 // Counts the keys that went through each slow step, so that tests can limit the work without a
 // clock.
@@ -86,7 +87,10 @@ fn sort_shared<K: Item, I: Item>(edit keys: [K], edit indexes: [I], part: Part) 
   }
 
   chosen = pivot.choose(keys, part.wanted)
-  (left_end, right_start) = if chosen.is_alone or part.size < spread_size {
+  may_count = not is_attached<I>() and not chosen.is_alone() and 2 * part.wanted.size() >= part.size
+  if may_count and tally.try_sort(edit keys, chosen) { return Work {} }
+
+  (left_end, right_start) = if chosen.is_alone() or part.size < spread_size {
     split(edit keys, edit indexes, chosen)
   } else {
     middle = spread.partition(edit keys, edit indexes, chosen)
@@ -186,9 +190,9 @@ fn split<K: Item, I: Item>(edit keys: [K], edit indexes: [I], chosen: Pivot<K>) 
   require are_paired(keys, indexes)
 
   // Most likely all the keys are then equal, and reading them is cheaper than moving them twice.
-  if chosen.is_alone and is_rising(keys) { return (0, keys.size) }
+  if chosen.is_alone() and is_rising(keys) { return (0, keys.size) }
   middle = partition(edit keys, edit indexes, chosen.limit)
-  if not chosen.is_alone { return (middle, middle) }
+  if not chosen.is_alone() { return (middle, middle) }
 
   // The keys that equal the pivot are set apart. Only NaNs come after infinity.
   right_start = if chosen.limit == K.infinite() { keys.size } else { middle }

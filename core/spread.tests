@@ -2,13 +2,16 @@ import ./checks { Shape, expect_own_indexes, positions, shaped }
 
 fn expect_partition(input: [Int], limit: Int, left_size: Size) {
   var keys = copy input, indexes = positions(input.size)
-  middle = partition(edit keys, edit indexes, Pivot {
+  pivot = Pivot {
     limit,
-    is_alone: false,
     left_size,
     moves_few: each(false, true),
-  })
+    least: 0,
+    greatest: 0,
+    variety: 0,
+  }
 
+  middle = partition(edit keys, edit indexes, pivot)
   expect keys[..middle].all(key => key <= limit) and keys[middle..].all(key => key > limit)
   expect_own_indexes(input, keys, indexes)
 }
