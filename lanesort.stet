@@ -9,9 +9,8 @@
 pub module
 
 import ./core/items { IndexItem, Item, no_indexes }
+import ./core/order { order }
 import ./core/ranks { Ranks, has_ranks_in_place }
-import ./core/quicksort
-import ./core/scans { is_falling, is_rising }
 
 // Sorts all of the keys.
 pub fn sort<K: Item>(edit keys: [K]) { sort_ranks(edit keys, 0, keys.size) }
@@ -63,14 +62,4 @@ pub fn sort_ranks_indexed<K: Item, I: IndexItem>(
   tested claim from == to or has_ranks_in_place(keys, from, to)
 
   order(edit keys, edit indexes, Ranks { from, to })
-}
-
-fn order<K: Item, I: Item>(edit keys: [K], edit indexes: [I], wanted: Ranks) {
-  if wanted.from == wanted.to or is_rising(keys) { return }
-  if is_falling(keys) {
-    keys.reverse()
-    indexes.reverse()
-  } else {
-    _ = quicksort.sort(edit keys, edit indexes, wanted)
-  }
 }

@@ -188,3 +188,13 @@ test "sorts lists that are long enough to share among cores" {
   expect_sorts(input)
   expect_sorts_ranks(input, 200_000, 290_000)
 }
+
+test "sorts a sorted run that any keys follow" (shape: Shape, odd_share: u8, seed: u32) {
+  input = floats(shape, 9000, odd_share / 64, seed)
+  middle = 9000 - (9000 >> (Int(seed) % 14))
+  joined = checks.two_runs(input, middle)
+  appended = checks.sorted_between(input, 0, middle)
+  expect_sorts(joined)
+  expect_sorts(appended)
+  expect_sorts_ranks(appended, Int(seed) % 8000, Int(seed) % 8000 + 1000)
+}

@@ -49,3 +49,8 @@ pub fn sorted_between<K: Number>(input: [K], start: Size, end: Size) -> List<K> 
   keys[start..end].sort()
   keys
 }
+
+// The input, with the keys before `middle` and those from it on each sorted by the plain sort.
+pub fn two_runs<K: Number>(input: [K], middle: Size) -> List<K> {
+  input[..middle].sorted() + input[middle..].sorted()
+}

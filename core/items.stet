@@ -186,5 +186,5 @@ const page_bytes = 4096
 // Prefetches for a scan that's at `start`, and goes in `direction`, which is 1 or -1. The
 // processor's own prefetcher stops at the end of each page.
 pub inline fn read_ahead<K: Item>(keys: [K], start: Size, direction: Int) {
-  prefetch<K, scan_size>(keys, start + direction * (page_bytes / K.bytes))
+  prefetch<K, scan_size>(keys, start + direction * (page_bytes / max(1, K.bytes)))
 }

@@ -1,7 +1,7 @@
 // Moves whole ranges of keys and indexes, on every core if they're long.
 
 import parallel
-import ./items { Item, index_count, is_attached }
+import ./items { Item, index_count, is_attached, read_ahead, scan_size }
 
 // Fewer keys than this aren't worth handing to another core.
 pub const task_size = 1 << 17
@@ -57,5 +57,13 @@ fn swap_lists<T: Item>(edit a: [T], edit b: [T]) {
 simd fn swap_items<T: Item>(edit a: [T], edit b: [T]) {
   require a.size == b.size
 
-  for at in 0..a.size { (a[at], b[at]) = (b[at], a[at]) }
+  blocks = a.size / scan_size
+  for block in 0..blocks {
+    start = block * scan_size
+    read_ahead(a, start, 1)
+    read_ahead(b, start, 1)
+    for lane in 0..scan_size { swap(edit a[start + lane], edit b[start + lane]) }
+  }
+
+  for at in blocks * scan_size..a.size { swap(edit a[at], edit b[at]) }
 }

@@ -34,6 +34,47 @@ pub fn sort(edit cells: [F32], size: Size, edit sorted: [u32]) {
   }
 }
 
+// Like `sort`, and much faster, for cells that are in order both before and from `middle`.
+pub fn merge(edit cells: [F32], middle: Size, size: Size, edit sorted: [u32]) {
+  require middle <= size <= max_size
+
+  height = height_for(size)
+  if height < block_rows { return sort(edit cells, size, edit sorted) }
+  edit grid = cells[..height * lanes]
+  grid[size..].fill(F32.infinity())
+
+  // Read along its rows, the grid then falls and rises. So each column is bitonic, and once those
+  // are sorted, each row has its own codes, in bitonic order.
+  reverse(edit grid[..middle])
+  sort_tall_columns<block_rows>(edit grid)
+  finish_rows(grid, edit sorted)
+}
+
+simd fn reverse(edit cells: [F32]) {
+  steps = cells.size / (2 * lanes)
+  for step in 0..steps {
+    starts = [step * lanes, cells.size - (step + 1) * lanes]
+    ends = load<2>(cells, end => starts[end])
+    var swapped: Rows<2> = [[0; lanes]; 2]
+    for end in 0..2 {
+      for lane in 0..lanes { swapped[end][lane] = ends[1 - end][lanes - 1 - lane] }
+    }
+
+    store(swapped, edit cells, end => starts[end])
+  }
+
+  cells[steps * lanes..cells.size - steps * lanes].reverse()
+}
+
+// Sorts each bitonic row, and lists the codes.
+simd fn finish_rows(grid: [F32], edit sorted: [u32]) {
+  for group in 0..grid.size / (8 * lanes) {
+    var rows = load<8>(grid, row => (8 * group + row) * lanes)
+    for pair in 0..4 { sort_bitonic_lanes(edit rows, 2 * pair, 2 * pair + 1, lanes) }
+    store_codes(rows, edit sorted, row => 8 * group + row)
+  }
+}
+
 fn height_for(size: Size) -> Size {
   if size > 8 * block_size { return size.round_up(2 * block_size) / lanes }
   if size > 8 * lanes { return size.round_up(block_size) / lanes }
@@ -77,6 +118,11 @@ fn join_blocks(edit grid: [F32]) {
 // Merges pairs of sorted runs into runs of `width` columns. A run reads down each column in turn.
 fn merge_runs<height, width>(edit grid: [F32]) {
   separate_columns<width, min(4, height / 2)>(edit grid)
+  sort_tall_columns<height>(edit grid)
+}
+
+// Sorts bitonic columns that run through every block.
+fn sort_tall_columns<height>(edit grid: [F32]) {
   if grid.size > block_size { separate_blocks(edit grid, is_joining: false) }
   finish_blocks<height>(edit grid)
 }
@@ -91,15 +137,7 @@ simd fn separate_columns<width, pairs>(edit grid: [F32]) {
 
       // Reversing the second run of each two makes them bitonic.
       mirror(edit rows, top, bottom, width)
-
-      // The first trade lines up the codes that were half a run apart, the next those a quarter
-      // apart, and so on. A zip then puts every code back in its own row.
-      for step in 1..=log2(width) {
-        trade(edit rows, top, bottom, width >> step)
-        exchange(edit rows, top, bottom)
-      }
-
-      zip(edit rows, top, bottom, width)
+      sort_bitonic_lanes(edit rows, top, bottom, width)
     }
 
     store(rows, edit grid, row => starts[row / pairs] + row % pairs * lanes)
@@ -169,10 +207,7 @@ simd fn transpose<height>(grid: [F32], edit sorted: [u32]) {
       }
     }
 
-    for row in 0..height {
-      edit codes = sorted.chunk(row * blocks + block, lanes)
-      for lane in 0..lanes { codes[lane] = rows[row][lane].bits() -% smallest_normal_bits }
-    }
+    store_codes(rows, edit sorted, row => row * blocks + block)
   }
 }
 
@@ -194,6 +229,13 @@ inline fn store<count>(rows: Rows<count>, edit grid: [F32], row_start: fn(Int) -
     start = row_start(row)
     edit cells = grid[start..start + lanes]
     for lane in 0..lanes { cells[lane] = rows[row][lane] }
+  }
+}
+
+inline fn store_codes<count>(rows: Rows<count>, edit sorted: [u32], place: fn(Int) -> Int) {
+  for row in 0..count {
+    edit codes = sorted.chunk(place(row), lanes)
+    for lane in 0..lanes { codes[lane] = rows[row][lane].bits() -% smallest_normal_bits }
   }
 }
 
@@ -270,6 +312,18 @@ inline fn apply<steps, count>(
     (low, high) = (Int(network[step] >> 4), Int(network[step] & 15))
     if high < height { exchange(edit rows, first + low, first + high) }
   }
+}
+
+// Sorts each bitonic group of `width` lanes, in two rows at once. The first trade lines up the
+// codes that were half a group apart, the next those a quarter apart, and so on. A zip then puts
+// every code back in its own row.
+inline fn sort_bitonic_lanes<count>(edit rows: Rows<count>, top: Int, bottom: Int, width: Int) {
+  for step in 1..=log2(width) {
+    trade(edit rows, top, bottom, width >> step)
+    exchange(edit rows, top, bottom)
+  }
+
+  zip(edit rows, top, bottom, width)
 }
 
 // Interleaves each group of `width` lanes of two rows: abcd and wxyz become awbx and cydz.

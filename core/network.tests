@@ -1,7 +1,7 @@
 // A network that sorts, or merges, every input of zeros and ones does so for every input. The first
 // three tests try all such inputs on its stages.
 
-import ./checks { Shape, shaped }
+import ./checks { Shape, shaped, two_runs }
 
 // Makes a grid of zeros and ones, from a function of each code's column and row.
 fn grid_of(height: Size, is_one: fn(Int, Int) -> Bool) -> List<F32> {
@@ -88,15 +88,20 @@ fn expect_sorted(shape: Shape, size: Size, seed: Int) {
   cells.grow_to(max_size, 0)
   sort(edit cells, size, edit sorted)
   expect sorted[..size] == codes.sorted()
+
+  middle = seed * 61 % (size + 1)
+  cells[..size].copy_from(two_runs(codes, middle).map(cell))
+  merge(edit cells, middle, size, edit sorted)
+  expect sorted[..size] == codes.sorted()
 }
 
-test "sorts grids of every height, both full and barely begun" {
+test "sorts and merges grids of every height, both full and barely begun" {
   for rows in 1..=max_size / lanes {
     expect_sorted(:scattered, rows * lanes, rows)
     expect_sorted(:scattered, rows * lanes - 15, rows)
   }
 }
 
-test "sorts any shape, with the least and the greatest codes" (shape: Shape, seed: u32) {
+test "sorts and merges any shape, with the least and the greatest codes" (shape: Shape, seed: u32) {
   expect_sorted(shape, Int(seed) * 997 % (max_size + 1), seed)
 }

@@ -1,22 +1,18 @@
 // Questions about a list that one pass of reads can answer.
 
-import ./items { Item }
-
-// A search looks at this many positions before it asks whether to stop.
-const block_size = 32
+import ./items { Item, prefetch, read_ahead, scan_size }
 
 // How many keys at the front are in order, each at most the next. A NaN is never in order.
 pub simd fn rising_size<K: Item>(keys: [K]) -> Size {
   if keys.is_empty() or is_nan(keys[0]) { return 0 }
-  1 + first_below(keys.size - 1, at => not keys[at] <= keys[at + 1])
+  1 + pairs_before(keys, (key, next) => not key <= next)
 }
 
 pub fn is_rising<K: Item>(keys: [K]) -> Bool { rising_size(keys) == keys.size }
 
 // Whether each key is at least the next. A NaN fails that test on both of its sides.
 pub simd fn is_falling<K: Item>(keys: [K]) -> Bool {
-  pairs = max(0, keys.size - 1)
-  first_below(pairs, at => not keys[at] >= keys[at + 1]) == pairs
+  keys.is_empty() or 1 + pairs_before(keys, (key, next) => not key >= next) == keys.size
 }
 
 pub inline fn is_nan<K: Item>(key: K) -> Bool { key != key }
@@ -28,6 +24,7 @@ pub simd fn bounds<K: Item>(keys: [K]) -> (K, K) {
   var lows = [keys[0]; 16], highs = [keys[0]; 16]
   for row in 0..keys.size.ceil_div(16) {
     start = min(row * 16, keys.size - 16)
+    prefetch<K, 16>(keys, start + 512)
     for lane in 0..16 {
       lows[lane] = lesser(lows[lane], keys[start + lane])
       highs[lane] = greater(highs[lane], keys[start + lane])
@@ -52,21 +49,23 @@ inline fn greater<K: Item>(a: K, b: K) -> K {
   if a > b { a } else { b }
 }
 
-// Returns `count` if nothing is found.
-inline fn first_below(count: Size, is_found: pure fn(Int) -> Bool) -> Size {
+// Counts the pairs of neighbors before the first that `is_found`, or all of them.
+inline fn pairs_before<K: Item>(keys: [K], is_found: pure fn(K, K) -> Bool) -> Size {
+  count = keys.size - 1
   var start = 0
-  while start + block_size <= count {
-    var found: u32 = 0
-    for lane in 0..block_size {
-      found |= if is_found(start + lane) { u32(1) << lane } else { 0 }
+  while start + scan_size <= count {
+    read_ahead(keys, start, 1)
+    var found: u64 = 0
+    for lane in 0..scan_size {
+      found |= if is_found(keys[start + lane], keys[start + lane + 1]) { u64(1) << lane } else { 0 }
     }
 
     if found != 0 { return start + found.trailing_zeros() }
-    start += block_size
+    start += scan_size
   }
 
   for at in start..count {
-    if is_found(at) { return at }
+    if is_found(keys[at], keys[at + 1]) { return at }
   }
 
   count

@@ -22,11 +22,14 @@ pub data Scratch<K: Item, I: Item, capacity> {
   indexes: [I; capacity] = [0; capacity],
 }
 
-// Sorts keys that hold no NaN.
+pub type FullScratch<K: Item, I: Item> = Scratch<K, I, max_size>
+
+// Sorts keys that hold no NaN. If they're two sorted runs, it's faster to say where those meet.
 pub fn sort<K: Item, I: Item, capacity>(
   edit keys: [K],
   edit indexes: [I],
   edit scratch: Scratch<K, I, capacity>,
+  runs_meet: Size? = none,
 ) {
   require keys.size <= capacity, are_paired(keys, indexes)
   decreases keys.size
@@ -38,7 +41,11 @@ pub fn sort<K: Item, I: Item, capacity>(
 
   coding = choose_coding<K, I>(least, greatest, size)
   coding.encode(keys, edit scratch.cells)
-  network.sort(edit scratch.cells, size, edit scratch.codes)
+  match runs_meet {
+    some(middle) => network.merge(edit scratch.cells, middle, size, edit scratch.codes)
+    none => network.sort(edit scratch.cells, size, edit scratch.codes)
+  }
+
   if coding.position_bits == 0 { return coding.decode(scratch.codes, edit keys) }
 
   mask = coding.position_mask()

@@ -1,0 +1,91 @@
+// Merges two neighboring sorted runs in place, on every core.
+//
+// The top of the first run trades places with as many keys from the bottom of the second, after
+// which neither side needs a key from the other. Each side is then two runs again:
+//
+//     1 3 5 7 | 2 4 6 8   becomes   1 3 | 2 4   and   5 7 | 6 8
+
+import ./items { Item, are_paired }
+import ./moves { on_both_sides, swap_ranges, task_size }
+import ./ranks { Ranks }
+import ./runs { Runs }
+import ./small { FullScratch }
+
+// Merges the runs that meet at `middle`, as far as the wanted ranks need. They must hold no NaN.
+pub fn merge<K: Item, I: Item>(edit keys: [K], edit indexes: [I], middle: Size, wanted: Ranks) {
+  require middle <= keys.size, are_paired(keys, indexes)
+
+  // Each round of trades can move half the keys, so this stops at about eight shares.
+  merge_in_shares(edit keys, edit indexes, middle, wanted, max(task_size, wanted.size() / 6))
+}
+
+fn merge_in_shares<K: Item, I: Item>(
+  edit keys: [K],
+  edit indexes: [I],
+  middle: Size,
+  wanted: Ranks,
+  share_size: Size,
+) {
+  decreases keys.size
+
+  runs = Runs { start: 0, middle, end: keys.size }.trimmed(keys)
+  if wanted.between(runs.start, runs.end).size() == 0 { return }
+  if runs.size() <= share_size { return merge_alone(edit keys, edit indexes, runs) }
+
+  cut = if runs.is_uneven() { runs.start + runs.size() / 2 } else { middle }
+  (front, back) = trade(edit keys, edit indexes, runs, cut)
+
+  // A cut inside the longer run leaves three runs on one side, until the short ones are merged.
+  var middles = [front.middle, back.middle - cut]
+  if cut > middle {
+    merge_alone(edit keys, edit indexes, front)
+    middles[0] = middle
+  } else if cut < middle {
+    merge_alone(edit keys, edit indexes, back)
+    middles[1] = middle - cut
+  }
+
+  ranks = [wanted.between(0, cut), wanted.between(cut, keys.size)]
+  _ = on_both_sides(
+    edit keys,
+    edit indexes,
+    cut,
+    cut,
+    (side, edit side_keys, edit side_indexes) => {
+      // allow(deep-input): each side is at least a sixteenth smaller.
+      merge_in_shares(edit side_keys, edit side_indexes, middles[side], ranks[side], share_size)
+    },
+  )
+}
+
+fn merge_alone<K: Item, I: Item>(edit keys: [K], edit indexes: [I], runs: Runs) {
+  var scratch = FullScratch<K, I> {}
+  runs.merge(edit keys, edit indexes, edit scratch)
+}
+
+// Swaps keys between the runs so that none before `cut` is greater than any after it. Returns the
+// two runs that the keys then begin with, and the two that they end with.
+fn trade<K: Item, I: Item>(
+  edit keys: [K],
+  edit indexes: [I],
+  runs: Runs,
+  cut: Size,
+) -> (Runs, Runs) {
+  require runs.start <= cut <= runs.end
+
+  Runs { start, middle, end } = runs
+
+  // A binary search finds how many keys of the second run belong before the cut.
+  var taken = max(0, cut - middle), most = min(cut - start, end - middle)
+  while taken < most {
+    guess = (taken + most) / 2
+    if keys[middle + guess] < keys[cut - guess - 1] { taken = guess + 1 } else { most = guess }
+  }
+
+  count = taken - max(0, cut - middle)
+  swap_ranges(edit keys, edit indexes, cut - taken, middle + taken - count, count)
+  (
+    Runs { start, middle: cut - taken, end: min(cut, middle) },
+    Runs { start: max(cut, middle), middle: middle + taken, end },
+  )
+}
