@@ -13,6 +13,7 @@ pub type Shape =
   | organ_pipe
   | sawtooth
   | nearly_sorted
+  | jittered
 
 pub fn shaped(shape: Shape, size: Size, seed: Int = 1) -> List<Int> {
   var rng = random.new(seed)
@@ -27,6 +28,7 @@ pub fn shaped(shape: Shape, size: Size, seed: Int = 1) -> List<Int> {
     :organ_pipe => min(at, size - at)
     :sawtooth => at % 64
     :nearly_sorted => if rng.chance(0.02) { rng.below(size) } else { at }
+    :jittered => at + rng.below(50)
   })
 }
 

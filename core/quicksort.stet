@@ -7,10 +7,11 @@
 import ./heapsort
 import ./items { Item, are_paired, beside, is_attached }
 import ./moves { task_size }
+import ./nearly
 import ./partition { partition }
 import ./pivot { Pivot }
 import ./ranks { Ranks }
-import ./scans { is_rising }
+import ./scans { has_nan, is_rising }
 import ./small { Scratch }
 import ./spread
 import ./tally
@@ -87,8 +88,9 @@ fn sort_shared<K: Item, I: Item>(edit keys: [K], edit indexes: [I], part: Part) 
   }
 
   chosen = pivot.choose(keys, part.wanted)
-  may_count = not is_attached<I>() and not chosen.is_alone() and 2 * part.wanted.size() >= part.size
-  if may_count and tally.try_sort(edit keys, chosen) { return Work {} }
+  if 2 * part.wanted.size() >= part.size and try_shortcut(edit keys, edit indexes, chosen) {
+    return Work {}
+  }
 
   (left_end, right_start) = if chosen.is_alone() or part.size < spread_size {
     split(edit keys, edit indexes, chosen)
@@ -110,6 +112,13 @@ fn sort_shared<K: Item, I: Item>(edit keys: [K], edit indexes: [I], part: Part) 
   )
 
   left.plus(right).plus(Work { split: part.size })
+}
+
+// Sorts all the keys in a faster way, if their sample suggests one. Returns whether that worked.
+fn try_shortcut<K: Item, I: Item>(edit keys: [K], edit indexes: [I], chosen: Pivot<K>) -> Bool {
+  if chosen.is_alone() { return false }
+  if not is_attached<I>() and tally.try_sort(edit keys, chosen) { return true }
+  chosen.moves_few and nearly.seems_in_order(keys) and nearly.try_sort(edit keys, edit indexes)
 }
 
 // A shorter part is partitioned by one core.
@@ -177,7 +186,7 @@ fn sort_part<K: Item, I: Item, capacity>(
 
 // Returns how many keys aren't NaNs.
 fn move_nans_last<K: Item, I: Item>(edit keys: [K], edit indexes: [I]) -> Size {
-  if K.infinite() is some(infinity) and keys.any(scans.is_nan) {
+  if K.infinite() is some(infinity) and has_nan(keys) {
     partition(edit keys, edit indexes, infinity)
   } else {
     keys.size

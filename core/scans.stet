@@ -15,6 +15,8 @@ pub simd fn is_falling<K: Item>(keys: [K]) -> Bool {
   keys.is_empty() or 1 + pairs_before(keys, (key, next) => not key >= next) == keys.size
 }
 
+pub simd fn has_nan<K: Item>(keys: [K]) -> Bool { K.infinite() is not none and keys.any(is_nan) }
+
 pub inline fn is_nan<K: Item>(key: K) -> Bool { key != key }
 
 // The least and the greatest of some keys that hold no NaN.

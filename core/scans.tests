@@ -1,7 +1,7 @@
 test "one odd key is noticed at any position" {
   size = each(2, 64, 65, 66, 200)
   level = List.filled(size, 1.0)
-  expect is_rising(level) and is_falling(level)
+  expect is_rising(level) and is_falling(level) and not has_nan(level)
 
   for at in 0..size {
     var keys = copy level
@@ -9,13 +9,13 @@ test "one odd key is noticed at any position" {
     expect is_rising(keys) == (at == size - 1) and is_falling(keys) == (at == 0)
 
     keys[at] = F64.nan()
-    expect rising_size(keys) == at and not is_falling(keys)
+    expect has_nan(keys) and rising_size(keys) == at and not is_falling(keys)
   }
 }
 
 test "an empty list is in order" {
   empty = List<F64>()
-  expect is_rising(empty) and is_falling(empty)
+  expect is_rising(empty) and is_falling(empty) and not has_nan(empty)
 }
 
 test "the least and the greatest key are found at any position" {

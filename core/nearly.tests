@@ -1,0 +1,24 @@
+import ./checks { Shape, expect_own_indexes, positions, shaped }
+
+test "sorts any shape, near its order or not" (shape: Shape, seed: u32) {
+  input = shaped(shape, Int(seed) * 997 % 20_000, seed)
+  var keys = copy input, indexes = positions(input.size)
+  expect try_sort(edit keys, edit indexes) and keys == input.sorted()
+  expect_own_indexes(input, keys, indexes)
+}
+
+test "sorts a long list, unless it has a NaN, and keeps every entry either way" {
+  var input = shaped(:jittered, 2 * task_size + 1).map(F64)
+  nan_at = each(none, some(7), some(2 * task_size))
+  if nan_at is some(at) { input[at] = F64.nan() }
+
+  var keys = copy input, indexes = positions(input.size)
+  expect try_sort(edit keys, edit indexes) == (nan_at is none)
+  expect nan_at is not none or keys == input.sorted()
+  expect_own_indexes(input, keys, indexes)
+}
+
+test "only keys that are near their places seem to be in order" {
+  expect seems_in_order(shaped(each(Shape.rising, :jittered), 100_000))
+  expect not seems_in_order(shaped(each(Shape.scattered, :falling, :organ_pipe), 100_000))
+}
