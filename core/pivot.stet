@@ -16,7 +16,8 @@ pub data Pivot<K: Item> {
   limit: K,
   // About how many keys will go left.
   left_size: Size,
-  // Whether nearly every key seems to be on its side already.
+  // Whether nearly every key seems to be on its side already. It asks more of narrow keys, since a
+  // full partition of those is cheaper.
   moves_few: Bool,
   // The ends of the sample.
   least: K,
@@ -53,7 +54,7 @@ fn choose_among<K: Item, count>(keys: [K], wanted: Ranks) -> Pivot<K> {
   Pivot {
     limit,
     left_size: keys.size / count * going_left,
-    moves_few: taken[going_left..].count(key => key <= limit) <= count / 20,
+    moves_few: taken[going_left..].count(key => key <= limit) <= count * K.bytes / 256,
     least: sorted[0],
     greatest: sorted[count - 1],
     variety: count * (count - repeats) / (2 * repeats + 1),
