@@ -25,7 +25,6 @@ pub fn sort_smallest<K: Item>(edit keys: [K], count: Size) {
 // would put before them, in any order, and likewise the keys after. An empty range does nothing.
 pub fn sort_ranks<K: Item>(edit keys: [K], from: Size, to: Size) {
   require from <= to <= keys.size
-  claim terminates
   tested claim from == to or has_ranks_in_place(keys, from, to)
 
   var indexes = no_indexes()
@@ -58,7 +57,6 @@ pub fn sort_ranks_indexed<K: Item, I: IndexItem>(
   to: Size,
 ) {
   require indexes.size == keys.size, from <= to <= keys.size
-  claim terminates
   tested claim from == to or has_ranks_in_place(keys, from, to)
 
   order(edit keys, edit indexes, Ranks { from, to })

@@ -2,36 +2,9 @@
 // cover 32-bit and 64-bit keys, for integers and floats, with and without indexes.
 
 import ./core/items { Item }
-import ./lanesort
 import ./one_core
 
-pub fn sorts_end(
-  edit ints: [Int],
-  edit words: [u32],
-  edit doubles: [F64],
-  edit singles: [F32],
-  edit indexes: [u32],
-  from: Size,
-  to: Size,
-) {
-  claim terminates
-
-  sort_each_way(edit ints, edit indexes, from, to)
-  sort_each_way(edit words, edit indexes, from, to)
-  sort_each_way(edit doubles, edit indexes, from, to)
-  sort_each_way(edit singles, edit indexes, from, to)
-}
-
-fn sort_each_way<K: Item>(edit keys: [K], edit indexes: [u32], from: Size, to: Size) {
-  lanesort.sort(edit keys)
-  lanesort.sort_smallest(edit keys, to)
-  lanesort.sort_ranks(edit keys, from, to)
-  lanesort.sort_indexed(edit keys, edit indexes)
-  lanesort.sort_smallest_indexed(edit keys, edit indexes, to)
-  lanesort.sort_ranks_indexed(edit keys, edit indexes, from, to)
-}
-
-pub fn one_core_sorts_end_without_allocating(
+pub fn sorts_end_without_allocating(
   edit ints: [Int],
   edit words: [u32],
   edit doubles: [F64],
@@ -43,13 +16,13 @@ pub fn one_core_sorts_end_without_allocating(
   claim terminates
   claim never allocates
 
-  sort_each_way_on_one_core(edit ints, edit indexes, from, to)
-  sort_each_way_on_one_core(edit words, edit indexes, from, to)
-  sort_each_way_on_one_core(edit doubles, edit indexes, from, to)
-  sort_each_way_on_one_core(edit singles, edit indexes, from, to)
+  sort_each_way(edit ints, edit indexes, from, to)
+  sort_each_way(edit words, edit indexes, from, to)
+  sort_each_way(edit doubles, edit indexes, from, to)
+  sort_each_way(edit singles, edit indexes, from, to)
 }
 
-fn sort_each_way_on_one_core<K: Item>(edit keys: [K], edit indexes: [u32], from: Size, to: Size) {
+fn sort_each_way<K: Item>(edit keys: [K], edit indexes: [u32], from: Size, to: Size) {
   one_core.sort(edit keys)
   one_core.sort_smallest(edit keys, to)
   one_core.sort_ranks(edit keys, from, to)

@@ -26,6 +26,7 @@ fn merge_in_shares<K: Item, I: Item>(
   wanted: Ranks,
   share_size: Size,
 ) {
+  require middle <= keys.size, share_size >= 16
   decreases keys.size
 
   runs = Runs { start: 0, middle, end: keys.size }.trimmed(keys)

@@ -20,6 +20,8 @@ pub fn Runs.is_uneven(self) -> Bool { @shorter_size() < @size() / 16 }
 
 // Leaves out the keys at each end that are already in place.
 pub fn Runs.trimmed<K: Item>(self, keys: [K]) -> Runs {
+  claim result.middle == @middle and result.end <= @end
+
   if @shorter_size() == 0 or keys[@middle - 1] <= keys[@middle] {
     return Runs { start: @middle, middle: @middle, end: @middle }
   }
