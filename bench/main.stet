@@ -71,5 +71,9 @@ fn time_unusual_columns(bench: Bench) {
     at
   })
 
+  bench.time<F64>("odd floats", (_, edit rng) => {
+    [F64.nan(), F64.infinity(), -F64.infinity(), 0.0, -0.0, rng.normal()][rng.below(6)]
+  })
+
   bench.time("every magnitude", (_, edit rng) => Int.wrap(rng.next()) >> rng.below(64))
 }

@@ -15,9 +15,9 @@ pub fn order<K: Item, I: Item>(edit keys: [K], edit indexes: [I], wanted: Ranks)
 
   if wanted.size() == 0 { return }
 
-  // Finding a few ranks takes little more than one pass, so only a very long run is worth finding.
-  wants_most = wanted.size() >= keys.size / 2
-  run = if wants_most or seems_rising(keys) { rising_size(keys) } else { 0 }
+  // Finding a few ranks takes little more than one pass, so it can't afford a long search in vain.
+  is_cheap = keys.size <= max(small.max_size, 2 * wanted.size())
+  run = if is_cheap or seems_rising(keys) { rising_size(keys) } else { 0 }
   if run == keys.size { return }
   if is_falling(keys) {
     keys.reverse()
@@ -42,10 +42,8 @@ fn try_merging<K: Item, I: Item>(
   rest = size - run
   if rising_size(keys[run..]) < rest {
     if rest > max(size / 32, wanted.size() / 2) { return false }
-    _ = quicksort.sort(edit keys[run..], edit beside(edit indexes, run, size), Ranks {
-      from: 0,
-      to: rest,
-    })
+    all = Ranks { from: 0, to: rest }
+    _ = quicksort.sort(edit keys[run..], edit beside(edit indexes, run, size), all)
   }
 
   numbers = run + keys[run..].partition_point(key => not is_nan(key))

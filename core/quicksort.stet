@@ -72,10 +72,10 @@ fn Part.side(self, start: Size, end: Size) -> Part {
   }
 }
 
-// The network sorts every key, so it's left until most of them are wanted.
-fn Part.suits_network(self) -> Bool {
-  @size <= small.max_size and @size <= 128 + 2 * @wanted.size()
-}
+// The network sorts every key, so it's left until they're few, or most of them are wanted.
+fn Part.network_limit(self) -> Size { min(small.max_size, 256 + 2 * @wanted.size()) }
+
+fn Part.suits_network(self) -> Bool { @size <= @network_limit() }
 
 // Sorts the two sides of each split at the same time, until they're too short to share.
 fn sort_shared<K: Item, I: Item>(edit keys: [K], edit indexes: [I], part: Part) -> Work {
@@ -124,11 +124,12 @@ fn try_shortcut<K: Item, I: Item>(edit keys: [K], edit indexes: [I], chosen: Piv
 // A shorter part is partitioned by one core.
 const spread_size = 1 << 21
 
-// Scratch space is cleared as it's made, so a short list gets less of it.
+// Scratch space is cleared as it's made, so a small job gets less of it.
 fn sort_alone<K: Item, I: Item>(edit keys: [K], edit indexes: [I], part: Part) -> Work {
-  if keys.size <= 128 {
+  needed = min(part.size, part.network_limit())
+  if needed <= 128 {
     sort_with_scratch<K, I, 128>(edit keys, edit indexes, part)
-  } else if keys.size <= 1024 {
+  } else if needed <= 1024 {
     sort_with_scratch<K, I, 1024>(edit keys, edit indexes, part)
   } else {
     sort_with_scratch<K, I, small.max_size>(edit keys, edit indexes, part)
