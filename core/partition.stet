@@ -192,6 +192,7 @@ inline fn squeeze_apart<K: Item, I: Item>(
 ) -> Int {
   var went_left = 0
   for row in 0..block_rows {
+    // So each store stays inside its block of room.
     invariant 0 <= went_left <= row * lanes
 
     mask = block[row].mask_up_to(limit)

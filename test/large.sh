@@ -7,4 +7,4 @@ folder=$(mktemp -d)
 trap 'rm -rf "$folder"' EXIT
 
 stet build bench/main.stet -o "$folder/bench"
-"$folder/bench" 20000003
+"$folder/bench" 20000003 Int u32 F64 F32 i16
