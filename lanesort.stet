@@ -10,7 +10,8 @@ pub module
 
 import ./core/items { IndexItem, Item, no_indexes }
 import ./core/order { order }
-import ./core/ranks { Ranks, has_ranks_in_place }
+import ./core/promises { entries, has_ranks_in_place }
+import ./core/ranks { Ranks }
 
 // Sorts all of the keys.
 pub fn sort<K: Item>(edit keys: [K]) { sort_ranks(edit keys, 0, keys.size) }
@@ -26,6 +27,7 @@ pub fn sort_smallest<K: Item>(edit keys: [K], count: Size) {
 pub fn sort_ranks<K: Item>(edit keys: [K], from: Size, to: Size) {
   require from <= to <= keys.size
   tested claim from == to or has_ranks_in_place(keys, from, to)
+  tested claim is_permutation(keys, old keys)
 
   var indexes = no_indexes()
   order(edit keys, edit indexes, Ranks { from, to })
@@ -58,6 +60,7 @@ pub fn sort_ranks_indexed<K: Item, I: IndexItem>(
 ) {
   require indexes.size == keys.size, from <= to <= keys.size
   tested claim from == to or has_ranks_in_place(keys, from, to)
+  tested claim is_permutation(entries(keys, indexes), entries(old keys, old indexes))
 
   order(edit keys, edit indexes, Ranks { from, to })
 }

@@ -4,7 +4,8 @@
 pub module
 
 import ./core/items { IndexItem, Item, no_indexes }
-import ./core/ranks { Ranks, has_ranks_in_place }
+import ./core/promises { entries, has_ranks_in_place }
+import ./core/ranks { Ranks }
 import ./core/quicksort
 import ./core/scans { is_falling, is_rising }
 
@@ -24,6 +25,7 @@ pub fn sort_ranks<K: Item>(edit keys: [K], from: Size, to: Size) {
   claim terminates
   claim never allocates
   tested claim from == to or has_ranks_in_place(keys, from, to)
+  tested claim is_permutation(keys, old keys)
 
   var indexes = no_indexes()
   order(edit keys, edit indexes, Ranks { from, to })
@@ -58,6 +60,7 @@ pub fn sort_ranks_indexed<K: Item, I: IndexItem>(
   claim terminates
   claim never allocates
   tested claim from == to or has_ranks_in_place(keys, from, to)
+  tested claim is_permutation(entries(keys, indexes), entries(old keys, old indexes))
 
   order(edit keys, edit indexes, Ranks { from, to })
 }

@@ -1,0 +1,18 @@
+// The terms of the claims about a sort's result. None of them uses the code that sorts.
+
+import ./items { Item }
+
+// Whether `from..to` is in order, and every other key is on its correct side of those.
+pub spec fn has_ranks_in_place<K: Item>(keys: [K], from: Int, to: Int) -> Bool {
+  (every at in 0..from { may_precede(keys[at], keys[from]) })
+    and (every at in from + 1..to { may_precede(keys[at - 1], keys[at]) })
+    and (every at in to..keys.size { may_precede(keys[to - 1], keys[at]) })
+}
+
+// Anything may come before a NaN, and a NaN before nothing else.
+spec fn may_precede<K: Item>(a: K, b: K) -> Bool { a <= b or b != b }
+
+// Each key together with its index.
+pub spec fn entries<K: Item, I: Item>(keys: [K], indexes: [I]) -> [(K, I?)] {
+  range_list(0, keys.size).map(at => (keys[at], indexes.get(at)))
+}
