@@ -1,32 +1,66 @@
-// A generic function's claims are proved only for the types that it's called with. These calls
-// cover 32-bit and 64-bit keys, for integers and floats, with and without indexes.
+// A generic function's claims are proved only for the types that it's called with. So these make
+// each call with every type of key, both alone and with every type of index.
 
-import ./core/items { Item }
+import ./core/items { IndexItem, Item }
 import ./one_core
 
-pub fn sorts_end_without_allocating(
-  edit ints: [Int],
-  edit words: [u32],
-  edit doubles: [F64],
-  edit singles: [F32],
-  edit indexes: [u32],
+// A list of each type that a key or an index can have.
+pub data Columns {
+  u8s: List<u8>,
+  i8s: List<i8>,
+  u16s: List<u16>,
+  i16s: List<i16>,
+  u32s: List<u32>,
+  i32s: List<i32>,
+  u64s: List<u64>,
+  ints: List<Int>,
+  i128s: List<i128>,
+  f32s: List<F32>,
+  f64s: List<F64>,
+}
+
+pub fn one_core_sorts_end_without_allocating(
+  edit keys: Columns,
+  edit indexes: Columns,
   from: Size,
   to: Size,
 ) {
   claim terminates
   claim never allocates
 
-  sort_each_way(edit ints, edit indexes, from, to)
-  sort_each_way(edit words, edit indexes, from, to)
-  sort_each_way(edit doubles, edit indexes, from, to)
-  sort_each_way(edit singles, edit indexes, from, to)
+  sort_on_one_core(edit keys.u8s, edit indexes, from, to)
+  sort_on_one_core(edit keys.i8s, edit indexes, from, to)
+  sort_on_one_core(edit keys.u16s, edit indexes, from, to)
+  sort_on_one_core(edit keys.i16s, edit indexes, from, to)
+  sort_on_one_core(edit keys.u32s, edit indexes, from, to)
+  sort_on_one_core(edit keys.i32s, edit indexes, from, to)
+  sort_on_one_core(edit keys.u64s, edit indexes, from, to)
+  sort_on_one_core(edit keys.ints, edit indexes, from, to)
+  sort_on_one_core(edit keys.i128s, edit indexes, from, to)
+  sort_on_one_core(edit keys.f32s, edit indexes, from, to)
+  sort_on_one_core(edit keys.f64s, edit indexes, from, to)
 }
 
-fn sort_each_way<K: Item>(edit keys: [K], edit indexes: [u32], from: Size, to: Size) {
+fn sort_on_one_core<K: Item>(edit keys: [K], edit indexes: Columns, from: Size, to: Size) {
   one_core.sort(edit keys)
   one_core.sort_smallest(edit keys, to)
-  one_core.sort_ranks(edit keys, from, to)
+  if from <= to <= keys.size { one_core.sort_ranks(edit keys, from, to) }
+  sort_indexed_on_one_core(edit keys, edit indexes.u32s, from, to)
+  sort_indexed_on_one_core(edit keys, edit indexes.i32s, from, to)
+  sort_indexed_on_one_core(edit keys, edit indexes.u64s, from, to)
+  sort_indexed_on_one_core(edit keys, edit indexes.ints, from, to)
+}
+
+fn sort_indexed_on_one_core<K: Item, I: IndexItem>(
+  edit keys: [K],
+  edit indexes: [I],
+  from: Size,
+  to: Size,
+) {
+  if indexes.size != keys.size { return }
   one_core.sort_indexed(edit keys, edit indexes)
   one_core.sort_smallest_indexed(edit keys, edit indexes, to)
-  one_core.sort_ranks_indexed(edit keys, edit indexes, from, to)
+  if from <= to <= keys.size {
+    one_core.sort_ranks_indexed(edit keys, edit indexes, from, to)
+  }
 }
