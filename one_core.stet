@@ -3,7 +3,7 @@
 
 pub module
 
-import ./core/items { IndexItem, Item, no_indexes }
+import ./core/items { IndexItem, Item, are_paired, no_indexes }
 import ./core/promises { entries, has_ranks_in_place }
 import ./core/ranks { Ranks }
 import ./core/quicksort
@@ -66,6 +66,8 @@ pub fn sort_ranks_indexed<K: Item, I: IndexItem>(
 }
 
 fn order<K: Item, I: Item>(edit keys: [K], edit indexes: [I], wanted: Ranks) {
+  require wanted.to <= keys.size, are_paired(keys, indexes)
+
   if wanted.from == wanted.to or is_rising(keys) { return }
   if is_falling(keys) {
     keys.reverse()

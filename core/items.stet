@@ -132,9 +132,9 @@ pub fn no_indexes() -> [NoIndex; 0] { [] }
 
 pub inline fn is_attached<I: Item>() -> Bool { I.bytes > 0 }
 
-// Whether each key has an index, in a sort that has any.
+// Whether each key has an index, in a sort that has any, and otherwise none has.
 pub inline fn are_paired<K, I: Item>(keys: [K], indexes: [I]) -> Bool {
-  not is_attached<I>() or indexes.size == keys.size
+  indexes.size == index_count<I>(keys.size)
 }
 
 pub inline fn swap_entries<K, I: Item>(edit keys: [K], edit indexes: [I], a: Int, b: Int) {
@@ -166,6 +166,8 @@ pub inline fn index_count<I: Item>(key_count: Int) -> Int {
 
 // The indexes that belong to `keys[start..end]`.
 pub fn beside<I: Item>(indexes: [I], start: Int, end: Int) -> edit [I] {
+  require 0 <= start <= end, index_count<I>(end) <= indexes.size
+
   indexes[index_count<I>(start)..index_count<I>(end)]
 }
 

@@ -18,10 +18,20 @@ const smallest_normal_bits: u32 = 0x0080_0000
 
 pub inline fn cell(code: u32) -> F32 { F32.from_bits(code +% smallest_normal_bits) }
 
+// Whether a list of this size holds the grid for any number of cells that fit in it.
+inline fn is_room(size: Size) -> Bool { size is 32 | 64 | 128 or is_whole_blocks(size) }
+
+// A grid of more than eight blocks has an even number of them.
+inline fn is_whole_blocks(size: Int) -> Bool {
+  block_size <= size <= max_size
+    and size % block_size == 0
+    and (size <= 8 * block_size or size % (2 * block_size) == 0)
+}
+
 // Sorts the first `size` cells, and puts their codes in `sorted`. Both lists are overwritten up to
-// the size of a grid, so they need room for the next power of two, and for at least 32.
+// the size of a grid.
 pub fn sort(edit cells: [F32], size: Size, edit sorted: [u32]) {
-  require size <= max_size
+  require size <= cells.size, is_room(cells.size), sorted.size == cells.size
 
   height = height_for(size)
   edit grid = cells[..height * lanes]
@@ -36,7 +46,7 @@ pub fn sort(edit cells: [F32], size: Size, edit sorted: [u32]) {
 
 // Like `sort`, and much faster, for cells that are in order both before and from `middle`.
 pub fn merge(edit cells: [F32], middle: Size, size: Size, edit sorted: [u32]) {
-  require middle <= size <= max_size
+  require middle <= size <= cells.size, is_room(cells.size), sorted.size == cells.size
 
   height = height_for(size)
   if height < block_rows { return sort(edit cells, size, edit sorted) }
@@ -68,6 +78,8 @@ simd fn reverse(edit cells: [F32]) {
 
 // Sorts each bitonic row, and lists the codes.
 simd fn finish_rows(grid: [F32], edit sorted: [u32]) {
+  require grid.size <= sorted.size
+
   for group in 0..grid.size / (8 * lanes) {
     var rows = load<8>(grid, row => (8 * group + row) * lanes)
     for pair in 0..4 { sort_bitonic_lanes(edit rows, 2 * pair, 2 * pair + 1, lanes) }
@@ -76,6 +88,8 @@ simd fn finish_rows(grid: [F32], edit sorted: [u32]) {
 }
 
 fn height_for(size: Size) -> Size {
+  require size <= max_size
+
   if size > 8 * block_size { return size.round_up(2 * block_size) / lanes }
   if size > 8 * lanes { return size.round_up(block_size) / lanes }
   if size > 4 * lanes { 8 } else if size > 2 * lanes { 4 } else { 2 }
@@ -83,6 +97,13 @@ fn height_for(size: Size) -> Size {
 
 // Sorts a grid of one or more blocks, which have `height` rows each.
 fn sort_grid<height>(edit grid: [F32], edit sorted: [u32]) {
+  require grid.size <= sorted.size
+  require if height == block_rows {
+    is_whole_blocks(grid.size)
+  } else {
+    grid.size == height * lanes
+  }
+
   sort_blocks<height>(edit grid)
   if height == block_rows { join_blocks(edit grid) }
   merge_runs<height, 2>(edit grid)
@@ -102,6 +123,7 @@ simd fn sort_blocks<height>(edit grid: [F32]) {
 
 // Sorts columns that are already in order within each block.
 fn join_blocks(edit grid: [F32]) {
+  require is_whole_blocks(grid.size)
   decreases grid.size
 
   blocks = grid.size / block_size
@@ -117,12 +139,16 @@ fn join_blocks(edit grid: [F32]) {
 
 // Merges pairs of sorted runs into runs of `width` columns. A run reads down each column in turn.
 fn merge_runs<height, width>(edit grid: [F32]) {
+  require grid.size <= block_size or is_whole_blocks(grid.size)
+
   separate_columns<width, min(4, height / 2)>(edit grid)
   sort_tall_columns<height>(edit grid)
 }
 
 // Sorts bitonic columns that run through every block.
 fn sort_tall_columns<height>(edit grid: [F32]) {
+  require grid.size <= block_size or is_whole_blocks(grid.size)
+
   if grid.size > block_size { separate_blocks(edit grid, is_joining: false) }
   finish_blocks<height>(edit grid)
 }
@@ -147,6 +173,8 @@ simd fn separate_columns<width, pairs>(edit grid: [F32]) {
 // Takes bitonic columns, and leaves each block with its own codes, in bitonic order. To join two
 // sorted halves, it reads the first half upward, which makes them bitonic.
 simd fn separate_blocks(edit grid: [F32], is_joining: Bool) {
+  require grid.size > block_size, is_whole_blocks(grid.size)
+
   match grid.size / block_size {
     2 => separate<2>(edit grid, is_joining)
     3 => separate<3>(edit grid, is_joining)
@@ -158,8 +186,7 @@ simd fn separate_blocks(edit grid: [F32], is_joining: Bool) {
     10 => separate<10>(edit grid, is_joining)
     12 => separate<12>(edit grid, is_joining)
     14 => separate<14>(edit grid, is_joining)
-    16 => separate<16>(edit grid, is_joining)
-    else => panic("a grid of more than eight blocks has an even number")
+    else => separate<16>(edit grid, is_joining)
   }
 }
 
@@ -197,6 +224,8 @@ simd fn finish_blocks<height>(edit grid: [F32]) {
 
 // Lists the codes of a grid, reading down each column in turn.
 simd fn transpose<height>(grid: [F32], edit sorted: [u32]) {
+  require grid.size <= sorted.size
+
   blocks = grid.size / (height * lanes)
   for block in 0..blocks {
     var rows = load<height>(grid, row => (block * height + row) * lanes)

@@ -29,6 +29,7 @@ const prefetch_distance = 512
 // returns how many there are.
 pub simd fn partition<K: Item, I: Item>(edit keys: [K], edit indexes: [I], limit: K) -> Size {
   require are_paired(keys, indexes)
+  claim result <= keys.size
 
   if K.bytes > 8 {
     return partition_singly(edit keys, edit indexes, 0, 0, limit)
@@ -42,6 +43,8 @@ pub simd fn partition<K: Item, I: Item>(edit keys: [K], edit indexes: [I], limit
   held.push(keys, indexes, unread_end, size - unread_end)
 
   for later_batches in reverse 0..batches {
+    invariant gap == held.size + later_batches * batch_size
+
     // The free room adds up to at least two batches, so the end that isn't read has room for one.
     // This is arithmetic because a branch would be unpredictable.
     from_left = Int(unread_start - left < batch_size)
@@ -57,7 +60,10 @@ pub simd fn partition<K: Item, I: Item>(edit keys: [K], edit indexes: [I], limit
   }
 
   // The gap is a whole number of rows, so a row's two stores are either apart or the same.
-  for at in 0..held.size by block_size {
+  for number in 0..held.size / block_size {
+    invariant 0 <= left <= size - held.size + number * block_size
+
+    at = number * block_size
     block = load_rows<K, I, block_rows>(held.keys, held.indexes, at)
     left += squeeze_into_gap(edit keys, edit indexes, left, held.size - at, block, limit)
   }
@@ -75,6 +81,7 @@ pub simd fn partition_pair<K: Item, I: Item>(
   limit: K,
 ) -> (Size, Size) {
   require are_paired(low_keys, low_indexes), are_paired(high_keys, high_indexes)
+  claim result.0 <= low_keys.size and result.1 <= high_keys.size
 
   // The two are treated as the ends of one list, until either has no batch left to read.
   var left = 0, right: Int = high_keys.size
@@ -83,10 +90,15 @@ pub simd fn partition_pair<K: Item, I: Item>(
     held.push(low_keys, low_indexes, 0, batch_size)
     held.push(high_keys, high_indexes, unread_end, batch_size)
     while unread_start + batch_size <= low_keys.size and unread_end >= batch_size {
+      invariant 0 <= left <= unread_start <= low_keys.size
+      invariant 0 <= unread_end <= right <= high_keys.size
+      invariant (unread_start - left) + (right - unread_end) == 2 * batch_size
       decreases low_keys.size - unread_start + unread_end
 
       from_low = unread_start - left < batch_size
       for step in 0..batch_size / block_size {
+        invariant (unread_start - left) + (right - unread_end) == 2 * batch_size - step * block_size
+
         block = if from_low {
           load_block(low_keys, low_indexes, unread_start + step * block_size, 1)
         } else {

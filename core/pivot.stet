@@ -32,6 +32,7 @@ pub fn Pivot.is_alone(self) -> Bool { @least == @greatest }
 // A NaN in the sample counts as infinity.
 pub fn choose<K: Item>(keys: [K], wanted: Ranks) -> Pivot<K> {
   require min_size <= keys.size, wanted.to <= keys.size
+  claim result.left_size <= keys.size
 
   if keys.size < 1 << 16 {
     choose_among<K, min_size>(keys, wanted)
@@ -43,6 +44,9 @@ pub fn choose<K: Item>(keys: [K], wanted: Ranks) -> Pivot<K> {
 }
 
 fn choose_among<K: Item, count>(keys: [K], wanted: Ranks) -> Pivot<K> {
+  require count <= keys.size, wanted.to <= keys.size
+  claim result.left_size <= keys.size
+
   taken = sample<K, count>(keys)
   var sorted = copy taken, indexes = no_indexes()
   var scratch = Scratch<K, NoIndex, count> {}
@@ -76,7 +80,7 @@ inline fn aim(sample_size: Size, size: Size, wanted: Ranks) -> Int {
 }
 
 // A pivot that falls short wastes a whole pass, so this adds about two standard deviations.
-fn with_margin(sample_rank: Size) -> Int { sample_rank + 2 * (sample_rank + 1).isqrt() }
+inline fn with_margin(sample_rank: Size) -> Int { sample_rank + 2 * (sample_rank + 1).isqrt() }
 
 // The keys that tie with the one at `rank` go to the side that leaves the split more even.
 fn limit_at<K: Item>(sorted: [K], rank: Int) -> K {
@@ -97,9 +101,17 @@ fn sample<K: Item, count>(keys: [K]) -> [K; count] {
   var taken: [K; count] = [0; count], phase = u64(keys.size) *% golden_step
   for at in 0..count {
     phase = phase +% golden_step
-    key = keys[at * stretch + Int(phase.mul_high(u64(stretch)))]
+    key = keys[at * stretch + place_in(stretch, phase)]
     taken[at] = if K.infinite() is some(infinity) and is_nan(key) { infinity } else { key }
   }
 
   taken
+}
+
+// Scales a fraction of 2^64 to a place in a stretch.
+fn place_in(stretch: Size, fraction: u64) -> Size {
+  require stretch > 0
+  claim result < stretch
+
+  Int(fraction.mul_high(u64(stretch)))
 }

@@ -44,9 +44,12 @@ pub fn sort_on_one_core<K: Item, I: Item>(
 
 // Describes keys that are still to be sorted. After `patience` more lopsided splits, heapsort takes
 // over.
-type Part { size: Size, wanted: Ranks, patience: Size, may_hold_nan: Bool }
+type Part { size: Size, wanted: Ranks, patience: Size, may_hold_nan: Bool } where wanted.to <= size
 
 fn whole<K: Item>(keys: [K], wanted: Ranks) -> Part {
+  require wanted.to <= keys.size
+  claim result.size == keys.size
+
   Part {
     size: keys.size,
     wanted,
@@ -57,7 +60,8 @@ fn whole<K: Item>(keys: [K], wanted: Ranks) -> Part {
 
 // One side of a split. The split was lopsided if that side kept over seven eighths of the keys.
 fn Part.side(self, start: Size, end: Size) -> Part {
-  require @patience > 0, start <= end
+  require @patience > 0, start <= end <= @size
+  claim result.size == end - start and result.wanted.size() <= @wanted.size()
 
   // So a key goes through at most about 6 log2(n) splits.
   claim result.patience < @patience
@@ -74,6 +78,8 @@ fn Part.side(self, start: Size, end: Size) -> Part {
 
 // The network sorts every key, so it's left until they're few, or most of them are wanted.
 fn Part.network_limit(self) -> Size { min(small.max_size, 256 + 2 * @wanted.size()) }
+
+fn Part.scratch_size(self) -> Size { min(@size, @network_limit()) }
 
 fn Part.suits_network(self) -> Bool { @size <= @network_limit() }
 
@@ -126,7 +132,9 @@ const spread_size = 1 << 21
 
 // Scratch space is cleared as it's made, so a small job gets less of it.
 fn sort_alone<K: Item, I: Item>(edit keys: [K], edit indexes: [I], part: Part) -> Work {
-  needed = min(part.size, part.network_limit())
+  require part.size == keys.size, are_paired(keys, indexes)
+
+  needed = part.scratch_size()
   if needed <= 128 {
     sort_with_scratch<K, I, 128>(edit keys, edit indexes, part)
   } else if needed <= 1024 {
@@ -141,6 +149,8 @@ fn sort_with_scratch<K: Item, I: Item, capacity>(
   edit indexes: [I],
   part: Part,
 ) -> Work {
+  require part.size == keys.size, are_paired(keys, indexes), part.scratch_size() <= capacity
+
   var scratch = Scratch<K, I, capacity> {}, work = Work {}
   sort_part(edit keys, edit indexes, part, edit scratch, edit work)
   work
@@ -153,7 +163,7 @@ fn sort_part<K: Item, I: Item, capacity>(
   edit scratch: Scratch<K, I, capacity>,
   edit work: Work,
 ) {
-  require part.size == keys.size, are_paired(keys, indexes)
+  require part.size == keys.size, are_paired(keys, indexes), part.scratch_size() <= capacity
   decreases (part.patience, part.size)
 
   if part.size <= 1 or part.wanted.size() == 0 { return }
@@ -187,6 +197,9 @@ fn sort_part<K: Item, I: Item, capacity>(
 
 // Returns how many keys aren't NaNs.
 fn move_nans_last<K: Item, I: Item>(edit keys: [K], edit indexes: [I]) -> Size {
+  require are_paired(keys, indexes)
+  claim result <= keys.size
+
   if K.infinite() is some(infinity) and has_nan(keys) {
     partition(edit keys, edit indexes, infinity)
   } else {
@@ -198,6 +211,7 @@ fn move_nans_last<K: Item, I: Item>(edit keys: [K], edit indexes: [I]) -> Size {
 // between the two are already where they belong.
 fn split<K: Item, I: Item>(edit keys: [K], edit indexes: [I], chosen: Pivot<K>) -> (Size, Size) {
   require are_paired(keys, indexes)
+  claim result.0 <= result.1 <= keys.size
 
   // Most likely all the keys are then equal, and reading them is cheaper than moving them twice.
   if chosen.is_alone() and is_rising(keys) { return (0, keys.size) }

@@ -4,6 +4,8 @@ import ./items { Item, prefetch, read_ahead, scan_size }
 
 // How many keys at the front are in order, each at most the next. A NaN is never in order.
 pub simd fn rising_size<K: Item>(keys: [K]) -> Size {
+  claim result <= keys.size
+
   if keys.is_empty() or is_nan(keys[0]) { return 0 }
   1 + pairs_before(keys, (key, next) => not key <= next)
 }

@@ -5,6 +5,7 @@
 // index from, and neither has to go through the network. Keys that were too close for their codes
 // to tell apart are sorted again afterward, among themselves.
 
+import ./heapsort
 import ./items { Item, are_paired, beside, is_attached }
 import ./network
 import ./scans { bounds, rising_size }
@@ -31,13 +32,13 @@ pub fn sort<K: Item, I: Item, capacity>(
   edit scratch: Scratch<K, I, capacity>,
   runs_meet: Size? = none,
 ) {
-  require keys.size <= capacity, are_paired(keys, indexes)
+  require (runs_meet else 0) <= keys.size <= capacity, are_paired(keys, indexes)
   decreases keys.size
 
   size = keys.size
   if size <= insertion_size { return sort_by_insertion(edit keys, edit indexes) }
   (least, greatest) = bounds(keys)
-  if least == greatest { return }
+  if not least < greatest { return }
 
   coding = choose_coding<K, I>(least, greatest, size)
   coding.encode(keys, edit scratch.cells)
@@ -62,14 +63,16 @@ pub fn sort<K: Item, I: Item, capacity>(
     var start = at, end = at + 1
     while start > 0 and coding.step(keys[start - 1]) == step { start -= 1 }
     while end < size and coding.step(keys[end]) == step { end += 1 }
-    if end - start == size {
-      panic("the least and the greatest key are on different steps")
-    }
 
+    // The least and the greatest key are on different steps, so this never happens. But that isn't
+    // proved, and the proofs that a sort ends mustn't rest on it.
+    if end - start == size { return heapsort.sort(edit keys, edit indexes, 0, size) }
     sort(edit keys[start..end], edit beside(edit indexes, start, end), edit scratch)
     at = end + rising_size(keys[end..])
   }
 }
+
+const code_bits = network.code_limit.bit_width()
 
 // How keys become codes. A key's step is its ordinal's distance from `base`, less `shift` low bits.
 type Coding {
@@ -81,7 +84,8 @@ type Coding {
 }
 
 fn choose_coding<K: Item, I: Item>(least: K, greatest: K, size: Size) -> Coding {
-  require 1 < size <= max_size
+  require 1 < size <= max_size, least < greatest
+  claim result.position_bits <= (size - 1).bit_width()
 
   // A float's bound may be a zero, and the other zero's ordinal is then just outside it.
   margin = u64(K.infinite() is not none)
@@ -96,7 +100,7 @@ fn choose_coding<K: Item, I: Item>(least: K, greatest: K, size: Size) -> Coding 
 
   position_bits = (size - 1).bit_width()
   steps = network.code_limit >> position_bits
-  shift = max(0, span.bit_width() - steps.bit_width())
+  shift = max(0, span.bit_width() - (code_bits - position_bits))
   Coding { base, shift: shift + Int(span >> shift >= steps), position_bits, is_upper }
 }
 
