@@ -1,7 +1,7 @@
 // Moves whole ranges of keys and indexes, on every core if they're long.
 
 import parallel
-import ./items { Item, index_count, is_attached, read_ahead, scan_size }
+import ./items { Item, are_paired, index_count, is_attached, read_ahead, scan_size }
 
 // Fewer keys than this aren't worth handing to another core.
 pub const task_size = 1 << 17
@@ -33,13 +33,15 @@ pub fn swap_ranges<K: Item, I: Item>(
   second: Size,
   count: Size,
 ) {
-  require first + count <= second
+  require first + count <= second, second + count <= keys.size, are_paired(keys, indexes)
 
   swap_within(edit keys, first, second, count)
   if is_attached<I>() { swap_within(edit indexes, first, second, count) }
 }
 
 fn swap_within<T: Item>(edit items: [T], first: Size, second: Size, count: Size) {
+  require first + count <= second, second + count <= items.size
+
   items.edit_split(second, (edit front, edit back) => {
     swap_lists(edit front[first..first + count], edit back[..count])
   })

@@ -22,10 +22,11 @@ type Counts = [Size; 2 * pairs]
 // there are. It's fastest if the pivot's estimates are good.
 pub fn partition<K: Item, I: Item>(edit keys: [K], edit indexes: [I], pivot: Pivot<K>) -> Size {
   require pivot.left_size <= keys.size, are_paired(keys, indexes)
+  claim result <= keys.size
 
   low_size = pivot.left_size / pairs
   slices = Slices { low_size, high_size: keys.size / pairs - low_size }
-  (middle, end) = (slices.start(pairs), slices.start(2 * pairs))
+  (middle, end) = (slices.start(pairs), slices.end())
   index_middle = index_count<I>(middle)
   counts = partition_pairs(
     edit keys[..middle],
@@ -36,15 +37,22 @@ pub fn partition<K: Item, I: Item>(edit keys: [K], edit indexes: [I], pivot: Piv
     pivot,
   )
 
+  // allow(slow-guard): it looks at 64 counts, once for millions of keys.
   boundary = swap_leftovers(edit keys, edit indexes, slices, counts)
   partition_singly(edit keys, edit indexes, boundary, end, pivot.limit)
 }
 
 type Slices { low_size: Size, high_size: Size }
 
-fn Slices.start(self, slice: Size) -> Size {
-  min(slice, pairs) * @low_size + max(0, slice - pairs) * @high_size
+inline fn Slices.start(self, slice: Size) -> Int {
+  if slice < pairs { slice * @low_size } else { pairs * @low_size + (slice - pairs) * @high_size }
 }
+
+inline fn Slices.size(self, slice: Size) -> Size {
+  if slice < pairs { @low_size } else { @high_size }
+}
+
+inline fn Slices.end(self) -> Int { pairs * (@low_size + @high_size) }
 
 fn partition_pairs<K: Item, I: Item>(
   edit low_keys: [K],
@@ -54,6 +62,10 @@ fn partition_pairs<K: Item, I: Item>(
   slices: Slices,
   pivot: Pivot<K>,
 ) -> Counts {
+  require low_keys.size == pairs * slices.low_size, are_paired(low_keys, low_indexes)
+  require high_keys.size >= pairs * slices.high_size, are_paired(high_keys, high_indexes)
+  claim every slice in 0..2 * pairs { result[slice] <= slices.size(slice) }
+
   Slices { low_size, high_size } = slices
   (low_index_size, high_index_size) = (index_count<I>(low_size), index_count<I>(high_size))
   var found: [(Size, Size); pairs] = [(0, 0); pairs]
@@ -79,6 +91,9 @@ fn split_pair<K: Item, I: Item>(
   edit high_indexes: [I],
   pivot: Pivot<K>,
 ) -> (Size, Size) {
+  require are_paired(low_keys, low_indexes), are_paired(high_keys, high_indexes)
+  claim result.0 <= low_keys.size and result.1 <= high_keys.size
+
   if pivot.moves_few {
     (
       sift.to_back(edit low_keys, edit low_indexes, pivot.limit),
@@ -89,34 +104,31 @@ fn split_pair<K: Item, I: Item>(
   }
 }
 
-// Joins slices that are each partitioned, and returns where the two sides meet.
+// Joins slices that are each partitioned, and returns where the two sides meet. The first slice
+// that has keys for the right trades them with the last that has keys for the left.
 fn swap_leftovers<K: Item, I: Item>(
   edit keys: [K],
   edit indexes: [I],
   slices: Slices,
-  counts: Counts,
+  take counts: Counts,
 ) -> Size {
-  boundary = counts.sum(count => Int(count))
+  require slices.end() <= keys.size, are_paired(keys, indexes)
+  require every slice in 0..2 * pairs { counts[slice] <= slices.size(slice) }
+  claim result <= slices.end()
 
-  // The keys that belong on the left are taken from `donor`, and none is before `taken`.
-  var donor = 0, taken = boundary
-  for slice in 0..2 * pairs {
-    var at = slices.start(slice) + counts[slice]
-    end = min(slices.start(slice + 1), boundary)
-    while at < end {
-      decreases (2 * pairs - donor, end - at)
+  var front = 0, back = 2 * pairs - 1
+  while front < back {
+    invariant 0 <= front <= back < 2 * pairs
+    invariant every slice in 0..2 * pairs { counts[slice] <= slices.size(slice) }
+    decreases back - front
 
-      taken = max(taken, slices.start(donor))
-      count = min(end - at, slices.start(donor) + counts[donor] - taken)
-      if count > 0 {
-        swap_ranges(edit keys, edit indexes, at, taken, count)
-        at += count
-        taken += count
-      } else {
-        donor += 1
-      }
-    }
+    count = min(slices.size(front) - counts[front], counts[back])
+    counts[back] -= count
+    first = slices.start(front) + counts[front]
+    swap_ranges(edit keys, edit indexes, first, slices.start(back) + counts[back], count)
+    counts[front] += count
+    if counts[back] == 0 { back -= 1 } else { front += 1 }
   }
 
-  boundary
+  slices.start(front) + counts[front]
 }
