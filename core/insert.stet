@@ -15,6 +15,7 @@ pub simd fn merge<K: Item, I: Item, capacity>(
   edit scratch: Scratch<K, I, capacity>,
 ) {
   require middle <= keys.size, are_paired(keys, indexes)
+  require min(middle, keys.size - middle) <= capacity
 
   if middle < keys.size - middle {
     copy_entries(keys, indexes, 0, edit scratch.keys, edit scratch.indexes, 0, middle)

@@ -26,7 +26,7 @@ fn merge_in_shares<K: Item, I: Item>(
   wanted: Ranks,
   share_size: Size,
 ) {
-  require middle <= keys.size, share_size >= 16
+  require middle <= keys.size, are_paired(keys, indexes), share_size >= 16
   decreases keys.size
 
   runs = Runs { start: 0, middle, end: keys.size }.trimmed(keys)
@@ -37,7 +37,7 @@ fn merge_in_shares<K: Item, I: Item>(
   (front, back) = trade(edit keys, edit indexes, runs, cut)
 
   // A cut inside the longer run leaves three runs on one side, until the short ones are merged.
-  var middles = [front.middle, back.middle - cut]
+  var middles: [Size; 2] = [front.middle, back.middle - cut]
   if cut > middle {
     merge_alone(edit keys, edit indexes, front)
     middles[0] = middle
@@ -60,6 +60,8 @@ fn merge_in_shares<K: Item, I: Item>(
 }
 
 fn merge_alone<K: Item, I: Item>(edit keys: [K], edit indexes: [I], runs: Runs) {
+  require runs.end <= keys.size, are_paired(keys, indexes)
+
   var scratch = FullScratch<K, I> {}
   runs.merge(edit keys, edit indexes, edit scratch)
 }
@@ -72,7 +74,8 @@ fn trade<K: Item, I: Item>(
   runs: Runs,
   cut: Size,
 ) -> (Runs, Runs) {
-  require runs.start <= cut <= runs.end
+  require runs.start <= cut <= runs.end <= keys.size, are_paired(keys, indexes)
+  claim result.0.end <= cut <= result.1.start and result.1.end == runs.end
 
   Runs { start, middle, end } = runs
 

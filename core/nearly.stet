@@ -54,6 +54,8 @@ pub fn try_sort<K: Item, I: Item>(edit keys: [K], edit indexes: [I]) -> Bool {
 }
 
 fn sort_alone<K: Item, I: Item>(edit keys: [K], edit indexes: [I]) -> Bool {
+  require are_paired(keys, indexes), keys.size < 2 * task_size
+
   var scratch = FullScratch<K, I> {}
   blocks = keys.size.ceil_div(block_size)
   for block in 0..blocks {

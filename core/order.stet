@@ -38,6 +38,8 @@ fn try_merging<K: Item, I: Item>(
   run: Size,
   wanted: Ranks,
 ) -> Bool {
+  require run <= keys.size, are_paired(keys, indexes)
+
   size = keys.size
   rest = size - run
   if rising_size(keys[run..]) < rest {
@@ -52,6 +54,8 @@ fn try_merging<K: Item, I: Item>(
 }
 
 fn seems_rising<K: Item>(keys: [K]) -> Bool {
+  require not keys.is_empty()
+
   step = keys.size / 32
   for at in 1..32 {
     if not keys[(at - 1) * step] <= keys[at * step] { return false }
@@ -62,6 +66,8 @@ fn seems_rising<K: Item>(keys: [K]) -> Bool {
 
 // Like `scans.rising_size`, on every core.
 fn rising_size<K: Item>(keys: [K]) -> Size {
+  claim result <= keys.size
+
   first = scans.rising_size(stretch(keys, 0))
   if first <= task_size { return first }
 
@@ -72,4 +78,6 @@ fn rising_size<K: Item>(keys: [K]) -> Size {
 }
 
 // One task's keys, and the first of the next task's.
-fn stretch<K: Item>(keys: [K], start: Size) -> [K] { keys[start..].first_items(task_size + 1) }
+inline fn stretch<K: Item>(keys: [K], start: Size) -> [K] {
+  keys[start..].first_items(task_size + 1)
+}

@@ -122,6 +122,8 @@ fn sort_shared<K: Item, I: Item>(edit keys: [K], edit indexes: [I], part: Part) 
 
 // Sorts all the keys in a faster way, if their sample suggests one. Returns whether that worked.
 fn try_shortcut<K: Item, I: Item>(edit keys: [K], edit indexes: [I], chosen: Pivot<K>) -> Bool {
+  require keys.size >= task_size, are_paired(keys, indexes)
+
   if chosen.is_alone() { return false }
   if not is_attached<I>() and tally.try_sort(edit keys, chosen) { return true }
   chosen.moves_few and nearly.seems_in_order(keys) and nearly.try_sort(edit keys, edit indexes)

@@ -4,7 +4,7 @@
 // key within a block of its place, and the network then merges each block with the one before.
 
 import ./insert
-import ./items { Item, beside, copy_entries, is_attached, prefetch, scan_size }
+import ./items { Item, are_paired, beside, copy_entries, is_attached, prefetch, scan_size }
 import ./small { FullScratch }
 
 const block_size = small.max_size / 2
@@ -20,7 +20,8 @@ pub fn Runs.is_uneven(self) -> Bool { @shorter_size() < @size() / 16 }
 
 // Leaves out the keys at each end that are already in place.
 pub fn Runs.trimmed<K: Item>(self, keys: [K]) -> Runs {
-  claim result.middle == @middle and result.end <= @end
+  require @end <= keys.size
+  claim @start <= result.start and result.middle == @middle and result.end <= @end
 
   if @shorter_size() == 0 or keys[@middle - 1] <= keys[@middle] {
     return Runs { start: @middle, middle: @middle, end: @middle }
@@ -42,6 +43,8 @@ pub fn Runs.merge<K: Item, I: Item>(
   edit indexes: [I],
   edit scratch: FullScratch<K, I>,
 ) {
+  require @end <= keys.size, are_paired(keys, indexes)
+
   runs = @trimmed(keys)
   if runs.size() <= small.max_size or runs.suits_insertion() {
     return runs.merge_short(edit keys, edit indexes, edit scratch)
@@ -56,7 +59,8 @@ pub fn Runs.merge<K: Item, I: Item>(
     runs.middle - start,
     edit scratch,
   )
-  for middle in start..end by block_size {
+  for block in 0..(end - start) / block_size {
+    middle = start + block * block_size
     pair = Runs { start: max(runs.start, middle - block_size), middle, end: middle + block_size }
     pair.trimmed(keys).merge_short(edit keys, edit indexes, edit scratch)
   }
@@ -71,6 +75,8 @@ fn Runs.merge_short<K: Item, I: Item>(
   edit indexes: [I],
   edit scratch: FullScratch<K, I>,
 ) {
+  require @end <= keys.size, are_paired(keys, indexes), @shorter_size() <= small.max_size
+
   edit run_keys = keys[@start..@end]
   edit run_indexes = beside(edit indexes, @start, @end)
   if @is_uneven() or @size() > small.max_size {
@@ -87,49 +93,71 @@ fn order_blocks<K: Item, I: Item>(
   middle: Size,
   edit scratch: FullScratch<K, I>,
 ) {
-  var sources = block_starts_in_order(keys, middle)
-  for block in 0..sources.size {
-    first = block * block_size
-    if sources[block] == first { continue }
+  require middle <= keys.size, middle % block_size == 0, are_paired(keys, indexes)
+
+  blocks = keys.size / block_size
+  var sources = blocks_in_order(keys, middle / block_size)
+  for first in 0..blocks {
+    invariant sources.size == blocks and sources.all(source => source < blocks)
+
+    if sources[first] == first { continue }
 
     // Setting one block aside leaves a hole, which moves around a cycle until that block fits it.
-    copy_entries(keys, indexes, first, edit scratch.keys, edit scratch.indexes, 0, block_size)
-    var hole = first
-    for _ in 0..sources.size {
-      source = replace(edit sources[hole / block_size], hole)
+    start = first * block_size
+    copy_entries(keys, indexes, start, edit scratch.keys, edit scratch.indexes, 0, block_size)
+    var hole: Size = first
+    for _ in 0..blocks {
+      invariant sources.size == blocks and sources.all(source => source < blocks)
+      invariant hole < blocks
+
+      source = sources[hole]
+      sources[hole] = hole
       if source == first { break }
-      next = sources[source / block_size]
+      next = sources[source]
       move_block(edit keys, source, hole, next)
       if is_attached<I>() { move_block(edit indexes, source, hole, next) }
       hole = source
     }
 
-    copy_entries(scratch.keys, scratch.indexes, 0, edit keys, edit indexes, hole, block_size)
+    to = hole * block_size
+    copy_entries(scratch.keys, scratch.indexes, 0, edit keys, edit indexes, to, block_size)
   }
 }
 
 // The blocks are far apart, so this prefetches the `next` one as it goes.
 simd fn move_block<T: Item>(edit entries: [T], from: Size, to: Size, next: Size) {
-  require max(from, to) + block_size <= entries.size
+  require max(max(from, to), next) < entries.size / block_size
 
   var held: [T; scan_size] = [0; scan_size]
   for step in 0..block_size / scan_size {
     at = step * scan_size
-    prefetch<T, scan_size>(entries, next + at)
-    for lane in 0..scan_size { held[lane] = entries[from + at + lane] }
-    for lane in 0..scan_size { entries[to + at + lane] = held[lane] }
+    prefetch<T, scan_size>(entries, next * block_size + at)
+    for lane in 0..scan_size { held[lane] = entries[from * block_size + at + lane] }
+    for lane in 0..scan_size { entries[to * block_size + at + lane] = held[lane] }
   }
 }
 
-fn block_starts_in_order<K: Item>(keys: [K], middle: Size) -> List<Int> {
-  var first = 0, second: Int = middle
-  List.filled_by(keys.size / block_size, _ => {
-    if first == middle or (second < keys.size and keys[second] < keys[first]) {
-      second += block_size
-      second - block_size
+// Lists the blocks' numbers in the order of their first keys. The second run begins at block
+// `middle`.
+fn blocks_in_order<K: Item>(keys: [K], middle: Size) -> List<Size> {
+  require middle <= keys.size / block_size
+  claim result.size == keys.size / block_size and result.all(block => block < result.size)
+
+  blocks = keys.size / block_size
+  var ordered = List<Size>.filled(blocks, 0), first: Size = 0
+  for at in 0..blocks {
+    invariant first <= min(at, middle) and middle + at - first <= blocks
+    invariant ordered.size == blocks and ordered.all(block => block < blocks)
+
+    second = middle + at - first
+    if first == middle
+        or (second < blocks and keys[second * block_size] < keys[first * block_size]) {
+      ordered[at] = second
     } else {
-      first += block_size
-      first - block_size
+      ordered[at] = first
+      first += 1
     }
-  })
+  }
+
+  ordered
 }
