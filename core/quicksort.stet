@@ -9,6 +9,7 @@ import ./items { Item, are_paired, beside, is_attached }
 import ./moves { task_size }
 import ./nearly
 import ./partition { partition }
+import ./parts { Part, Work, whole }
 import ./pivot { Pivot }
 import ./ranks { Ranks }
 import ./scans { has_nan, is_rising }
@@ -16,17 +17,10 @@ import ./small { Scratch }
 import ./spread
 import ./tally
 
-// Counts the keys that went through each slow step, so that tests can limit the work without a
-// clock.
-pub data Work { split: Int = 0, heapsorted: Int = 0 }
-
-fn Work.plus(self, other: Work) -> Work {
-  Work { split: @split + other.split, heapsorted: @heapsorted + other.heapsorted }
-}
-
 // Puts the wanted ranks in order, with any NaNs last.
 pub fn sort<K: Item, I: Item>(edit keys: [K], edit indexes: [I], wanted: Ranks) -> Work {
   require are_paired(keys, indexes), wanted.to <= keys.size
+  claim is_n_log_n(result, keys.size)
 
   sort_shared(edit keys, edit indexes, whole(keys, wanted))
 }
@@ -38,54 +32,20 @@ pub fn sort_on_one_core<K: Item, I: Item>(
   wanted: Ranks,
 ) -> Work {
   require are_paired(keys, indexes), wanted.to <= keys.size
+  claim is_n_log_n(result, keys.size)
 
   sort_alone(edit keys, edit indexes, whole(keys, wanted))
 }
 
-// Describes keys that are still to be sorted. After `patience` more lopsided splits, heapsort takes
-// over.
-type Part { size: Size, wanted: Ranks, patience: Size, may_hold_nan: Bool } where wanted.to <= size
-
-fn whole<K: Item>(keys: [K], wanted: Ranks) -> Part {
-  require wanted.to <= keys.size
-  claim result.size == keys.size
-
-  Part {
-    size: keys.size,
-    wanted,
-    patience: keys.size.bit_width(),
-    may_hold_nan: K.infinite() is not none,
-  }
+// Rule 5 in NOTES.md. A split takes a few passes, and heapsort n log n steps.
+spec fn is_n_log_n(work: Work, size: Size) -> Bool {
+  work.split <= 7 * size * size.bit_width() and work.heapsorted <= size
 }
-
-// One side of a split. The split was lopsided if that side kept over seven eighths of the keys.
-fn Part.side(self, start: Size, end: Size) -> Part {
-  require @patience > 0, start <= end <= @size
-  claim result.size == end - start and result.wanted.size() <= @wanted.size()
-
-  // So a key goes through at most about 6 log2(n) splits.
-  claim result.patience < @patience
-    or (result.patience == @patience and result.size <= @size - @size / 8)
-
-  is_lopsided = (end - start) * 8 > @size * 7
-  Part {
-    size: end - start,
-    wanted: @wanted.between(start, end),
-    patience: @patience - Int(is_lopsided),
-    may_hold_nan: @may_hold_nan and end == @size,
-  }
-}
-
-// The network sorts every key, so it's left until they're few, or most of them are wanted.
-fn Part.network_limit(self) -> Size { min(small.max_size, 256 + 2 * @wanted.size()) }
-
-fn Part.scratch_size(self) -> Size { min(@size, @network_limit()) }
-
-fn Part.suits_network(self) -> Bool { @size <= @network_limit() }
 
 // Sorts the two sides of each split at the same time, until they're too short to share.
 fn sort_shared<K: Item, I: Item>(edit keys: [K], edit indexes: [I], part: Part) -> Work {
   require part.size == keys.size, are_paired(keys, indexes)
+  claim result.is_within(part)
   decreases (part.patience, part.size)
 
   if part.wanted.size() == 0 { return Work {} }
@@ -105,14 +65,14 @@ fn sort_shared<K: Item, I: Item>(edit keys: [K], edit indexes: [I], part: Part) 
     (middle, middle)
   }
 
-  sides = [part.side(0, left_end), part.side(right_start, part.size)]
+  sides = part.sides(left_end, right_start)
   (left, right) = moves.on_both_sides(
     edit keys,
     edit indexes,
     left_end,
     right_start,
     (side, edit side_keys, edit side_indexes) => {
-      // allow(deep-input): the claim on `Part.side` keeps the depth logarithmic.
+      // allow(deep-input): the claims on `Part.sides` keep the depth logarithmic.
       sort_shared(edit side_keys, edit side_indexes, sides[side])
     },
   )
@@ -135,6 +95,7 @@ const spread_size = 1 << 21
 // Scratch space is cleared as it's made, so a small job gets less of it.
 fn sort_alone<K: Item, I: Item>(edit keys: [K], edit indexes: [I], part: Part) -> Work {
   require part.size == keys.size, are_paired(keys, indexes)
+  claim result.is_within(part)
 
   needed = part.scratch_size()
   if needed <= 128 {
@@ -152,10 +113,10 @@ fn sort_with_scratch<K: Item, I: Item, capacity>(
   part: Part,
 ) -> Work {
   require part.size == keys.size, are_paired(keys, indexes), part.scratch_size() <= capacity
+  claim result.is_within(part)
 
-  var scratch = Scratch<K, I, capacity> {}, work = Work {}
-  sort_part(edit keys, edit indexes, part, edit scratch, edit work)
-  work
+  var scratch = Scratch<K, I, capacity> {}
+  sort_part(edit keys, edit indexes, part, edit scratch)
 }
 
 fn sort_part<K: Item, I: Item, capacity>(
@@ -163,38 +124,35 @@ fn sort_part<K: Item, I: Item, capacity>(
   edit indexes: [I],
   part: Part,
   edit scratch: Scratch<K, I, capacity>,
-  edit work: Work,
-) {
+) -> Work {
   require part.size == keys.size, are_paired(keys, indexes), part.scratch_size() <= capacity
+  claim result.is_within(part)
   decreases (part.patience, part.size)
 
-  if part.size <= 1 or part.wanted.size() == 0 { return }
+  if part.size <= 1 or part.wanted.size() == 0 { return Work {} }
   if part.suits_network() or part.patience == 0 {
     numbers = if part.may_hold_nan { move_nans_last(edit keys, edit indexes) } else { part.size }
     if part.suits_network() {
       small.sort(edit keys[..numbers], edit beside(edit indexes, 0, numbers), edit scratch)
-    } else {
-      work.heapsorted += numbers
-      heapsort.sort(edit keys, edit indexes, 0, numbers)
+      return Work {}
     }
 
-    return
+    heapsort.sort(edit keys, edit indexes, 0, numbers)
+    return Work { heapsorted: numbers }
   }
 
-  work.split += part.size
-  (left_end, right_start) = split(edit keys, edit indexes, pivot.choose(keys, part.wanted))
-  for (start, end) in [(0, left_end), (right_start, part.size)] {
-    side = part.side(start, end)
+  (end, start) = split(edit keys, edit indexes, pivot.choose(keys, part.wanted))
+  sides = part.sides(end, start)
 
-    // allow(deep-input): the claim on `Part.side` keeps the depth logarithmic.
-    sort_part(
-      edit keys[start..end],
-      edit beside(edit indexes, start, end),
-      side,
-      edit scratch,
-      edit work,
-    )
-  }
+  // allow(deep-input): the claims on `Part.sides` keep the depth logarithmic.
+  left = sort_part(edit keys[..end], edit beside(edit indexes, 0, end), sides[0], edit scratch)
+  right = sort_part(
+    edit keys[start..],
+    edit beside(edit indexes, start, part.size),
+    sides[1],
+    edit scratch,
+  )
+  left.plus(right).plus(Work { split: part.size })
 }
 
 // Returns how many keys aren't NaNs.

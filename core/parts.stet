@@ -1,0 +1,119 @@
+// The parts that quicksort splits a list into, and how much work each of them may take.
+
+import ./depth
+import ./items { Item }
+import ./ranks { Ranks }
+import ./small
+
+// Describes keys that are still to be sorted. After `patience` more lopsided splits, heapsort takes
+// over.
+pub data Part { size: Size, wanted: Ranks, patience: Int, may_hold_nan: Bool }
+  where wanted.to <= size <= 1 << 48 and 0 <= patience <= 49
+
+pub fn whole<K: Item>(keys: [K], wanted: Ranks) -> Part {
+  require wanted.to <= keys.size
+  claim result.size == keys.size
+  claim result.split_limit() <= 7 * keys.size * keys.size.bit_width()
+
+  patience = keys.size.bit_width()
+  part = Part { size: keys.size, wanted, patience, may_hold_nan: K.infinite() is not none }
+  proof split_limit_is_n_log_n(part, patience)
+  part
+}
+
+// The two sides of a split. Any keys between them are finished.
+pub fn Part.sides(self, left_end: Size, right_start: Size) -> [Part; 2] {
+  require @patience > 0, @size > 0, left_end <= right_start <= @size
+  claim result[0].size == left_end and result[1].size == @size - right_start
+  claim result[0].follows(self) and result[1].follows(self)
+  claim @size + result[0].split_limit() + result[1].split_limit() <= @split_limit()
+
+  (left, right) = (@side(0, left_end), @side(right_start, @size))
+  proof sides_take_less(self, left, right)
+  [left, right]
+}
+
+// A split was lopsided if one side kept over seven eighths of the keys.
+fn Part.side(self, start: Size, end: Size) -> Part {
+  require @patience > 0, start <= end <= @size
+  claim result.size == end - start and result.follows(self)
+
+  // So a key goes through at most about 6 log2(n) splits.
+  claim result.patience < @patience
+    or (result.patience == @patience and result.size <= @size - @size / 8)
+
+  is_lopsided = (end - start) * 8 > @size * 7
+  Part {
+    size: end - start,
+    wanted: @wanted.between(start, end),
+    patience: @patience - Int(is_lopsided),
+    may_hold_nan: @may_hold_nan and end == @size,
+  }
+}
+
+// Whether it's an eighth smaller than its parent, or one step nearer the fallback.
+inline fn Part.follows(self, parent: Part) -> Bool {
+  @size <= parent.size
+    and @wanted.size() <= parent.wanted.size()
+    and @patience <= parent.patience
+    and (@patience < parent.patience or 8 * @size <= 7 * parent.size)
+}
+
+// The network sorts every key, so it's left until they're few, or most of them are wanted.
+fn Part.network_limit(self) -> Size { min(small.max_size, 256 + 2 * @wanted.size()) }
+
+pub fn Part.scratch_size(self) -> Size { min(@size, @network_limit()) }
+
+pub fn Part.suits_network(self) -> Bool { @size <= @network_limit() }
+
+// Counts the keys that went through each slow step, so that claims and tests can limit the work
+// without a clock.
+pub data Work { split: Int = 0, heapsorted: Int = 0 }
+
+pub inline fn Work.plus(self, other: Work) -> Work {
+  Work { split: @split + other.split, heapsorted: @heapsorted + other.heapsorted }
+}
+
+pub spec fn Work.is_within(self, part: Part) -> Bool {
+  0 <= @split <= part.split_limit() and 0 <= @heapsorted <= part.size
+}
+
+// Each key goes through at most this many more splits.
+spec fn Part.max_splits(self) -> Int { @patience + depth.levels(@size) }
+
+pub spec fn Part.split_limit(self) -> Int {
+  opaque
+
+  claim 0 <= result <= 343 * @size by { depth.is_logarithmic(@size, 49) }
+
+  @size * @max_splits()
+}
+
+proof fn split_limit_is_n_log_n(part: Part, bits: Int) {
+  require part.patience == bits, part.size < 1 << bits
+  claim part.split_limit() <= 7 * part.size * bits
+
+  depth.is_logarithmic(part.size, bits)
+}
+
+proof fn sides_take_less(part: Part, left: Part, right: Part) {
+  require part.size > 0, left.size + right.size <= part.size
+  require left.follows(part), right.follows(part)
+  claim part.size + left.split_limit() + right.split_limit() <= part.split_limit()
+
+  side_takes_less(part, left)
+  side_takes_less(part, right)
+}
+
+proof fn side_takes_less(part: Part, side: Part) {
+  require part.size > 0, side.follows(part)
+  claim part.max_splits() > 0 and side.split_limit() <= side.size * (part.max_splits() - 1)
+
+  if side.patience < part.patience {
+    depth.fewer_keys_take_no_more(side.size, part.size)
+  } else {
+    depth.fewer_keys_take_no_more(side.size, part.size * 7 / 8)
+  }
+
+  prove side.max_splits() < part.max_splits()
+}
