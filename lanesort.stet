@@ -26,6 +26,8 @@ pub fn sort_smallest<K: Item>(edit keys: [K], count: Size) {
 // would put before them, in any order, and likewise the keys after. An empty range does nothing.
 pub fn sort_ranks<K: Item>(edit keys: [K], from: Size, to: Size) {
   require from <= to <= keys.size
+  claim terminates
+  claim never panics except ["deep recursion"]
   tested claim from == to or has_ranks_in_place(keys, from, to)
   tested claim is_permutation(keys, old keys)
 
@@ -59,6 +61,8 @@ pub fn sort_ranks_indexed<K: Item, I: IndexItem>(
   to: Size,
 ) {
   require indexes.size == keys.size, from <= to <= keys.size
+  claim terminates
+  claim never panics except ["deep recursion"]
   tested claim from == to or has_ranks_in_place(keys, from, to)
   tested claim is_permutation(entries(keys, indexes), entries(old keys, old indexes))
 

@@ -23,6 +23,7 @@ pub fn sort_smallest<K: Item>(edit keys: [K], count: Size) {
 pub fn sort_ranks<K: Item>(edit keys: [K], from: Size, to: Size) {
   require from <= to <= keys.size
   claim terminates
+  claim never panics except ["deep recursion"]
   claim never allocates
   tested claim from == to or has_ranks_in_place(keys, from, to)
   tested claim is_permutation(keys, old keys)
@@ -58,6 +59,7 @@ pub fn sort_ranks_indexed<K: Item, I: IndexItem>(
 ) {
   require indexes.size == keys.size, from <= to <= keys.size
   claim terminates
+  claim never panics except ["deep recursion"]
   claim never allocates
   tested claim from == to or has_ranks_in_place(keys, from, to)
   tested claim is_permutation(entries(keys, indexes), entries(old keys, old indexes))

@@ -2,6 +2,7 @@
 // each call with every type of key, both alone and with every type of index.
 
 import ./core/items { IndexItem, Item }
+import ./lanesort
 import ./one_core
 
 // A list of each type that a key or an index can have.
@@ -19,6 +20,47 @@ pub data Columns {
   f64s: List<F64>,
 }
 
+pub fn sorts_end(edit keys: Columns, edit indexes: Columns, from: Size, to: Size) {
+  claim terminates
+  claim never panics except ["deep recursion"]
+
+  sort_each_way(edit keys.u8s, edit indexes, from, to)
+  sort_each_way(edit keys.i8s, edit indexes, from, to)
+  sort_each_way(edit keys.u16s, edit indexes, from, to)
+  sort_each_way(edit keys.i16s, edit indexes, from, to)
+  sort_each_way(edit keys.u32s, edit indexes, from, to)
+  sort_each_way(edit keys.i32s, edit indexes, from, to)
+  sort_each_way(edit keys.u64s, edit indexes, from, to)
+  sort_each_way(edit keys.ints, edit indexes, from, to)
+  sort_each_way(edit keys.i128s, edit indexes, from, to)
+  sort_each_way(edit keys.f32s, edit indexes, from, to)
+  sort_each_way(edit keys.f64s, edit indexes, from, to)
+}
+
+fn sort_each_way<K: Item>(edit keys: [K], edit indexes: Columns, from: Size, to: Size) {
+  lanesort.sort(edit keys)
+  lanesort.sort_smallest(edit keys, to)
+  if from <= to <= keys.size { lanesort.sort_ranks(edit keys, from, to) }
+  sort_indexed_each_way(edit keys, edit indexes.u32s, from, to)
+  sort_indexed_each_way(edit keys, edit indexes.i32s, from, to)
+  sort_indexed_each_way(edit keys, edit indexes.u64s, from, to)
+  sort_indexed_each_way(edit keys, edit indexes.ints, from, to)
+}
+
+fn sort_indexed_each_way<K: Item, I: IndexItem>(
+  edit keys: [K],
+  edit indexes: [I],
+  from: Size,
+  to: Size,
+) {
+  if indexes.size != keys.size { return }
+  lanesort.sort_indexed(edit keys, edit indexes)
+  lanesort.sort_smallest_indexed(edit keys, edit indexes, to)
+  if from <= to <= keys.size {
+    lanesort.sort_ranks_indexed(edit keys, edit indexes, from, to)
+  }
+}
+
 pub fn one_core_sorts_end_without_allocating(
   edit keys: Columns,
   edit indexes: Columns,
@@ -26,6 +68,7 @@ pub fn one_core_sorts_end_without_allocating(
   to: Size,
 ) {
   claim terminates
+  claim never panics except ["deep recursion"]
   claim never allocates
 
   sort_on_one_core(edit keys.u8s, edit indexes, from, to)
