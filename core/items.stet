@@ -138,6 +138,8 @@ pub inline fn are_paired<K, I: Item>(keys: [K], indexes: [I]) -> Bool {
 }
 
 pub inline fn swap_entries<K, I: Item>(edit keys: [K], edit indexes: [I], a: Int, b: Int) {
+  require 0 <= a < keys.size, 0 <= b < keys.size, are_paired(keys, indexes)
+
   keys.swap(a, b)
   if is_attached<I>() { indexes.swap(a, b) }
 }
@@ -153,6 +155,9 @@ pub inline fn copy_entries<K: Item, I: Item>(
   to: Int,
   count: Int,
 ) {
+  require 0 <= count, 0 <= from <= keys.size - count, 0 <= to <= to_keys.size - count
+  require not is_attached<I>() or (from + count <= indexes.size and to + count <= to_indexes.size)
+
   to_keys[to..to + count].copy_from(keys[from..from + count])
   if is_attached<I>() {
     to_indexes[to..to + count].copy_from(indexes[from..from + count])
@@ -175,6 +180,8 @@ const cache_line_bytes = 64
 
 // Asks the cache for `count` items from `start` on, which needn't be in the list.
 pub inline fn prefetch<T: Item, count>(items: [T], start: Int) {
+  require start <= 1 << 60
+
   for line in 0..count * T.bytes / cache_line_bytes {
     items.prefetch(start + line * cache_line_bytes / T.bytes)
   }
@@ -188,5 +195,7 @@ const page_bytes = 4096
 // Prefetches for a scan that's at `start`, and goes in `direction`, which is 1 or -1. The
 // processor's own prefetcher stops at the end of each page.
 pub inline fn read_ahead<K: Item>(keys: [K], start: Size, direction: Int) {
+  require -1 <= direction <= 1
+
   prefetch<K, scan_size>(keys, start + direction * (page_bytes / max(1, K.bytes)))
 }

@@ -31,11 +31,12 @@ pub fn seems_in_order<K: Item>(keys: [K]) -> Bool {
 }
 
 // Returns whether it sorted the keys. If it meets a NaN, it leaves them in some other order.
-pub fn try_sort<K: Item, I: Item>(edit keys: [K], edit indexes: [I]) -> Bool {
+pub fn try_sort<K: Item, I: Item>(edit keys: [K], edit indexes: [I], may_hold_nan: Bool) -> Bool {
   require are_paired(keys, indexes)
+  claim result or may_hold_nan
   decreases keys.size
 
-  if keys.size < 2 * task_size { return sort_alone(edit keys, edit indexes) }
+  if keys.size < 2 * task_size { return sort_alone(edit keys, edit indexes, may_hold_nan) }
   middle = keys.size / 2
   halves = on_both_sides(
     edit keys,
@@ -44,7 +45,7 @@ pub fn try_sort<K: Item, I: Item>(edit keys: [K], edit indexes: [I]) -> Bool {
     middle,
     (_, edit half, edit half_indexes) => {
       // allow(deep-input): it halves the keys.
-      try_sort(edit half, edit half_indexes)
+      try_sort(edit half, edit half_indexes, may_hold_nan)
     },
   )
 
@@ -53,15 +54,16 @@ pub fn try_sort<K: Item, I: Item>(edit keys: [K], edit indexes: [I]) -> Bool {
   true
 }
 
-fn sort_alone<K: Item, I: Item>(edit keys: [K], edit indexes: [I]) -> Bool {
+fn sort_alone<K: Item, I: Item>(edit keys: [K], edit indexes: [I], may_hold_nan: Bool) -> Bool {
   require are_paired(keys, indexes), keys.size < 2 * task_size
+  claim result or may_hold_nan
 
   var scratch = FullScratch<K, I> {}
   blocks = keys.size.ceil_div(block_size)
   for block in 0..blocks {
     start = block * block_size
     end = min(start + block_size, keys.size)
-    if has_nan(keys[start..end]) { return false }
+    if may_hold_nan and has_nan(keys[start..end]) { return false }
     small.sort(edit keys[start..end], edit beside(edit indexes, start, end), edit scratch)
   }
 

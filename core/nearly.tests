@@ -3,7 +3,7 @@ import ./checks { Shape, expect_own_indexes, positions, shaped }
 test "sorts any shape, near its order or not" (shape: Shape, seed: u32) {
   input = shaped(shape, Int(seed) * 997 % 20_000, seed)
   var keys = copy input, indexes = positions(input.size)
-  expect try_sort(edit keys, edit indexes) and keys == input.sorted()
+  expect try_sort(edit keys, edit indexes, may_hold_nan: false) and keys == input.sorted()
   expect_own_indexes(input, keys, indexes)
 }
 
@@ -13,7 +13,7 @@ test "sorts a long list, unless it has a NaN, and keeps every entry either way" 
   if nan_at is some(at) { input[at] = F64.nan() }
 
   var keys = copy input, indexes = positions(input.size)
-  expect try_sort(edit keys, edit indexes) == (nan_at is none)
+  expect try_sort(edit keys, edit indexes, may_hold_nan: true) == (nan_at is none)
   expect nan_at is not none or keys == input.sorted()
   expect_own_indexes(input, keys, indexes)
 }

@@ -226,7 +226,7 @@ pub inline fn partition_singly<K: Item, I: Item>(
   start: Size,
   limit: K,
 ) -> Size {
-  require boundary <= start <= keys.size
+  require boundary <= start <= keys.size, are_paired(keys, indexes)
 
   var left = boundary
   for at in start..keys.size {

@@ -5,9 +5,12 @@ import ./items { Item }
 import ./ranks { Ranks }
 import ./small
 
+// What's known of a part's NaNs.
+pub type Nans = absent | possible | found
+
 // Describes keys that are still to be sorted. After `patience` more lopsided splits, heapsort takes
 // over.
-pub data Part { size: Size, wanted: Ranks, patience: Int, may_hold_nan: Bool }
+pub data Part { size: Size, wanted: Ranks, patience: Int, nans: Nans }
   where wanted.to <= size <= 1 << 48 and 0 <= patience <= 49
 
 pub fn whole<K: Item>(keys: [K], wanted: Ranks) -> Part {
@@ -16,7 +19,8 @@ pub fn whole<K: Item>(keys: [K], wanted: Ranks) -> Part {
   claim result.split_limit() <= 7 * keys.size * keys.size.bit_width()
 
   patience = keys.size.bit_width()
-  part = Part { size: keys.size, wanted, patience, may_hold_nan: K.infinite() is not none }
+  nans: Nans = if K.infinite() is none { :absent } else { :possible }
+  part = Part { size: keys.size, wanted, patience, nans }
   proof split_limit_is_n_log_n(part, patience)
   part
 }
@@ -47,7 +51,7 @@ fn Part.side(self, start: Size, end: Size) -> Part {
     size: end - start,
     wanted: @wanted.between(start, end),
     patience: @patience - Int(is_lopsided),
-    may_hold_nan: @may_hold_nan and end == @size,
+    nans: if end == @size { @nans } else { :absent },
   }
 }
 
@@ -55,9 +59,12 @@ fn Part.side(self, start: Size, end: Size) -> Part {
 inline fn Part.follows(self, parent: Part) -> Bool {
   @size <= parent.size
     and @wanted.size() <= parent.wanted.size()
+    and (@nans is :absent or @nans == parent.nans)
     and @patience <= parent.patience
     and (@patience < parent.patience or 8 * @size <= 7 * parent.size)
 }
+
+pub fn Part.may_hold_nan(self) -> Bool { @nans is not :absent }
 
 // The network sorts every key, so it's left until they're few, or most of them are wanted.
 fn Part.network_limit(self) -> Size { min(small.max_size, 256 + 2 * @wanted.size()) }
@@ -67,26 +74,37 @@ pub fn Part.scratch_size(self) -> Size { min(@size, @network_limit()) }
 pub fn Part.suits_network(self) -> Bool { @size <= @network_limit() }
 
 // Counts the keys that went through each slow step, so that claims and tests can limit the work
-// without a clock.
-pub data Work { split: Int = 0, heapsorted: Int = 0 }
+// without a clock. The two shortcuts count their keys even if they give up.
+pub data Work { split: Int = 0, heapsorted: Int = 0, tallied: Int = 0, merge_sorted: Int = 0 }
 
 pub inline fn Work.plus(self, other: Work) -> Work {
-  Work { split: @split + other.split, heapsorted: @heapsorted + other.heapsorted }
+  Work {
+    split: @split + other.split,
+    heapsorted: @heapsorted + other.heapsorted,
+    tallied: @tallied + other.tallied,
+    merge_sorted: @merge_sorted + other.merge_sorted,
+  }
 }
 
 pub spec fn Work.is_within(self, part: Part) -> Bool {
-  0 <= @split <= part.split_limit() and 0 <= @heapsorted <= part.size
+  0 <= @split <= part.split_limit()
+    and 0 <= @heapsorted <= part.size
+    and 0 <= @tallied <= part.split_limit()
+    and 0 <= @merge_sorted <= if part.nans is :possible { 2 * part.size } else { part.size }
 }
 
 // Each key goes through at most this many more splits.
 spec fn Part.max_splits(self) -> Int { @patience + depth.levels(@size) }
 
-pub spec fn Part.split_limit(self) -> Int {
+pub spec fn Part.split_limit(self) -> Int { split_limit(@size, @patience) }
+
+spec fn split_limit(size: Int, patience: Int) -> Int {
   opaque
 
-  claim 0 <= result <= 343 * @size by { depth.is_logarithmic(@size, 49) }
+  require 0 <= size <= 1 << 48, 0 <= patience <= 49
+  claim size <= result <= 343 * size by { depth.is_logarithmic(size, 49) }
 
-  @size * @max_splits()
+  size * (patience + depth.levels(size))
 }
 
 proof fn split_limit_is_n_log_n(part: Part, bits: Int) {

@@ -9,7 +9,7 @@ import ./items { Item, are_paired, beside, is_attached }
 import ./moves { task_size }
 import ./nearly
 import ./partition { partition }
-import ./parts { Part, Work, whole }
+import ./parts { Nans, Part, Work, whole }
 import ./pivot { Pivot }
 import ./ranks { Ranks }
 import ./scans { has_nan, is_rising }
@@ -37,9 +37,12 @@ pub fn sort_on_one_core<K: Item, I: Item>(
   sort_alone(edit keys, edit indexes, whole(keys, wanted))
 }
 
-// Rule 5 in NOTES.md. A split takes a few passes, and heapsort n log n steps.
+// A split or a tally takes a few passes over its keys, and heapsort or the merge sort takes n log n
+// steps.
 spec fn is_n_log_n(work: Work, size: Size) -> Bool {
-  work.split <= 7 * size * size.bit_width() and work.heapsorted <= size
+  max(work.split, work.tallied) <= 7 * size * size.bit_width()
+    and work.heapsorted <= size
+    and work.merge_sorted <= 2 * size
 }
 
 // Sorts the two sides of each split at the same time, until they're too short to share.
@@ -54,9 +57,8 @@ fn sort_shared<K: Item, I: Item>(edit keys: [K], edit indexes: [I], part: Part) 
   }
 
   chosen = pivot.choose(keys, part.wanted)
-  if 2 * part.wanted.size() >= part.size and try_shortcut(edit keys, edit indexes, chosen) {
-    return Work {}
-  }
+  (is_done, tried) = try_shortcut(edit keys, edit indexes, part, chosen)
+  if is_done { return tried }
 
   (left_end, right_start) = if chosen.is_alone() or part.size < spread_size {
     split(edit keys, edit indexes, chosen)
@@ -65,7 +67,8 @@ fn sort_shared<K: Item, I: Item>(edit keys: [K], edit indexes: [I], part: Part) 
     (middle, middle)
   }
 
-  sides = part.sides(left_end, right_start)
+  nans = if tried.merge_sorted > 0 { Nans.found } else { part.nans }
+  sides = Part { ..part, nans }.sides(left_end, right_start)
   (left, right) = moves.on_both_sides(
     edit keys,
     edit indexes,
@@ -77,16 +80,33 @@ fn sort_shared<K: Item, I: Item>(edit keys: [K], edit indexes: [I], part: Part) 
     },
   )
 
-  left.plus(right).plus(Work { split: part.size })
+  left.plus(right).plus(Work { ..tried, split: part.size })
 }
 
-// Sorts all the keys in a faster way, if their sample suggests one. Returns whether that worked.
-fn try_shortcut<K: Item, I: Item>(edit keys: [K], edit indexes: [I], chosen: Pivot<K>) -> Bool {
+// Sorts all the keys in a faster way, if their sample suggests one. Returns whether that worked,
+// and what it took.
+fn try_shortcut<K: Item, I: Item>(
+  edit keys: [K],
+  edit indexes: [I],
+  part: Part,
+  chosen: Pivot<K>,
+) -> (Bool, Work) {
   require keys.size >= task_size, are_paired(keys, indexes)
 
-  if chosen.is_alone() { return false }
-  if not is_attached<I>() and tally.try_sort(edit keys, chosen) { return true }
-  chosen.moves_few and nearly.seems_in_order(keys) and nearly.try_sort(edit keys, edit indexes)
+  var work = Work {}
+  if chosen.is_alone() or 2 * part.wanted.size() < part.size { return (false, work) }
+  if not is_attached<I>() {
+    work.tallied = keys.size
+    if tally.try_sort(edit keys, chosen) { return (true, work) }
+  }
+
+  // The merge sort may take n log n steps before it meets a NaN, so it mustn't meet one twice.
+  if part.nans is :found or not chosen.moves_few or not nearly.seems_in_order(keys) {
+    return (false, work)
+  }
+
+  work.merge_sorted = keys.size
+  (nearly.try_sort(edit keys, edit indexes, part.may_hold_nan()), work)
 }
 
 // A shorter part is partitioned by one core.
@@ -131,7 +151,7 @@ fn sort_part<K: Item, I: Item, capacity>(
 
   if part.size <= 1 or part.wanted.size() == 0 { return Work {} }
   if part.suits_network() or part.patience == 0 {
-    numbers = if part.may_hold_nan { move_nans_last(edit keys, edit indexes) } else { part.size }
+    numbers = if part.may_hold_nan() { move_nans_last(edit keys, edit indexes) } else { part.size }
     if part.suits_network() {
       small.sort(edit keys[..numbers], edit beside(edit indexes, 0, numbers), edit scratch)
       return Work {}

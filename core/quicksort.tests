@@ -84,3 +84,20 @@ test "a few ranks take a few passes, where a full sort takes five" {
   expect passes(:scattered, 500, 500) == 0.0
   expect passes(each(Shape.all), 50_000, 50_001) < 3.0
 }
+
+test "a merge sort that a NaN stops is counted" {
+  var keys = shaped(:jittered, 2 * task_size).map(F32), indexes = positions(keys.size)
+  keys[keys.size - 7] = F32.nan()
+  work = sort(edit keys, edit indexes, Ranks { from: 0, to: keys.size })
+  expect keys[..keys.size - 1].is_sorted() and keys[keys.size - 1].is_nan()
+  expect work.merge_sorted == keys.size and work.split > 0
+}
+
+test "a tally that gives up is counted, and so is the next one" {
+  // A sample finds few values, but there are many rare ones.
+  input = List.filled_by(5 * task_size, at => if at % 40 == 0 { at << 20 } else { (at % 2) << 38 })
+  var keys = copy input, indexes = items.no_indexes()
+  work = sort(edit keys, edit indexes, Ranks { from: 0, to: input.size })
+  expect keys == input.sorted()
+  expect input.size < work.tallied <= work.split
+}

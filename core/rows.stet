@@ -1,7 +1,7 @@
 // A row is a small array that the compiler keeps in vector registers, and a lane is one of its
 // items. Each loop over lanes becomes about one instruction, once it's inlined into a `simd fn`.
 
-import ./items { Item, is_attached }
+import ./items { Item, index_count, is_attached }
 
 // A package can't ask which processor it's on, so one width has to suit both AVX2 and AVX-512.
 pub const lanes = 8
@@ -13,7 +13,7 @@ pub inline fn load_rows<K: Item, I: Item, count>(
   indexes: [I],
   at: Int,
 ) -> [Row<K, I>; count] {
-  require 0 <= at <= keys.size - count * lanes
+  require 0 <= at <= keys.size - count * lanes, index_count<I>(keys.size) <= indexes.size
 
   var rows = [Row<K, I> { keys: [0; lanes], indexes: [0; lanes] }; count]
   for row in 0..count {
@@ -27,7 +27,7 @@ pub inline fn load_rows<K: Item, I: Item, count>(
 }
 
 pub inline fn Row.store(self, edit keys: [K], edit indexes: [I], at: Int) {
-  require 0 <= at <= keys.size - lanes
+  require 0 <= at <= keys.size - lanes, index_count<I>(keys.size) <= indexes.size
 
   for lane in 0..lanes { keys[at + lane] = @keys[lane] }
   if is_attached<I>() {
