@@ -60,13 +60,7 @@ fn sort_shared<K: Item, I: Item>(edit keys: [K], edit indexes: [I], part: Part) 
   (is_done, tried) = try_shortcut(edit keys, edit indexes, part, chosen)
   if is_done { return tried }
 
-  (left_end, right_start) = if chosen.is_alone() or part.size < spread_size {
-    split(edit keys, edit indexes, chosen)
-  } else {
-    middle = spread.partition(edit keys, edit indexes, chosen)
-    (middle, middle)
-  }
-
+  (left_end, right_start) = split_shared(edit keys, edit indexes, chosen)
   nans = if tried.merge_sorted > 0 { Nans.found } else { part.nans }
   sides = Part { ..part, nans }.sides(left_end, right_start)
   (left, right) = moves.on_both_sides(
@@ -111,6 +105,20 @@ fn try_shortcut<K: Item, I: Item>(
 
 // A shorter part is partitioned by one core.
 const spread_size = 1 << 21
+
+// Like `split`, on every core if the list is long.
+pub fn split_shared<K: Item, I: Item>(
+  edit keys: [K],
+  edit indexes: [I],
+  chosen: Pivot<K>,
+) -> (Size, Size) {
+  require are_paired(keys, indexes), chosen.left_size <= keys.size
+  claim result.0 <= result.1 <= keys.size
+
+  if chosen.is_alone() or keys.size < spread_size { return split(edit keys, edit indexes, chosen) }
+  middle = spread.partition(edit keys, edit indexes, chosen)
+  (middle, middle)
+}
 
 // Scratch space is cleared as it's made, so a small job gets less of it.
 fn sort_alone<K: Item, I: Item>(edit keys: [K], edit indexes: [I], part: Part) -> Work {

@@ -1,3 +1,4 @@
+import ../bench/hostile
 import ./checks { Shape, expect_own_indexes, positions, shaped }
 
 fn expect_sorted<K: Item>(input: [K]) -> Work {
@@ -26,35 +27,9 @@ test "ordinary shapes split evenly, and never need the fallback" {
   expect work.heapsorted == 0
 }
 
-// Makes an input whose first splits are all as lopsided as can be. It follows a sort whose keys are
-// still undecided, and makes each key that gets sampled the smallest of those that remain.
-fn hostile(size: Size, splits: Int, wanted: Ranks) -> List<Int> {
-  // The keys are even, so that a limit shows which of them is the pivot.
-  var keys = List.filled_by(size, at => 2 * (size + at)), origins = positions(size)
-  var start: Size = 0, next_value = 0
-  for _ in 0..splits {
-    still_wanted = wanted.between(start, size)
-    loop {
-      chosen = pivot.choose(keys[start..], still_wanted).limit.round_up(2)
-      if chosen < 2 * size { break }
-      keys[keys.find(chosen) else panic("the pivot is one of the keys")] = next_value
-      next_value += 2
-    }
-
-    (left_end, right_start) =
-      split(edit keys[start..], edit origins[start..], pivot.choose(keys[start..], still_wanted))
-    expect left_end <= pivot.min_size
-    start += right_start
-  }
-
-  var input = List.filled(size, 0)
-  for at, origin in origins { input[origin] = keys[at] }
-  input
-}
-
 test "hostile input is handed to the fallback after log n splits" {
   size = 8000
-  input = hostile(size, 40, Ranks { from: 0, to: size })
+  input = hostile.make(size, 40, Ranks { from: 0, to: size })
   work = if each(true, false) { expect_sorted(input) } else { expect_sorted(input.map(F32)) }
   expect work.split <= 13 * size
   expect size * 9 / 10 < work.heapsorted < size
@@ -62,12 +37,19 @@ test "hostile input is handed to the fallback after log n splits" {
 
 test "input that's hostile to a partial sort is handed to the fallback too" {
   wanted = Ranks { from: 4000, to: 4600 }
-  input = hostile(8000, 40, wanted)
+  input = hostile.make(8000, 40, wanted)
   var keys = copy input, indexes = positions(8000)
   work = sort(edit keys, edit indexes, wanted)
   expect work.split <= 13 * 8000 and work.heapsorted > 7200
   expect keys[..4000].sorted() + keys[4000..4600].list() + keys[4600..].sorted() == input.sorted()
   expect_own_indexes(input, keys, indexes)
+}
+
+test "hostile input reaches the fallback while it's still long enough to share among cores" {
+  set_time_limit(120s)
+  size = 2 * task_size + 4000
+  work = expect_sorted(hostile.make(size, 20, Ranks { from: 0, to: size }))
+  expect work.split <= 19 * size and work.heapsorted >= 2 * task_size
 }
 
 // How many times over the list is split to find some ranks.

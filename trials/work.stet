@@ -1,0 +1,63 @@
+// Limits the work that input built to be slow can cause, in lists that several cores partition.
+
+import random
+import ../bench/hostile
+import ../core/items { Item, no_indexes }
+import ../core/parts { Work }
+import ../core/quicksort
+import ../core/ranks { Ranks }
+import ./answers { Column }
+
+const size = 4_500_003
+const log_size = 23
+
+fn main() {
+  try_hostile(Ranks { from: 0, to: size })
+  try_hostile(Ranks { from: size / 2, to: size / 2 + 1 })
+  try_late_keys_with_a_nan()
+  try_rare_values()
+}
+
+fn try_hostile(wanted: Ranks) {
+  column = Column("hostile to {wanted.from}..{wanted.to}", hostile.make(size, 30, wanted))
+  work = sort_indexed(column, wanted)
+  column.insist(work.split <= log_size * size, "it was split more than log n times")
+  column.insist(work.heapsorted > size * 99 / 100, "it didn't reach the fallback")
+}
+
+// The merge sort gives up on the whole list. Each side that's split off can use it, but the side
+// with the NaN mustn't try it again.
+fn try_late_keys_with_a_nan() {
+  var rng = random.new(1)
+  var input = List.filled_by(size, at => F64(at + rng.below(50)))
+  input[size - 7] = F64.nan()
+  column = Column("late keys with a NaN", input)
+  work = sort_indexed(column, Ranks { from: 0, to: size })
+  column.insist(size < work.merge_sorted < 2 * size, "the merge sort took the wrong keys")
+}
+
+// At every level a sample finds few values, and a tally then meets too many.
+fn try_rare_values() {
+  var rng = random.new(1)
+  input = List.filled_by(size, _ => if rng.chance(0.03) {
+    rng.below(64 << 40)
+  } else {
+    rng.below(64) << 40
+  })
+
+  column = Column("rare values", input)
+  var keys = copy column.input, indexes = no_indexes()
+  work = quicksort.sort(edit keys, edit indexes, Ranks { from: 0, to: size })
+  Console.print("{column.name}: {work}")
+  column.check_ranks(keys, 0, size)
+  column.insist(3 * size < work.tallied <= 6 * size, "the tally wasn't tried once at each level")
+}
+
+fn sort_indexed<K: Item>(column: Column<K>, wanted: Ranks) -> Work {
+  var keys = copy column.input, indexes = List.filled_by(size, at => u32(at))
+  work = quicksort.sort(edit keys, edit indexes, wanted)
+  Console.print("{column.name}: {work}")
+  column.check_ranks(keys, wanted.from, wanted.to)
+  column.check_indexes(keys, indexes, index => index)
+  work
+}
