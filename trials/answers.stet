@@ -18,13 +18,22 @@ pub fn Column.insist(self, is_right: Bool, fault: Str) {
   if not is_right { fail WrongAnswer { name: @name, fault } }
 }
 
-// Sorting each side by itself has to finish the job, without touching `from..to`.
+// `from..to` has to be as the plain sort left it, and the other keys on their correct sides.
 pub fn Column.check_ranks(self, keys: [K], from: Size, to: Size) {
-  var finished = copy keys
-  finished[..from].sort()
-  finished[to..].sort()
-  is_right = every_place(keys.size, at => is_tie(finished[at], @sorted[at]))
+  is_right = every_place(keys.size, at => {
+    (at >= to or may_precede(keys[at], @sorted[max(at, from)]))
+      and (at < from or may_precede(@sorted[min(at, to - 1)], keys[at]))
+  })
+
   @insist(is_right, "ranks {from}..{to} differ from the plain sort's")
+}
+
+// The keys have to be the input's, in any order.
+pub fn Column.check_keys(self, keys: [K]) {
+  found = keys.sorted()
+  is_right = every_place(keys.size, at => is_tie(found[at], @sorted[at]))
+    and keys.count(is_negative_zero) == @input.count(is_negative_zero)
+  @insist(is_right, "a key was lost")
 }
 
 // Each of the input's keys has to be there once, beside the position that it came from.
@@ -32,11 +41,19 @@ pub fn Column.check_indexes<K, I: Number>(self, keys: [K], indexes: [I], origin:
   var is_seen = List.filled(keys.size, false)
   for index in indexes { is_seen[origin(index)] = true }
   @insist(not is_seen.has(false), "an index was lost")
-  is_right = every_place(keys.size, at => is_tie(keys[at], @input[origin(indexes[at])]))
+  is_right = every_place(keys.size, at => is_same(keys[at], @input[origin(indexes[at])]))
   @insist(is_right, "a key was parted from its index")
 }
 
 fn is_tie<K: Number>(a: K, b: K) -> Bool { a == b or (a != a and b != b) }
+
+fn is_same<K: Number>(a: K, b: K) -> Bool {
+  is_tie(a, b) and is_negative_zero(a) == is_negative_zero(b)
+}
+
+fn is_negative_zero<K: Number>(key: K) -> Bool { key == 0 and 1.0 / F64(key) < 0.0 }
+
+fn may_precede<K: Number>(a: K, b: K) -> Bool { a <= b or b != b }
 
 fn every_place(size: Size, holds: fn(Int) -> Bool) -> Bool {
   for at in 0..size {

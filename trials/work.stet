@@ -50,6 +50,7 @@ fn try_rare_values() {
   work = quicksort.sort(edit keys, edit indexes, Ranks { from: 0, to: size })
   Console.print("{column.name}: {work}")
   column.check_ranks(keys, 0, size)
+  column.check_keys(keys)
   column.insist(3 * size < work.tallied <= 6 * size, "the tally wasn't tried once at each level")
 }
 

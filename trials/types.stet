@@ -1,0 +1,79 @@
+// Sorts every type of key, in lists that several cores partition, and checks each answer. It prints
+// a digest of each exact result, ties included, for comparing runs on different numbers of cores.
+// Given any argument, it only does that.
+
+import lanesort
+import random { Rng }
+import ../core/items { IndexItem, Item }
+import ./answers { Column }
+
+// Several cores partition a list of 2^21 keys or more.
+const size = 2_200_003
+
+fn main() {
+  try_type<u8, u32>("u8", number => u8.wrap(number), at => u32(at), row => row)
+  try_type<i8, Int>("i8", number => i8.wrap(number), at => -at, row => -row)
+  try_type<u16, i32>("u16", number => u16.wrap(number), at => i32(-at), row => -Int(row))
+  try_type<i16, u64>("i16", number => i16.wrap(number), at => ~u64(at), row => Int(~row))
+  try_type<u32, Int>("u32", number => u32.wrap(number), at => -at, row => -row)
+  try_type<i32, i32>("i32", number => i32.wrap(number), at => i32(-at), row => -Int(row))
+  try_type<u64, u64>("u64", number => u64.wrap(number), at => ~u64(at), row => Int(~row))
+  try_type<Int, u32>("Int", number => number, at => u32(at), row => row)
+  try_type<i128, u32>("i128", number => i128(number) * (1 << 50), at => u32(at), row => row)
+  try_type<F32, u32>("F32", number => F32(to_float(number)), at => u32(at), row => row)
+  try_type<F64, Int>("F64", to_float, at => -at, row => -row)
+}
+
+// Each takes a different way through the sort. All but the first have many ties.
+type Shape = scattered | few_values | late | joined
+
+fn Shape.number(self, at: Int, edit rng: Rng) -> Int {
+  match self {
+    :scattered => Int.wrap(rng.next()) >> rng.below(3)
+    :few_values => (rng.below(1000) - 500) * 1_000_003
+    :late => (at + rng.below(50)) / 8 + 1000
+    :joined => at % (size / 2 + 1) / 3 + 1000
+  }
+}
+
+// A few of the numbers stand for NaNs, infinities and zeros.
+fn to_float(number: Int) -> F64 {
+  odd = [F64.nan(), F64.infinity(), -F64.infinity(), 0.0, -0.0]
+  if number < 0 and number % 16 == 0 { odd[(number / 16).floor_mod(5)] } else { F64(number) }
+}
+
+fn try_type<K: Item, I: IndexItem>(
+  name: Str,
+  to_key: fn(Int) -> K,
+  to_index: fn(Int) -> I,
+  origin: fn(I) -> Int,
+) {
+  is_checked = Env.args().is_empty()
+  for shape in Shape.all {
+    var rng = random.new(1)
+    input = List.filled_by(size, at => to_key(shape.number(at, edit rng)))
+    column = if is_checked { some(Column("{shape} {name}", input)) } else { none }
+    for (from, to) in [(0, size), (0, 1000), (size / 2, size / 2 + 1), (size / 3, size - 1000)] {
+      var bare = copy input, keys = copy input, indexes = List.filled_by(size, to_index)
+      lanesort.sort_ranks(edit bare, from, to)
+      lanesort.sort_ranks_indexed(edit keys, edit indexes, from, to)
+      Console.print("{shape} {name} {from}..{to}: {digest(bare)} {digest(keys)} {digest(indexes)}")
+      if column is some(expected) {
+        expected.check_ranks(bare, from, to)
+        expected.check_keys(bare)
+        expected.check_ranks(keys, from, to)
+        expected.check_indexes(keys, indexes, origin)
+      }
+    }
+  }
+}
+
+// It depends on the order of the items, and on the signs of zeros.
+fn digest<T: Item>(items: [T]) -> u64 {
+  var hash: u64 = 0
+  for item in items {
+    hash = (hash ^ (hash >> 29) ^ item.ordinal() ^ item.upper_ordinal()) *% 0xbf58_476d_1ce4_e5b9
+  }
+
+  hash
+}
