@@ -1,0 +1,76 @@
+// Measures how much memory the sorts take beyond the lists. The process's peak only ever rises, so
+// the lists are made once, and filled again in place.
+
+import lanesort
+import random { Rng }
+import unix { Process }
+import ../core/items { Item }
+
+const size = 24_000_003
+
+// A copy of even the shortest of the lists would take 48 MB.
+const limit = 16_000_000
+
+type TooMuch { name: Text, bytes: Int }
+
+TooMuch is Shown {
+  fn text(self) -> LogLine { "sorting {@name} took {@bytes} bytes beyond the lists" }
+}
+
+fn main() {
+  var ints = List.filled(size, 1), floats = List.filled(size, 1.0)
+  var shorts = List.filled(size, i16(1)), rows = List.filled(size, u32(1))
+  start = peak()
+
+  // An earlier peak would hide a copy, and so would lists that weren't in memory yet.
+  if (start - size * (8 + 8 + 2 + 4)).abs() > limit { panic("the first peak is that of the lists") }
+
+  // Each of these takes a different way through the sort.
+  measure("random", start, edit ints, edit rows, (_, edit rng) => Int.wrap(rng.next()))
+  measure("close values", start, edit ints, edit rows, (_, edit rng) => rng.below(20_000))
+  measure("few values", start, edit ints, edit rows, (_, edit rng) => rng.below(1000) << 30)
+  measure("rare values", start, edit ints, edit rows, (_, edit rng) => {
+    if rng.chance(0.03) { rng.below(64 << 40) } else { rng.below(64) << 40 }
+  })
+
+  measure("late", start, edit ints, edit rows, (at, edit rng) => at + rng.below(50))
+  measure("joined", start, edit ints, edit rows, (at, edit _rng) => at % (size / 2 + 1))
+  measure("appended", start, edit ints, edit rows, (at, edit rng) => {
+    if at < size - size / 4 { at } else { rng.below(size) }
+  })
+
+  measure("falling", start, edit ints, edit rows, (at, edit _rng) => -at)
+  measure("narrow", start, edit shorts, edit rows, (_, edit rng) => i16.wrap(rng.next()))
+  measure("floats", start, edit floats, edit rows, (_, edit rng) => {
+    if rng.chance(0.01) { F64.nan() } else { rng.normal() }
+  })
+}
+
+fn measure<K: Item>(
+  name: Str,
+  start: Int,
+  edit keys: [K],
+  edit rows: [u32],
+  key_at: fn(Int, edit Rng) -> K,
+) {
+  for (from, to) in [(0, size), (size / 2, size / 2 + 1000)] {
+    for is_indexed in [false, true] {
+      var rng = random.new(1)
+      for at in 0..size { keys[at] = key_at(at, edit rng) }
+      if is_indexed {
+        lanesort.sort_ranks_indexed(edit keys, edit rows, from, to)
+      } else {
+        lanesort.sort_ranks(edit keys, from, to)
+      }
+    }
+  }
+
+  bytes = peak() - start
+  Console.print("{name}: {bytes / 1000} KB")
+  if bytes > limit { fail TooMuch { name, bytes } }
+}
+
+fn peak() -> Int {
+  :ok(_, _, bytes) = Process.resource_usage() else panic("the system reports a peak")
+  bytes
+}
