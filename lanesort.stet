@@ -10,7 +10,7 @@ pub module
 
 import ./core/items { IndexItem, Item, no_indexes }
 import ./core/order { order }
-import ./core/promises { entries, has_ranks_in_place }
+import ./core/promises { has_ranks_in_place, keeps_entries }
 import ./core/ranks { Ranks }
 
 // Sorts all of the keys.
@@ -64,7 +64,7 @@ pub fn sort_ranks_indexed<K: Item, I: IndexItem>(
   claim terminates
   claim never panics except ["deep recursion"]
   tested claim from == to or has_ranks_in_place(keys, from, to)
-  tested claim is_permutation(entries(keys, indexes), entries(old keys, old indexes))
+  tested claim keeps_entries(keys, indexes, old keys, old indexes)
 
   order(edit keys, edit indexes, Ranks { from, to })
 }

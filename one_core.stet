@@ -4,7 +4,7 @@
 pub module
 
 import ./core/items { IndexItem, Item, are_paired, no_indexes }
-import ./core/promises { entries, has_ranks_in_place }
+import ./core/promises { has_ranks_in_place, keeps_entries }
 import ./core/ranks { Ranks }
 import ./core/quicksort
 import ./core/scans { is_falling, is_rising }
@@ -62,7 +62,7 @@ pub fn sort_ranks_indexed<K: Item, I: IndexItem>(
   claim never panics except ["deep recursion"]
   claim never allocates
   tested claim from == to or has_ranks_in_place(keys, from, to)
-  tested claim is_permutation(entries(keys, indexes), entries(old keys, old indexes))
+  tested claim keeps_entries(keys, indexes, old keys, old indexes)
 
   order(edit keys, edit indexes, Ranks { from, to })
 }

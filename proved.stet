@@ -107,3 +107,30 @@ fn sort_indexed_on_one_core<K: Item, I: IndexItem>(
     one_core.sort_ranks_indexed(edit keys, edit indexes, from, to)
   }
 }
+
+// The network and the tables sort numbers that stand for the keys, and make the keys again from
+// those.
+pub proof fn numbers_stand_for_keys<K: Item>(key: K, other: K) {
+  claim if other < key {
+    other.upper_ordinal() < key.upper_ordinal()
+      or (other.upper_ordinal() == key.upper_ordinal() and other.ordinal() < key.ordinal())
+  }
+
+  claim if K.bytes <= 8 and key == key { identical(K.from_ordinal(key.ordinal()), key) }
+  claim if K.bytes <= 8 { identical(K.from_word(key.word()), key) }
+}
+
+// Naming a type has the lemma proved for all of its values.
+pub fn numbers_stand_for_every_type() {
+  proof numbers_stand_for_keys<u8>(0, 0)
+  proof numbers_stand_for_keys<i8>(0, 0)
+  proof numbers_stand_for_keys<u16>(0, 0)
+  proof numbers_stand_for_keys<i16>(0, 0)
+  proof numbers_stand_for_keys<u32>(0, 0)
+  proof numbers_stand_for_keys<i32>(0, 0)
+  proof numbers_stand_for_keys<u64>(0, 0)
+  proof numbers_stand_for_keys<Int>(0, 0)
+  proof numbers_stand_for_keys<i128>(0, 0)
+  proof numbers_stand_for_keys<F32>(0, 0)
+  proof numbers_stand_for_keys<F64>(0, 0)
+}

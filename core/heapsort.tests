@@ -7,13 +7,13 @@ test "sorts its range, and touches nothing else" (shape: Shape, size: u8, margin
   input = shaped(shape, end + margin, seed)
 
   var keys = copy input, indexes = positions(input.size)
-  sort(edit keys, edit indexes, start, end)
+  sort(edit keys[start..end], edit indexes[start..end])
   expect keys == sorted_between(input, start, end)
   expect_own_indexes(input, keys, indexes)
 }
 
 test "sorts keys that have no indexes" (input: List<Int>) {
   var keys = copy input, indexes = no_indexes()
-  sort(edit keys, edit indexes, 0, input.size)
+  sort(edit keys, edit indexes)
   expect keys == input.sorted()
 }

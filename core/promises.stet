@@ -16,3 +16,21 @@ spec fn may_precede<K: Item>(a: K, b: K) -> Bool { a <= b or b != b }
 pub spec fn entries<K: Item, I: Item>(keys: [K], indexes: [I]) -> [(K, I?)] {
   range_list(0, keys.size).map(at => (keys[at], indexes.get(at)))
 }
+
+// Whether no key was lost, repeated or changed, and each still has its own index.
+pub spec fn keeps_entries<K: Item, I: Item>(
+  keys: [K],
+  indexes: [I],
+  old_keys: [K],
+  old_indexes: [I],
+) -> Bool {
+  is_permutation(entries(keys, indexes), entries(old_keys, old_indexes))
+}
+
+pub spec fn has_no_nan<K: Item>(keys: [K]) -> Bool {
+  every at in 0..keys.size { keys[at] == keys[at] }
+}
+
+pub spec fn is_ascending<K: Item>(keys: [K]) -> Bool {
+  every at in 1..keys.size { keys[at - 1] <= keys[at] }
+}

@@ -165,7 +165,7 @@ fn sort_part<K: Item, I: Item, capacity>(
       return Work {}
     }
 
-    heapsort.sort(edit keys, edit indexes, 0, numbers)
+    heapsort.sort(edit keys[..numbers], edit beside(edit indexes, 0, numbers))
     return Work { heapsorted: numbers }
   }
 

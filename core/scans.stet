@@ -1,10 +1,13 @@
 // Questions about a list that one pass of reads can answer.
 
 import ./items { Item, prefetch, read_ahead, scan_size }
+import ./promises { has_no_nan, is_ascending }
 
 // How many keys at the front are in order, each at most the next. A NaN is never in order.
 pub simd fn rising_size<K: Item>(keys: [K]) -> Size {
   claim result <= keys.size
+  claim is_ascending(keys[..result]) and has_no_nan(keys[..result])
+  claim result == keys.size or not keys[max(0, result - 1)] <= keys[result]
 
   if keys.is_empty() or is_nan(keys[0]) { return 0 }
   1 + pairs_before(keys, (key, next) => not key <= next)
@@ -14,6 +17,8 @@ pub fn is_rising<K: Item>(keys: [K]) -> Bool { rising_size(keys) == keys.size }
 
 // Whether each key is at least the next. A NaN fails that test on both of its sides.
 pub simd fn is_falling<K: Item>(keys: [K]) -> Bool {
+  claim result == every at in 1..keys.size { keys[at - 1] >= keys[at] }
+
   keys.is_empty() or 1 + pairs_before(keys, (key, next) => not key >= next) == keys.size
 }
 
@@ -55,12 +60,22 @@ inline fn greater<K: Item>(a: K, b: K) -> K {
 
 // Counts the pairs of neighbors before the first that `is_found`, or all of them.
 inline fn pairs_before<K: Item>(keys: [K], is_found: pure fn(K, K) -> Bool) -> Size {
+  require not keys.is_empty()
+  claim result < keys.size and every at in 0..result { not is_found(keys[at], keys[at + 1]) }
+  claim result == keys.size - 1 or is_found(keys[result], keys[result + 1])
+
   count = keys.size - 1
   var start = 0
   while start + scan_size <= count {
+    invariant every at in 0..start { not is_found(keys[at], keys[at + 1]) }
+
     read_ahead(keys, start, 1)
     var found: u64 = 0
     for lane in 0..scan_size {
+      invariant every bit in 0..64 {
+        has_bit(found, bit) == (bit < lane and is_found(keys[start + bit], keys[start + bit + 1]))
+      }
+
       found |= if is_found(keys[start + lane], keys[start + lane + 1]) { u64(1) << lane } else { 0 }
     }
 

@@ -66,7 +66,7 @@ pub fn sort<K: Item, I: Item, capacity>(
 
     // The least and the greatest key are on different steps, so this never happens. But that isn't
     // proved, and the proofs that a sort ends mustn't rest on it.
-    if end - start == size { return heapsort.sort(edit keys, edit indexes, 0, size) }
+    if end - start == size { return heapsort.sort(edit keys, edit indexes) }
     sort(edit keys[start..end], edit beside(edit indexes, start, end), edit scratch)
     at = end + rising_size(keys[end..])
   }
