@@ -36,6 +36,14 @@ test "sorts keys that are too close for their codes to tell apart" {
   expect_sorted(input.map(key => (i128(key) << 63) >> (key & 127)))
 }
 
+test "heapsort finishes the job if the rounds run out" {
+  input = shaped(:scattered, 3000).map(key => key >> (key & 63))
+  var keys = copy input, indexes = positions(input.size), scratch = FullScratch<Int, u32> {}
+  sort(edit keys, edit indexes, edit scratch, rounds: each(0, 1, 2))
+  expect keys == input.sorted()
+  expect_own_indexes(input, keys, indexes)
+}
+
 test "sorts keys whose span is just around what a code can hold" {
   span = (Int(network.code_limit) << each(0..12) >> 6) + each(-1, 0, 1)
   expect_sorted(List.filled_by(64, at => if at % 2 == 0 { span - at } else { 63 - at }))
