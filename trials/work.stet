@@ -28,12 +28,14 @@ fn try_hostile(wanted: Ranks) {
 // The merge sort gives up on the whole list. Each side that's split off can use it, but the side
 // with the NaN mustn't try it again.
 fn try_late_keys_with_a_nan() {
+  // With no keys left over by the slices, a split leaves both sides near their order.
+  even_size = size - size % 32
   var rng = random.new(1)
-  var input = List.filled_by(size, at => F64(at + rng.below(50)))
-  input[size - 7] = F64.nan()
+  var input = List.filled_by(even_size, at => F64(at + rng.below(50)))
+  input[even_size - 7] = F64.nan()
   column = Column("late keys with a NaN", input)
-  work = sort_indexed(column, Ranks { from: 0, to: size })
-  column.insist(size < work.merge_sorted < 2 * size, "the merge sort took the wrong keys")
+  work = sort_indexed(column, Ranks { from: 0, to: even_size })
+  column.insist(even_size < work.merge_sorted < 2 * even_size, "the merge sort took the wrong keys")
 }
 
 // At every level a sample finds few values, and a tally then meets too many.
@@ -55,7 +57,7 @@ fn try_rare_values() {
 }
 
 fn sort_indexed<K: Item>(column: Column<K>, wanted: Ranks) -> Work {
-  var keys = copy column.input, indexes = List.filled_by(size, at => u32(at))
+  var keys = copy column.input, indexes = List.filled_by(keys.size, at => u32(at))
   work = quicksort.sort(edit keys, edit indexes, wanted)
   Console.print("{column.name}: {work}")
   column.check_ranks(keys, wanted.from, wanted.to)
