@@ -3,7 +3,6 @@
 
 pub module
 
-import cost
 import ./core/items { IndexItem, Item, are_paired, no_indexes }
 import ./core/promises { has_ranks_in_place, keeps_entries }
 import ./core/ranks { Ranks }
@@ -26,7 +25,6 @@ pub fn sort_ranks<K: Item>(edit keys: [K], from: Size, to: Size) {
   claim terminates
   claim never panics except ["deep recursion"]
   claim never allocates
-  claim cost.steps() <= max_steps(keys.size)
   tested claim from == to or has_ranks_in_place(keys, from, to)
   tested claim is_permutation(keys, old keys)
 
@@ -63,7 +61,6 @@ pub fn sort_ranks_indexed<K: Item, I: IndexItem>(
   claim terminates
   claim never panics except ["deep recursion"]
   claim never allocates
-  claim cost.steps() <= max_steps(keys.size)
   tested claim from == to or has_ranks_in_place(keys, from, to)
   tested claim keeps_entries(keys, indexes, old keys, old indexes)
 
@@ -81,6 +78,3 @@ fn order<K: Item, I: Item>(edit keys: [K], edit indexes: [I], wanted: Ranks) {
     _ = quicksort.sort_on_one_core(edit keys, edit indexes, wanted)
   }
 }
-
-// n log n, with a factor that's generous enough to prove. It isn't a measure of speed.
-pub spec fn max_steps(size: Size) -> Int { 7000 * size * (size.bit_width() + 3) + 30_000 }

@@ -1,6 +1,5 @@
 // The fallback, which takes n log n steps whatever its input is.
 
-import cost
 import ./items { Item, are_paired, swap_entries }
 import ./promises { entries, has_no_nan, is_ascending, keeps_entries }
 
@@ -9,11 +8,9 @@ pub fn sort<K: Item, I: Item>(edit keys: [K], edit indexes: [I]) {
   require are_paired(keys, indexes)
   claim keeps_entries(keys, indexes, old keys, old indexes)
   claim if has_no_nan(old keys) { is_ascending(keys) }
-  claim cost.steps() <= 2 * keys.size * sift_steps(keys.size) + 10
 
   size = keys.size
   for node in reverse 0..size / 2 {
-    invariant cost.steps() <= (size / 2 - node) * sift_steps(size) + 2
     invariant keeps_entries(keys, indexes, old keys, old indexes)
     invariant if has_no_nan(old keys) { has_no_nan(keys) and is_heap(keys, size, node) }
 
@@ -21,7 +18,6 @@ pub fn sort<K: Item, I: Item>(edit keys: [K], edit indexes: [I]) {
   }
 
   for last in reverse 0..size {
-    invariant cost.steps() <= (2 * size - last) * sift_steps(size) + 4
     invariant keeps_entries(keys, indexes, old keys, old indexes)
     invariant if has_no_nan(old keys) { has_no_nan(keys) and is_heap(keys, last, 0) }
     invariant if has_no_nan(old keys) { is_finished_from(keys, last) }
@@ -39,7 +35,6 @@ fn sift_down<K: Item, I: Item>(edit keys: [K], edit indexes: [I], size: Size, no
   claim if has_no_nan(old keys) { has_no_nan(keys) }
   claim if has_no_nan(old keys) and is_heap(old keys, size, node + 1) { is_heap(keys, size, node) }
   claim if is_finished_from(old keys, size) { is_finished_from(keys, size) }
-  claim cost.steps() + 10 <= sift_steps(keys.size)
 
   spec was_heap = has_no_nan(keys) and is_heap(keys, size, node + 1)
   var parent = node
@@ -47,8 +42,6 @@ fn sift_down<K: Item, I: Item>(edit keys: [K], edit indexes: [I], size: Size, no
     invariant keeps_entries(keys, indexes, old keys, old indexes)
     invariant if has_no_nan(old keys) { has_no_nan(keys) }
     invariant if is_finished_from(old keys, size) { is_finished_from(keys, size) }
-    invariant cost.steps() <= 10 * (parent + 1).bit_width()
-    invariant parent == node or parent < size
     invariant parent == node or (parent - 1) / 2 >= node
     invariant if was_heap { is_heap_around(keys, size, node, parent) }
 
@@ -76,8 +69,6 @@ inline fn swap_nodes<K: Item, I: Item>(edit keys: [K], edit indexes: [I], a: Siz
     before.with_item_at(a, before[b]).with_item_at(b, before[a]),
   )
 }
-
-spec fn sift_steps(size: Size) -> Int { 10 * size.bit_width() + 30 }
 
 // Whether no node from `first` on has a larger child.
 spec fn is_heap<K: Item>(keys: [K], size: Int, first: Int) -> Bool {

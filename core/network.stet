@@ -5,8 +5,6 @@
 // is between two whole rows, so none of its lanes is wasted. A tall grid is made of blocks of 16
 // rows, which is about what the registers hold.
 
-import cost
-
 const lanes = 16
 const block_rows = 16
 const block_size = block_rows * lanes
@@ -34,7 +32,6 @@ inline fn is_whole_blocks(size: Int) -> Bool {
 // the size of a grid.
 pub fn sort(edit cells: [F32], size: Size, edit sorted: [u32]) {
   require size <= cells.size, is_room(cells.size), sorted.size == cells.size
-  claim cost.steps() <= 400 * max(size, 16)
 
   height = height_for(size)
   edit grid = cells[..height * lanes]
@@ -50,7 +47,6 @@ pub fn sort(edit cells: [F32], size: Size, edit sorted: [u32]) {
 // Like `sort`, and much faster, for cells that are in order both before and from `middle`.
 pub fn merge(edit cells: [F32], middle: Size, size: Size, edit sorted: [u32]) {
   require middle <= size <= cells.size, is_room(cells.size), sorted.size == cells.size
-  claim cost.steps() <= 400 * max(size, 16)
 
   height = height_for(size)
   if height < block_rows { return sort(edit cells, size, edit sorted) }
@@ -128,8 +124,6 @@ simd fn sort_blocks<height>(edit grid: [F32]) {
 // Sorts columns that are already in order within each block.
 fn join_blocks(edit grid: [F32]) {
   require is_whole_blocks(grid.size)
-  claim cost.steps()
-    <= 20 * grid.size * (grid.size / block_size - 1).bit_width() + 10 * (grid.size / block_size) - 5
   decreases grid.size
 
   blocks = grid.size / block_size

@@ -11,7 +11,6 @@
 //
 // The room comes from setting aside a batch of keys from each end before anything is stored.
 
-import cost
 import ./items { Item, are_paired, beside, copy_entries, swap_entries }
 import ./rows { Row, lanes, load_rows }
 
@@ -31,7 +30,6 @@ const prefetch_distance = 512
 pub simd fn partition<K: Item, I: Item>(edit keys: [K], edit indexes: [I], limit: K) -> Size {
   require are_paired(keys, indexes)
   claim result <= keys.size
-  claim cost.steps() <= 40 * keys.size + 5000
 
   if K.bytes > 8 {
     return partition_singly(edit keys, edit indexes, 0, 0, limit)

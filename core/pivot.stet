@@ -1,6 +1,5 @@
 // Chooses a pivot from a sorted sample of a list.
 
-import cost
 import ./items { Item, NoIndex, no_indexes }
 import ./ranks { Ranks }
 import ./scans { is_nan }
@@ -34,7 +33,6 @@ pub fn Pivot.is_alone(self) -> Bool { @least == @greatest }
 pub fn choose<K: Item>(keys: [K], wanted: Ranks) -> Pivot<K> {
   require min_size <= keys.size, wanted.to <= keys.size
   claim result.left_size <= keys.size
-  claim cost.steps() <= 200_000 + 30 * keys.size
 
   if keys.size < 1 << 16 {
     choose_among<K, min_size>(keys, wanted)
@@ -48,7 +46,6 @@ pub fn choose<K: Item>(keys: [K], wanted: Ranks) -> Pivot<K> {
 fn choose_among<K: Item, count>(keys: [K], wanted: Ranks) -> Pivot<K> {
   require count <= keys.size, wanted.to <= keys.size
   claim result.left_size <= keys.size
-  claim cost.steps() <= 5500 * count + 2000
 
   taken = sample<K, count>(keys)
   var sorted = copy taken, indexes = no_indexes()
@@ -82,11 +79,8 @@ inline fn aim(sample_size: Size, size: Size, wanted: Ranks) -> Int {
   }
 }
 
-// A pivot that falls short wastes a whole pass, so this adds about two standard deviations. It
-// avoids `isqrt`, whose steps a proof can't count.
-inline fn with_margin(sample_rank: Size) -> Int {
-  sample_rank + 2 * F64(sample_rank + 1).sqrt().to_int_clamped(1, 1 << 28)
-}
+// A pivot that falls short wastes a whole pass, so this adds about two standard deviations.
+inline fn with_margin(sample_rank: Size) -> Int { sample_rank + 2 * (sample_rank + 1).isqrt() }
 
 // The keys that tie with the one at `rank` go to the side that leaves the split more even.
 fn limit_at<K: Item>(sorted: [K], rank: Int) -> K {

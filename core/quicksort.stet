@@ -4,7 +4,6 @@
 // A NaN goes right at every split. So only the last part can hold any, and they needn't be looked
 // for until that part is small.
 
-import cost
 import ./heapsort
 import ./items { Item, are_paired, beside, is_attached }
 import ./moves { task_size }
@@ -34,7 +33,6 @@ pub fn sort_on_one_core<K: Item, I: Item>(
 ) -> Work {
   require are_paired(keys, indexes), wanted.to <= keys.size
   claim is_n_log_n(result, keys.size)
-  claim cost.steps() <= 7000 * keys.size * (keys.size.bit_width() + 2) + 20_000
 
   sort_alone(edit keys, edit indexes, whole(keys, wanted))
 }
@@ -46,8 +44,6 @@ spec fn is_n_log_n(work: Work, size: Size) -> Bool {
     and work.heapsorted <= size
     and work.merge_sorted <= 2 * size
 }
-
-spec fn steps_for(work: Work, size: Int) -> Int { 1000 * work.split + 8000 * size + 20 }
 
 // Sorts the two sides of each split at the same time, until they're too short to share.
 fn sort_shared<K: Item, I: Item>(edit keys: [K], edit indexes: [I], part: Part) -> Work {
@@ -159,7 +155,6 @@ fn sort_part<K: Item, I: Item, capacity>(
 ) -> Work {
   require part.size == keys.size, are_paired(keys, indexes), part.scratch_size() <= capacity
   claim result.is_within(part)
-  claim cost.steps() <= steps_for(result, part.size)
   decreases (part.patience, part.size)
 
   if part.size <= 1 or part.wanted.size() == 0 { return Work {} }

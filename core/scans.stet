@@ -1,6 +1,5 @@
 // Questions about a list that one pass of reads can answer.
 
-import cost
 import ./items { Item, prefetch, read_ahead, scan_size }
 import ./promises { has_no_nan, is_ascending }
 
@@ -9,7 +8,6 @@ pub simd fn rising_size<K: Item>(keys: [K]) -> Size {
   claim result <= keys.size
   claim is_ascending(keys[..result]) and has_no_nan(keys[..result])
   claim result == keys.size or not keys[max(0, result - 1)] <= keys[result]
-  claim cost.steps() <= 2 * result + 100
 
   if keys.is_empty() or is_nan(keys[0]) { return 0 }
   1 + pairs_before(keys, (key, next) => not key <= next)

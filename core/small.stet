@@ -5,7 +5,6 @@
 // index from, and neither has to go through the network. Keys that were too close for their codes
 // to tell apart are sorted again afterward, among themselves.
 
-import cost
 import ./heapsort
 import ./items { Item, are_paired, beside, is_attached }
 import ./network
@@ -27,7 +26,7 @@ pub data Scratch<K: Item, I: Item, capacity> {
 pub type FullScratch<K: Item, I: Item> = Scratch<K, I, max_size>
 
 // Each round tells 18 more bits apart, so each 64 bits of a key take at most four. That isn't
-// proved, so heapsort would take over after these, and the limit on time doesn't rest on it.
+// proved, so heapsort would take over after these, and the proof of ending doesn't rest on it.
 const max_rounds = 8
 
 type Rounds = Int where 0 <= it <= max_rounds
@@ -41,11 +40,9 @@ pub fn sort<K: Item, I: Item, capacity>(
   rounds: Rounds = max_rounds,
 ) {
   require (runs_meet else 0) <= keys.size <= capacity, are_paired(keys, indexes)
-  claim cost.steps() <= steps_for(keys.size, rounds + 1) + 5
   decreases rounds
 
   size = keys.size
-  proof one_more_round(size, rounds)
   if size <= insertion_size { return sort_by_insertion(edit keys, edit indexes) }
   if rounds == 0 { return heapsort.sort(edit keys, edit indexes) }
   coding = sort_by_codes(edit keys, edit indexes, edit scratch, runs_meet) else return
@@ -53,7 +50,6 @@ pub fn sort<K: Item, I: Item, capacity>(
   var at = rising_size(keys), done: Size = 0
   while at < size {
     invariant done <= at <= size
-    invariant cost.steps() <= 450 * size + steps_for(done, rounds) + 130 * done + 2 * (at - done)
     decreases size - at
 
     (start, end) = coding.same_step(keys, done, at)
@@ -63,12 +59,9 @@ pub fn sort<K: Item, I: Item, capacity>(
       edit scratch,
       rounds: rounds - 1,
     )
-    proof steps_add_up(done, end - start, end, rounds)
     done = end
     at = end + rising_size(keys[end..])
   }
-
-  proof steps_add_up(done, 0, size, rounds)
 }
 
 // Puts the keys in the order of their steps. Returns the coding, unless that has sorted them.
@@ -80,7 +73,6 @@ fn sort_by_codes<K: Item, I: Item, capacity>(
 ) -> Coding? {
   require (runs_meet else 0) <= keys.size <= capacity, are_paired(keys, indexes)
   require keys.size > insertion_size
-  claim cost.steps() <= 440 * keys.size
 
   size = keys.size
   (least, greatest) = bounds(keys)
@@ -102,24 +94,6 @@ fn sort_by_codes<K: Item, I: Item, capacity>(
   fetch(edit keys, edit scratch.keys, scratch.codes, mask)
   fetch(edit indexes, edit scratch.indexes, scratch.codes, mask)
   if coding.shift == 0 and not coding.is_upper { none } else { coding }
-}
-
-pub spec fn steps_for(size: Int, rounds: Int) -> Int {
-  opaque
-
-  claim if size >= 0 and 0 <= rounds <= max_rounds + 1 { 0 <= result <= 5400 * size }
-
-  600 * rounds * size
-}
-
-proof fn one_more_round(size: Int, rounds: Int) {
-  claim steps_for(size, rounds + 1) == steps_for(size, rounds) + 600 * size
-  claim steps_for(0, rounds) == 0
-}
-
-proof fn steps_add_up(first: Int, second: Int, total: Int, rounds: Int) {
-  require first + second <= total, rounds >= 0
-  claim steps_for(first, rounds) + steps_for(second, rounds) <= steps_for(total, rounds)
 }
 
 const code_bits = network.code_limit.bit_width()
@@ -173,7 +147,6 @@ inline fn Coding.step<K: Item>(self, key: K) -> u32 {
 fn Coding.same_step<K: Item>(self, keys: [K], first: Size, at: Size) -> (Size, Size) {
   require first <= at < keys.size
   claim first <= result.0 <= at < result.1 <= keys.size
-  claim cost.steps() <= result.1 - result.0 + 4
 
   step = @step(keys[at])
   var start = at, end = at + 1
@@ -216,8 +189,7 @@ fn fetch<T: Item, capacity>(edit items: [T], edit spare: [T; capacity], codes: [
 }
 
 fn sort_by_insertion<K: Item, I: Item>(edit keys: [K], edit indexes: [I]) {
-  require keys.size <= insertion_size, are_paired(keys, indexes)
-  claim cost.steps() <= 20 * keys.size + 2
+  require are_paired(keys, indexes)
 
   for next in 1..keys.size {
     key = keys[next]

@@ -62,8 +62,8 @@ fn write_hashed<K: Item>(edit keys: [K], table: HashTable<K>) {
 }
 
 // Writes `counts[n]` copies of `value(n)` for each n in turn, and uses up `counts`.
-// It's kept out of the functions that call `count`, because a proof of ending doesn't allow a
-// recursion's guard beside a parallel loop.
+// Its callers mustn't also call `count`, because a proof of ending doesn't allow a recursion's
+// guard beside a parallel loop.
 inline fn write_out<K: Item>(edit keys: [K], edit counts: [u32], value: pure fn(Int) -> K) {
   // So every key is written.
   proved require counts.sum() == keys.size and keys.size <= tables.max_total
