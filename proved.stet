@@ -120,17 +120,19 @@ pub proof fn numbers_stand_for_keys<K: Item>(key: K, other: K) {
   claim if K.bytes <= 8 { identical(K.from_word(key.word()), key) }
 }
 
-// Naming a type has the lemma proved for all of its values.
 pub fn numbers_stand_for_every_type() {
-  proof numbers_stand_for_keys<u8>(0, 0)
-  proof numbers_stand_for_keys<i8>(0, 0)
-  proof numbers_stand_for_keys<u16>(0, 0)
-  proof numbers_stand_for_keys<i16>(0, 0)
-  proof numbers_stand_for_keys<u32>(0, 0)
-  proof numbers_stand_for_keys<i32>(0, 0)
-  proof numbers_stand_for_keys<u64>(0, 0)
-  proof numbers_stand_for_keys<Int>(0, 0)
-  proof numbers_stand_for_keys<i128>(0, 0)
-  proof numbers_stand_for_keys<F32>(0, 0)
-  proof numbers_stand_for_keys<F64>(0, 0)
+  // Naming a type has the lemma proved for all of its values, so these mustn't be pruned.
+  proof {
+    numbers_stand_for_keys<u8>(0, 0)
+    numbers_stand_for_keys<i8>(0, 0)
+    numbers_stand_for_keys<u16>(0, 0)
+    numbers_stand_for_keys<i16>(0, 0)
+    numbers_stand_for_keys<u32>(0, 0)
+    numbers_stand_for_keys<i32>(0, 0)
+    numbers_stand_for_keys<u64>(0, 0)
+    numbers_stand_for_keys<Int>(0, 0)
+    numbers_stand_for_keys<i128>(0, 0)
+    numbers_stand_for_keys<F32>(0, 0)
+    numbers_stand_for_keys<F64>(0, 0)
+  }
 }

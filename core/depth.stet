@@ -24,6 +24,8 @@ pub proof fn is_logarithmic(size: Int, bits: Int) {
 
   if size > 0 {
     spec left = size * 7 / 8 * 7 / 8 * 7 / 8 * 7 / 8 * 7 / 8 * 7 / 8
+
+    // That's what six levels leave, which is under half.
     prove levels(size) <= 6 + levels(left) by { unfold levels(size) 6 }
     is_logarithmic(left, bits - 1)
   }

@@ -11,7 +11,6 @@ pub fn sort<K: Item, I: Item>(edit keys: [K], edit indexes: [I]) {
 
   size = keys.size
   for node in reverse 0..size / 2 {
-    invariant keeps_entries(keys, indexes, old keys, old indexes)
     invariant if has_no_nan(old keys) { has_no_nan(keys) and is_heap(keys, size, node) }
 
     sift_down(edit keys, edit indexes, size, node)
@@ -39,7 +38,6 @@ fn sift_down<K: Item, I: Item>(edit keys: [K], edit indexes: [I], size: Size, no
   spec was_heap = has_no_nan(keys) and is_heap(keys, size, node + 1)
   var parent = node
   while 2 * parent + 1 < size {
-    invariant keeps_entries(keys, indexes, old keys, old indexes)
     invariant if has_no_nan(old keys) { has_no_nan(keys) }
     invariant if is_finished_from(old keys, size) { is_finished_from(keys, size) }
     invariant parent == node or (parent - 1) / 2 >= node

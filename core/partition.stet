@@ -43,6 +43,7 @@ pub simd fn partition<K: Item, I: Item>(edit keys: [K], edit indexes: [I], limit
   held.push(keys, indexes, unread_end, size - unread_end)
 
   for later_batches in reverse 0..batches {
+    // The gap has room for exactly the keys that are held or unread.
     invariant gap == held.size + later_batches * batch_size
 
     // The free room adds up to at least two batches, so the end that isn't read has room for one.
@@ -61,8 +62,6 @@ pub simd fn partition<K: Item, I: Item>(edit keys: [K], edit indexes: [I], limit
 
   // The gap is a whole number of rows, so a row's two stores are either apart or the same.
   for number in 0..held.size / block_size {
-    invariant 0 <= left <= size - held.size + number * block_size
-
     at = number * block_size
     block = load_rows<K, I, block_rows>(held.keys, held.indexes, at)
     left += squeeze_into_gap(edit keys, edit indexes, left, held.size - at, block, limit)

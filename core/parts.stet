@@ -132,6 +132,4 @@ proof fn side_takes_less(part: Part, side: Part) {
   } else {
     depth.fewer_keys_take_no_more(side.size, part.size * 7 / 8)
   }
-
-  prove side.max_splits() < part.max_splits()
 }

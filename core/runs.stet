@@ -107,9 +107,6 @@ fn order_blocks<K: Item, I: Item>(
     copy_entries(keys, indexes, start, edit scratch.keys, edit scratch.indexes, 0, block_size)
     var hole: Size = first
     for _ in 0..blocks {
-      invariant sources.size == blocks and sources.all(source => source < blocks)
-      invariant hole < blocks
-
       source = sources[hole]
       sources[hole] = hole
       if source == first { break }
@@ -146,9 +143,6 @@ fn blocks_in_order<K: Item>(keys: [K], middle: Size) -> List<Size> {
   blocks = keys.size / block_size
   var ordered = List<Size>.filled(blocks, 0), first: Size = 0
   for at in 0..blocks {
-    invariant first <= min(at, middle) and middle + at - first <= blocks
-    invariant ordered.size == blocks and ordered.all(block => block < blocks)
-
     second = middle + at - first
     if first == middle
         or (second < blocks and keys[second * block_size] < keys[first * block_size]) {

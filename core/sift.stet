@@ -17,8 +17,6 @@ pub simd fn to_front<K: Item, I: Item>(edit keys: [K], edit indexes: [I], limit:
     var found = find(keys, start, key => key <= limit)
     while found != 0 {
       invariant boundary <= start + found.trailing_zeros()
-      invariant boundary <= keys.size
-      invariant found.bit_width() <= keys.size - start
       decreases scan_size - found.trailing_zeros()
 
       at = start + found.trailing_zeros()

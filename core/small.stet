@@ -49,7 +49,6 @@ pub fn sort<K: Item, I: Item, capacity>(
 
   var at = rising_size(keys), done: Size = 0
   while at < size {
-    invariant done <= at <= size
     decreases size - at
 
     (start, end) = coding.same_step(keys, done, at)

@@ -118,7 +118,6 @@ fn swap_leftovers<K: Item, I: Item>(
 
   var front = 0, back = 2 * pairs - 1
   while front < back {
-    invariant 0 <= front <= back < 2 * pairs
     invariant every slice in 0..2 * pairs { counts[slice] <= slices.size(slice) }
     decreases back - front
 

@@ -42,12 +42,7 @@ pub RangeTable<K> is Table<K> {
   fn add(edit self, keys: [K]) -> Bool { count_in_range(keys, @base, edit @counts) }
 
   fn absorb(edit self, other: RangeTable<K>) -> Bool {
-    for slot, count in other.counts {
-      invariant @counts.sum() == (old @counts).sum() + other.counts[..slot].sum()
-
-      @counts[slot] += count
-    }
-
+    for slot, count in other.counts { @counts[slot] += count }
     true
   }
 }
@@ -59,8 +54,6 @@ simd fn count_in_range<K: Item>(keys: [K], base: u64, edit counts: [u32]) -> Boo
 
   var slots = [u16(0); scan_size]
   for block in 0..keys.size / scan_size {
-    invariant counts.sum() == (old counts).sum() + block * scan_size
-
     start = block * scan_size
     read_ahead(keys, start, 1)
     var all_bits: u64 = 0
@@ -129,9 +122,7 @@ pub HashTable<K> is Table<K> {
   fn add(edit self, keys: [K]) -> Bool { count_hashed(keys, edit @slots, edit @values) }
 
   fn absorb(edit self, other: HashTable<K>) -> Bool {
-    for at, slot in other.slots {
-      invariant total_of(@slots) == total_of(old @slots) + total_of(other.slots[..at])
-
+    for slot in other.slots {
       if slot.count > 0
           and not probe(edit @slots, edit @values, K.from_word(slot.word), slot.count) {
         return false
