@@ -198,3 +198,8 @@ test "sorts a sorted run that any keys follow" (shape: Shape, odd_share: u8, see
   expect_sorts(appended)
   expect_sorts_ranks(appended, Int(seed) % 8000, Int(seed) % 8000 + 1000)
 }
+
+test "merges runs that have both zeros, and the floats next to them" {
+  values = [-0.9999999999999998, -5e-324, 0.0, -0.0, 5e-324, 1.0]
+  expect_sorts(checks.two_runs(List.filled_by(4200, at => values[at % 6]), 1000))
+}
