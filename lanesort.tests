@@ -203,3 +203,33 @@ test "merges runs that have both zeros, and the floats next to them" {
   values = [-0.9999999999999998, -5e-324, 0.0, -0.0, 5e-324, 1.0]
   expect_sorts(checks.two_runs(List.filled_by(4200, at => values[at % 6]), 1000))
 }
+
+// Draws keys from the values next to zero, and from three that are near landmarks. So they have
+// many ties, and neighbors on both sides of wherever the sort draws a line.
+fn huddled<K: Item>(landmarks: [K], size: Size, edit rng: random.Rng) -> List<K> {
+  zero: K = 0
+  values = List.filled_by(5, at => nudged(zero, at - 2))
+    + List.filled_by(3, _ => nudged(landmarks[rng.below(landmarks.size)], rng.below(5) - 2))
+  List.filled_by(size, _ => values[rng.below(values.size)])
+}
+
+fn nudged<K: Item>(key: K, places: Int) -> K { K.from_ordinal(key.ordinal() +% u64.wrap(places)) }
+
+fn expect_sorts_huddles<K: Item>(landmarks: [K], seed: Int) {
+  var rng = random.new(seed)
+  size = 4097 + rng.below(2000)
+  input = huddled(landmarks, size, edit rng)
+  (middle, from) = (rng.below(size), rng.below(size))
+  for laid_out in [input, checks.two_runs(input, middle), checks.sorted_between(input, 0, middle)] {
+    expect_sorts(laid_out)
+    expect_sorts_ranks(laid_out, from, size - (size - from) / 2)
+  }
+}
+
+test "tells neighboring values apart, whether the keys are scattered or in runs" (seed: u32) {
+  set_time_limit(120s)
+  landmarks = [0.0, 1.0, -1.0, -0.5, -1e30, -1e-30, F64.infinity(), -F64.infinity()]
+  expect_sorts_huddles(landmarks, seed)
+  expect_sorts_huddles(landmarks.map(F32), seed)
+  expect_sorts_huddles([0, 1 << 31, -(1 << 31), 1 << 52, Int.max_value()], seed)
+}

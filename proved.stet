@@ -1,7 +1,8 @@
 // A generic function's claims are proved only for the types that it's called with. So these make
 // each call with every type of key, both alone and with every type of index.
 
-import ./core/items { IndexItem, Item }
+import ./core/items { IndexItem, Item, NoIndex }
+import ./core/small
 import ./lanesort
 import ./one_core
 
@@ -134,5 +135,33 @@ pub fn numbers_stand_for_every_type() {
     numbers_stand_for_keys<i128>(0, 0)
     numbers_stand_for_keys<F32>(0, 0)
     numbers_stand_for_keys<F64>(0, 0)
+  }
+}
+
+pub fn steps_follow_every_type() {
+  // Likewise these. The codes depend on whether there's an index, but not on its type.
+  proof {
+    small.steps_follow_keys<u8, NoIndex>(0, 0, 0, 1, 2)
+    small.steps_follow_keys<u8, u32>(0, 0, 0, 1, 2)
+    small.steps_follow_keys<i8, NoIndex>(0, 0, 0, 1, 2)
+    small.steps_follow_keys<i8, u32>(0, 0, 0, 1, 2)
+    small.steps_follow_keys<u16, NoIndex>(0, 0, 0, 1, 2)
+    small.steps_follow_keys<u16, u32>(0, 0, 0, 1, 2)
+    small.steps_follow_keys<i16, NoIndex>(0, 0, 0, 1, 2)
+    small.steps_follow_keys<i16, u32>(0, 0, 0, 1, 2)
+    small.steps_follow_keys<u32, NoIndex>(0, 0, 0, 1, 2)
+    small.steps_follow_keys<u32, u32>(0, 0, 0, 1, 2)
+    small.steps_follow_keys<i32, NoIndex>(0, 0, 0, 1, 2)
+    small.steps_follow_keys<i32, u32>(0, 0, 0, 1, 2)
+    small.steps_follow_keys<u64, NoIndex>(0, 0, 0, 1, 2)
+    small.steps_follow_keys<u64, u32>(0, 0, 0, 1, 2)
+    small.steps_follow_keys<Int, NoIndex>(0, 0, 0, 1, 2)
+    small.steps_follow_keys<Int, u32>(0, 0, 0, 1, 2)
+    small.steps_follow_keys<i128, NoIndex>(0, 0, 0, 1, 2)
+    small.steps_follow_keys<i128, u32>(0, 0, 0, 1, 2)
+    small.steps_follow_keys<F32, NoIndex>(0, 0, 0, 1, 2)
+    small.steps_follow_keys<F32, u32>(0, 0, 0, 1, 2)
+    small.steps_follow_keys<F64, NoIndex>(0, 0, 0, 1, 2)
+    small.steps_follow_keys<F64, u32>(0, 0, 0, 1, 2)
   }
 }

@@ -127,6 +127,17 @@ fn choose_coding<K: Item, I: Item>(least: K, greatest: K, size: Size) -> Coding 
   Coding { base, shift: shift + Int(span >> shift >= steps), position_bits, is_upper }
 }
 
+// A key that's at most another never gets a later step, so keys that tie share one. Merging takes
+// runs that are in order by their keys, and relies on their codes being in order too.
+pub proof fn steps_follow_keys<K: Item, I: Item>(least: K, a: K, b: K, greatest: K, size: Size) {
+  require 1 < size <= max_size, least < greatest, least <= a <= b <= greatest
+
+  spec coding = choose_coding<K, I>(least, greatest, size)
+
+  claim coding.step(a) <= coding.step(b)
+  claim coding.step(b) < network.code_limit >> coding.position_bits
+}
+
 inline fn ordinal<K: Item>(key: K, is_upper: Bool) -> u64 {
   if K.bytes > 8 and is_upper { key.upper_ordinal() } else { key.ordinal() }
 }
