@@ -110,14 +110,13 @@ fn choose_coding<K: Item, I: Item>(least: K, greatest: K, size: Size) -> Coding 
   require 1 < size <= max_size, least < greatest
   claim result.position_bits <= (size - 1).bit_width()
 
-  // A float's bound may be a zero, and the other zero's ordinal is then just outside it.
-  margin = u64(K.infinite() is not none)
   is_upper = least.upper_ordinal() != greatest.upper_ordinal()
-  base = ordinal(least, is_upper) - margin
-  span = ordinal(greatest, is_upper) + margin - base
+  base = ordinal(least, is_upper)
+  span = ordinal(greatest, is_upper) - base
 
-  // Bare keys that are close together can be made again from their codes.
-  if not is_attached<I>() and K.bytes <= 8 and span < network.code_limit {
+  // Bare keys that are close together can be made again from their codes, except for a zero's sign.
+  may_lose_sign = K.infinite() is not none and least <= 0 <= greatest
+  if not is_attached<I>() and K.bytes <= 8 and span < network.code_limit and not may_lose_sign {
     return Coding { base, shift: 0, position_bits: 0, is_upper }
   }
 
@@ -136,10 +135,41 @@ pub proof fn steps_follow_keys<K: Item, I: Item>(least: K, a: K, b: K, greatest:
 
   claim coding.step(a) <= coding.step(b)
   claim coding.step(b) < network.code_limit >> coding.position_bits
+
+  // A code that has no position has to give back the very same key.
+  claim if coding.position_bits == 0 { identical(K.from_ordinal(coding.base + coding.step(a)), a) }
+
+  ordinals_follow_keys(least, a)
+  ordinals_follow_keys(a, b)
+  ordinals_follow_keys(b, greatest)
+  spec low = ordinal(a, coding.is_upper)
+  spec high = ordinal(b, coding.is_upper)
+  spec top = ordinal(greatest, coding.is_upper)
+  prove coding.base <= low <= high <= top
+  prove (top - coding.base) >> coding.shift < network.code_limit >> coding.position_bits
+  shifts_keep_order(low - coding.base, high - coding.base, coding.shift)
+  shifts_keep_order(high - coding.base, top - coding.base, coding.shift)
+  prove coding.step(a) == (low - coding.base) >> coding.shift
+  prove coding.step(b) == (high - coding.base) >> coding.shift
+  prove if coding.position_bits == 0 { coding.base + coding.step(a) == low }
+  prove if coding.position_bits == 0 { low == a.ordinal() }
 }
 
+proof fn ordinals_follow_keys<K: Item>(a: K, b: K) {
+  require a <= b
+  claim a.upper_ordinal() <= b.upper_ordinal()
+  claim if a.upper_ordinal() == b.upper_ordinal() { ordinal(a, false) <= ordinal(b, false) }
+}
+
+proof fn shifts_keep_order(low: u64, high: u64, shift: Int) {
+  require low <= high, 0 <= shift < 64
+  claim low >> shift <= high >> shift
+}
+
+// Keys that tie have to share a step, so this takes -0.0 for 0.0.
 inline fn ordinal<K: Item>(key: K, is_upper: Bool) -> u64 {
-  if K.bytes > 8 and is_upper { key.upper_ordinal() } else { key.ordinal() }
+  plain: K = if key == 0 { 0 } else { key }
+  if K.bytes > 8 and is_upper { plain.upper_ordinal() } else { plain.ordinal() }
 }
 
 inline fn Coding.position_mask(self) -> u32 { (u32(1) << @position_bits) - 1 }
@@ -147,7 +177,7 @@ inline fn Coding.position_mask(self) -> u32 { (u32(1) << @position_bits) - 1 }
 inline fn Coding.step<K: Item>(self, key: K) -> u32 {
   if K.bytes <= 4 {
     // This keeps narrow keys in narrow lanes.
-    (u32.wrap(key.ordinal()) -% u32.wrap(@base)) >> (@shift % 32)
+    (u32.wrap(ordinal(key, @is_upper)) -% u32.wrap(@base)) >> (@shift % 32)
   } else {
     u32.wrap((ordinal(key, @is_upper) -% @base) >> @shift)
   }
