@@ -117,6 +117,8 @@ pub proof fn numbers_stand_for_keys<K: Item>(key: K, other: K) {
       or (other.upper_ordinal() == key.upper_ordinal() and other.ordinal() < key.ordinal())
   }
 
+  // That's all that puts the NaNs last when keys are counted.
+  claim if other == other and key != key { other.ordinal() < key.ordinal() }
   claim if K.bytes <= 8 and key == key { identical(K.from_ordinal(key.ordinal()), key) }
   claim if K.bytes <= 8 { identical(K.from_word(key.word()), key) }
 }
