@@ -142,28 +142,14 @@ pub proof fn steps_follow_keys<K: Item, I: Item>(least: K, a: K, b: K, greatest:
   ordinals_follow_keys(least, a)
   ordinals_follow_keys(a, b)
   ordinals_follow_keys(b, greatest)
-  spec low = ordinal(a, coding.is_upper)
-  spec high = ordinal(b, coding.is_upper)
   spec top = ordinal(greatest, coding.is_upper)
-  prove coding.base <= low <= high <= top
   prove (top - coding.base) >> coding.shift < network.code_limit >> coding.position_bits
-  shifts_keep_order(low - coding.base, high - coding.base, coding.shift)
-  shifts_keep_order(high - coding.base, top - coding.base, coding.shift)
-  prove coding.step(a) == (low - coding.base) >> coding.shift
-  prove coding.step(b) == (high - coding.base) >> coding.shift
-  prove if coding.position_bits == 0 { coding.base + coding.step(a) == low }
-  prove if coding.position_bits == 0 { low == a.ordinal() }
 }
 
 proof fn ordinals_follow_keys<K: Item>(a: K, b: K) {
   require a <= b
   claim a.upper_ordinal() <= b.upper_ordinal()
   claim if a.upper_ordinal() == b.upper_ordinal() { ordinal(a, false) <= ordinal(b, false) }
-}
-
-proof fn shifts_keep_order(low: u64, high: u64, shift: Int) {
-  require low <= high, 0 <= shift < 64
-  claim low >> shift <= high >> shift
 }
 
 // Keys that tie have to share a step, so this takes -0.0 for 0.0.
