@@ -7,9 +7,15 @@ folder=$(mktemp -d)
 trap 'rm -rf "$folder"' EXIT
 
 stet build trials/types.stet -o "$folder/types"
-STET_CORES=4 "$folder/types" > "$folder/expected"
-test "$(wc -l < "$folder/expected")" -eq 176
+
+# The checks take one core, so the other runs go on beside them.
+others=""
 for cores in 1 2 7; do
-  STET_CORES=$cores "$folder/types" unchecked > "$folder/printed"
-  diff "$folder/expected" "$folder/printed"
+  STET_CORES=$cores "$folder/types" unchecked > "$folder/on_$cores" &
+  others="$others $!"
 done
+
+STET_CORES=4 "$folder/types" > "$folder/expected"
+for other in $others; do wait "$other"; done
+test "$(wc -l < "$folder/expected")" -eq 176
+for cores in 1 2 7; do diff "$folder/expected" "$folder/on_$cores"; done
