@@ -7,7 +7,7 @@ import ./core/items { IndexItem, Item, are_paired, no_indexes }
 import ./core/promises { has_ranks_in_place, keeps_entries }
 import ./core/ranks { Ranks }
 import ./core/quicksort
-import ./core/scans { is_falling, is_rising }
+import ./core/scans { is_run }
 
 // Sorts all of the keys.
 pub fn sort<K: Item>(edit keys: [K]) { sort_ranks(edit keys, 0, keys.size) }
@@ -70,8 +70,8 @@ pub fn sort_ranks_indexed<K: Item, I: IndexItem>(
 fn order<K: Item, I: Item>(edit keys: [K], edit indexes: [I], wanted: Ranks) {
   require wanted.to <= keys.size, are_paired(keys, indexes)
 
-  if wanted.from == wanted.to or is_rising(keys) { return }
-  if is_falling(keys) {
+  if wanted.from == wanted.to or is_run(keys, :ascending) { return }
+  if is_run(keys, :descending) {
     keys.reverse()
     indexes.reverse()
   } else {

@@ -26,6 +26,10 @@ pub trait Item: Number {
     none
   }
 
+  // Turns the order of the type's values around, and is its own inverse. A NaN stays a NaN. It
+  // flips an integer's bits, since the least integer and the unsigned ones can't be negated.
+  mirrored(self) -> Self uses nothing { Self.from_ordinal(~@ordinal()) }
+
   // Positive infinity, if the type has it. Then it has NaNs too.
   infinite() -> Self? uses nothing { none }
 
@@ -92,6 +96,7 @@ i128 is Item {
   fn from_ordinal(ordinal: u64) -> i128 { ordinal }
   fn upper_ordinal(self) -> u64 { u64.wrap(self >> 64) ^ top_bit }
   fn previous(self) -> i128? { @checked_sub(1) }
+  fn mirrored(self) -> i128 { ~self }
 }
 
 F32 is Item {
@@ -100,6 +105,7 @@ F32 is Item {
   fn from_ordinal(ordinal: u64) -> F32 { F32.from_ordered_bits(u32.wrap(ordinal)) }
   fn word(self) -> u64 { @bits() }
   fn from_word(word: u64) -> F32 { F32.from_bits(u32.wrap(word)) }
+  fn mirrored(self) -> F32 { -self }
   fn infinite() -> F32? { F32.infinity() }
 }
 
@@ -109,6 +115,7 @@ F64 is Item {
   fn from_ordinal(ordinal: u64) -> F64 { F64.from_ordered_bits(ordinal) }
   fn word(self) -> u64 { @bits() }
   fn from_word(word: u64) -> F64 { F64.from_bits(word) }
+  fn mirrored(self) -> F64 { -self }
   fn infinite() -> F64? { F64.infinity() }
 }
 

@@ -6,7 +6,7 @@ import ./merge { merge }
 import ./moves { task_size }
 import ./quicksort
 import ./ranks { Ranks }
-import ./scans { is_falling, is_nan }
+import ./scans { is_nan, is_run }
 import ./small
 
 // Puts the wanted ranks in order, with any NaNs last.
@@ -19,7 +19,7 @@ pub fn order<K: Item, I: Item>(edit keys: [K], edit indexes: [I], wanted: Ranks)
   is_cheap = keys.size <= max(small.max_size, 2 * wanted.size())
   run = if is_cheap or seems_rising(keys) { rising_size(keys) } else { 0 }
   if run == keys.size { return }
-  if is_falling(keys) {
+  if is_run(keys, :descending) {
     keys.reverse()
     indexes.reverse()
     return
@@ -72,7 +72,7 @@ fn rising_size<K: Item>(keys: [K]) -> Size {
   if first <= task_size { return first }
 
   starts = List.filled_by(keys.size.ceil_div(task_size), task => task * task_size)
-  task = parallel.find_where(starts, start => not scans.is_rising(stretch(keys, start)))
+  task = parallel.find_where(starts, start => not is_run(stretch(keys, start), :ascending))
     else return keys.size
   starts[task] + scans.rising_size(stretch(keys, starts[task]))
 }

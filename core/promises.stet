@@ -34,3 +34,7 @@ pub spec fn has_no_nan<K: Item>(keys: [K]) -> Bool {
 pub spec fn is_ascending<K: Item>(keys: [K]) -> Bool {
   every at in 1..keys.size { keys[at - 1] <= keys[at] }
 }
+
+pub spec fn is_descending<K: Item>(keys: [K]) -> Bool {
+  every at in 1..keys.size { keys[at - 1] >= keys[at] }
+}

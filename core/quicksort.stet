@@ -12,7 +12,7 @@ import ./partition { partition }
 import ./parts { Nans, Part, Work, whole }
 import ./pivot { Pivot }
 import ./ranks { Ranks }
-import ./scans { has_nan, is_rising }
+import ./scans { has_nan, is_run }
 import ./small { Scratch }
 import ./spread
 import ./tally
@@ -202,7 +202,7 @@ fn split<K: Item, I: Item>(edit keys: [K], edit indexes: [I], chosen: Pivot<K>) 
   claim result.0 <= result.1 <= keys.size
 
   // Most likely all the keys are then equal, and reading them is cheaper than moving them twice.
-  if chosen.is_alone() and is_rising(keys) { return (0, keys.size) }
+  if chosen.is_alone() and is_run(keys, :ascending) { return (0, keys.size) }
   middle = partition(edit keys, edit indexes, chosen.limit)
   if not chosen.is_alone() { return (middle, middle) }
 

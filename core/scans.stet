@@ -1,7 +1,8 @@
 // Questions about a list that one pass of reads can answer.
 
+import ./directions { Direction }
 import ./items { Item, prefetch, read_ahead, scan_size }
-import ./promises { has_no_nan, is_ascending }
+import ./promises { has_no_nan, is_ascending, is_descending }
 
 // How many keys at the front are in order, each at most the next. A NaN is never in order.
 pub simd fn rising_size<K: Item>(keys: [K]) -> Size {
@@ -13,13 +14,29 @@ pub simd fn rising_size<K: Item>(keys: [K]) -> Size {
   1 + pairs_before(keys, (key, next) => not key <= next)
 }
 
-pub fn is_rising<K: Item>(keys: [K]) -> Bool { rising_size(keys) == keys.size }
+// Likewise, with each at least the next.
+simd fn falling_size<K: Item>(keys: [K]) -> Size {
+  claim result <= keys.size
+  claim is_descending(keys[..result]) and has_no_nan(keys[..result])
+  claim result == keys.size or not keys[max(0, result - 1)] >= keys[result]
 
-// Whether each key is at least the next. A NaN fails that test on both of its sides.
-pub simd fn is_falling<K: Item>(keys: [K]) -> Bool {
-  claim result == every at in 1..keys.size { keys[at - 1] >= keys[at] }
+  if keys.is_empty() or is_nan(keys[0]) { return 0 }
+  1 + pairs_before(keys, (key, next) => not key >= next)
+}
 
-  keys.is_empty() or 1 + pairs_before(keys, (key, next) => not key >= next) == keys.size
+// How many keys at the front go in `direction`.
+pub fn run_size<K: Item>(keys: [K], direction: Direction) -> Size {
+  claim result <= keys.size
+
+  if direction is :ascending { rising_size(keys) } else { falling_size(keys) }
+}
+
+pub fn is_run<K: Item>(keys: [K], direction: Direction) -> Bool {
+  claim result
+    == (has_no_nan(keys)
+      and if direction is :ascending { is_ascending(keys) } else { is_descending(keys) })
+
+  run_size(keys, direction) == keys.size
 }
 
 pub simd fn has_nan<K: Item>(keys: [K]) -> Bool { K.infinite() is not none and keys.any(is_nan) }

@@ -1,3 +1,7 @@
+fn is_rising(keys: [F64]) -> Bool { is_run(keys, :ascending) }
+
+fn is_falling(keys: [F64]) -> Bool { is_run(keys, :descending) }
+
 test "one odd key is noticed at any position" {
   size = each(2, 64, 65, 66, 200)
   level = List.filled(size, 1.0)
@@ -10,6 +14,7 @@ test "one odd key is noticed at any position" {
 
     keys[at] = F64.nan()
     expect has_nan(keys) and rising_size(keys) == at and not is_falling(keys)
+    expect run_size(keys, :descending) == at
   }
 }
 
