@@ -15,13 +15,13 @@ pub fn make(size: Size, splits: Int, wanted: Ranks) -> List<Int> {
     for at, origin in origins { places[origin] = at }
     still_wanted = wanted.between(start, size)
     loop {
-      chosen = pivot.choose(keys[start..], still_wanted).limit.round_up(2)
+      chosen = pivot.choose(keys[start..], still_wanted, :ascending).limit.round_up(2)
       if chosen < 2 * size { break }
       keys[places[chosen / 2 - size]] = next_value
       next_value += 2
     }
 
-    chosen = pivot.choose(keys[start..], still_wanted)
+    chosen = pivot.choose(keys[start..], still_wanted, :ascending)
     (_, right_start) = quicksort.split_shared(edit keys[start..], edit origins[start..], chosen)
     start += right_start
   }

@@ -11,6 +11,7 @@
 //
 // The room comes from setting aside a batch of keys from each end before anything is stored.
 
+import ./directions { Direction }
 import ./items { Item, are_paired, beside, copy_entries, swap_entries }
 import ./rows { Row, lanes, load_rows }
 
@@ -25,14 +26,34 @@ const batch_size = 4 * block_size
 // The processor's own prefetcher falls behind when the reads alternate between two ends.
 const prefetch_distance = 512
 
-// Moves the keys that are at most `limit` in front of the others, which include any NaNs, and
-// returns how many there are.
-pub simd fn partition<K: Item, I: Item>(edit keys: [K], edit indexes: [I], limit: K) -> Size {
+// Moves the keys up to `limit` in front of the others, which include any NaNs, and returns how many
+// there are.
+pub fn partition<K: Item, I: Item>(
+  edit keys: [K],
+  edit indexes: [I],
+  limit: K,
+  direction: Direction,
+) -> Size {
+  require are_paired(keys, indexes)
+  claim result <= keys.size
+
+  // Each direction gets its own copy of the loop.
+  match direction {
+    :ascending => partition_by(edit keys, edit indexes, key => key <= limit)
+    :descending => partition_by(edit keys, edit indexes, key => key >= limit)
+  }
+}
+
+simd fn partition_by<K: Item, I: Item>(
+  edit keys: [K],
+  edit indexes: [I],
+  goes_left: pure fn(K) -> Bool,
+) -> Size {
   require are_paired(keys, indexes)
   claim result <= keys.size
 
   if K.bytes > 8 {
-    return partition_singly(edit keys, edit indexes, 0, 0, limit)
+    return partition_singly(edit keys, edit indexes, 0, 0, goes_left)
   }
 
   size = keys.size - keys.size % block_size
@@ -54,7 +75,7 @@ pub simd fn partition<K: Item, I: Item>(edit keys: [K], edit indexes: [I], limit
     unread_start += from_left * batch_size
     for _ in 0..batch_size / block_size {
       block = load_block(keys, indexes, at, direction)
-      left += squeeze_into_gap(edit keys, edit indexes, left, gap, block, limit)
+      left += squeeze_into_gap(edit keys, edit indexes, left, gap, block, goes_left)
       gap -= block_size
       at += direction * block_size
     }
@@ -64,20 +85,20 @@ pub simd fn partition<K: Item, I: Item>(edit keys: [K], edit indexes: [I], limit
   for number in 0..held.size / block_size {
     at = number * block_size
     block = load_rows<K, I, block_rows>(held.keys, held.indexes, at)
-    left += squeeze_into_gap(edit keys, edit indexes, left, held.size - at, block, limit)
+    left += squeeze_into_gap(edit keys, edit indexes, left, held.size - at, block, goes_left)
   }
 
-  partition_singly(edit keys, edit indexes, left, size, limit)
+  partition_singly(edit keys, edit indexes, left, size, goes_left)
 }
 
-// Partitions each of two lists, and returns how many keys are at most `limit` in each. On the way
-// it moves nearly as many of those as it can to the low list, and of the others to the high one.
+// Partitions each of two lists, and returns how many keys go left in each. On the way it
+// moves nearly as many of those as it can to the low list, and of the others to the high one.
 pub simd fn partition_pair<K: Item, I: Item>(
   edit low_keys: [K],
   edit low_indexes: [I],
   edit high_keys: [K],
   edit high_indexes: [I],
-  limit: K,
+  goes_left: pure fn(K) -> Bool,
 ) -> (Size, Size) {
   require are_paired(low_keys, low_indexes), are_paired(high_keys, high_indexes)
   claim result.0 <= low_keys.size and result.1 <= high_keys.size
@@ -110,7 +131,7 @@ pub simd fn partition_pair<K: Item, I: Item>(
           edit high_keys[right - block_size..right],
           edit beside(edit high_indexes, right - block_size, right),
           block,
-          limit,
+          goes_left,
         )
 
         left += went_left
@@ -126,8 +147,9 @@ pub simd fn partition_pair<K: Item, I: Item>(
 
   size = low_keys.size
   (
-    left + partition(edit low_keys[left..], edit beside(edit low_indexes, left, size), limit),
-    partition(edit high_keys[..right], edit beside(edit high_indexes, 0, right), limit),
+    left
+      + partition_by(edit low_keys[left..], edit beside(edit low_indexes, left, size), goes_left),
+    partition_by(edit high_keys[..right], edit beside(edit high_indexes, 0, right), goes_left),
   )
 }
 
@@ -172,7 +194,7 @@ inline fn squeeze_into_gap<K: Item, I: Item>(
   left: Int,
   gap: Int,
   block: Block<K, I>,
-  limit: K,
+  goes_left: pure fn(K) -> Bool,
 ) -> Int {
   require block_size <= gap <= keys.size, 0 <= left <= keys.size - gap
 
@@ -181,7 +203,7 @@ inline fn squeeze_into_gap<K: Item, I: Item>(
     // This spares each store its own bounds check.
     invariant 0 <= went_left <= row * lanes
 
-    mask = block[row].mask_up_to(limit)
+    mask = block[row].mask(goes_left)
     squeezed = block[row].squeezed(mask)
     squeezed.store(edit keys, edit indexes, left + went_left)
     squeezed.store(edit keys, edit indexes, left + gap - (row + 1) * lanes + went_left)
@@ -199,14 +221,14 @@ inline fn squeeze_apart<K: Item, I: Item>(
   edit high_keys: [K],
   edit high_indexes: [I],
   block: Block<K, I>,
-  limit: K,
+  goes_left: pure fn(K) -> Bool,
 ) -> Int {
   var went_left = 0
   for row in 0..block_rows {
     // So each store stays inside its block of room.
     invariant 0 <= went_left <= row * lanes
 
-    mask = block[row].mask_up_to(limit)
+    mask = block[row].mask(goes_left)
     squeezed = block[row].squeezed(mask)
     squeezed.store(edit low_keys, edit low_indexes, went_left)
     squeezed.store(edit high_keys, edit high_indexes, block_size - (row + 1) * lanes + went_left)
@@ -223,15 +245,15 @@ pub inline fn partition_singly<K: Item, I: Item>(
   edit indexes: [I],
   boundary: Size,
   start: Size,
-  limit: K,
+  goes_left: pure fn(K) -> Bool,
 ) -> Size {
   require boundary <= start <= keys.size, are_paired(keys, indexes)
 
   var left = boundary
   for at in start..keys.size {
-    goes_left = keys[at] <= limit
+    is_left = goes_left(keys[at])
     swap_entries(edit keys, edit indexes, left, at)
-    left += Int(goes_left)
+    left += Int(is_left)
   }
 
   left

@@ -3,13 +3,15 @@ import ./checks { Shape, expect_own_indexes, positions, shaped }
 // Partitions all of the input but a margin at each end, which has to stay as it was.
 fn expect_partition<K: Item>(input: [K], margin: Size, limit: K) {
   end = input.size - margin
-  var keys = copy input, indexes = positions(input.size)
-  middle = margin + partition(edit keys[margin..end], edit indexes[margin..end], limit)
+  for direction in Direction.all {
+    var keys = copy input, indexes = positions(input.size)
+    middle = margin + partition(edit keys[margin..end], edit indexes[margin..end], limit, direction)
 
-  expect keys[margin..middle].all(key => key <= limit)
-  expect keys[middle..end].all(key => key > limit)
-  expect keys[..margin] == input[..margin] and keys[end..] == input[end..]
-  expect_own_indexes(input, keys, indexes)
+    expect keys[margin..middle].all(key => direction.is_up_to(key, limit))
+    expect keys[middle..end].all(key => direction.is_before(limit, key))
+    expect keys[..margin] == input[..margin] and keys[end..] == input[end..]
+    expect_own_indexes(input, keys, indexes)
+  }
 }
 
 fn expect_both_widths(input: [Int], margin: Size, limit: Int) {
@@ -23,7 +25,7 @@ test "partitions a list of every size, up to five batches" {
 
 test "has room when all the keys go to one side" {
   input = shaped(:equal, each(256, 383, 1023, 1024))
-  expect_both_widths(input, 0, input[0] - each(0, 1))
+  expect_both_widths(input, 0, input[0] - each(-1, 0, 1))
 }
 
 test "partitions any shape around any of its keys" (

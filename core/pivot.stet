@@ -1,5 +1,6 @@
 // Chooses a pivot from a sorted sample of a list.
 
+import ./directions { Direction }
 import ./items { Item, NoIndex, no_indexes }
 import ./ranks { Ranks }
 import ./scans { is_nan }
@@ -12,8 +13,9 @@ pub const min_size = 32
 const golden_step: u64 = 0x9e37_79b9_7f4a_7c15
 
 pub data Pivot<K: Item> {
-  // Keys that are at most this go left. Unless `is_alone`, the sample has keys on both sides of it.
+  // Keys up to this go left. Unless `is_alone`, the sample has keys on both sides of it.
   limit: K,
+  direction: Direction,
   // About how many keys will go left.
   left_size: Size,
   // Whether nearly every key seems to be on its side already. It asks more of narrow keys, since a
@@ -29,25 +31,25 @@ pub data Pivot<K: Item> {
 // Whether every key in the sample equals the limit.
 pub fn Pivot.is_alone(self) -> Bool { @least == @greatest }
 
-// A NaN in the sample counts as infinity.
-pub fn choose<K: Item>(keys: [K], wanted: Ranks) -> Pivot<K> {
+// A NaN in the sample counts as the infinity that comes last.
+pub fn choose<K: Item>(keys: [K], wanted: Ranks, direction: Direction) -> Pivot<K> {
   require min_size <= keys.size, wanted.to <= keys.size
   claim result.left_size <= keys.size
 
   if keys.size < 1 << 16 {
-    choose_among<K, min_size>(keys, wanted)
+    choose_among<K, min_size>(keys, wanted, direction)
   } else if keys.size < 1 << 22 {
-    choose_among<K, 256>(keys, wanted)
+    choose_among<K, 256>(keys, wanted, direction)
   } else {
-    choose_among<K, 2048>(keys, wanted)
+    choose_among<K, 2048>(keys, wanted, direction)
   }
 }
 
-fn choose_among<K: Item, count>(keys: [K], wanted: Ranks) -> Pivot<K> {
+fn choose_among<K: Item, count>(keys: [K], wanted: Ranks, direction: Direction) -> Pivot<K> {
   require count <= keys.size, wanted.to <= keys.size
   claim result.left_size <= keys.size
 
-  taken = sample<K, count>(keys)
+  taken = sample<K, count>(keys, direction)
   var sorted = copy taken, indexes = no_indexes()
   var scratch = Scratch<K, NoIndex, count> {}
   small.sort(edit sorted, edit indexes, edit scratch)
@@ -55,12 +57,15 @@ fn choose_among<K: Item, count>(keys: [K], wanted: Ranks) -> Pivot<K> {
   going_left = sorted.count(key => key <= limit)
   var repeats = 0
   for at in 1..count { repeats += Int(sorted[at - 1] == sorted[at]) }
+  ends = (direction.oriented(sorted[0]), direction.oriented(sorted[count - 1]))
+  (least, greatest) = if direction is :ascending { ends } else { (ends.1, ends.0) }
   Pivot {
-    limit,
+    limit: direction.oriented(limit),
+    direction,
     left_size: keys.size / count * going_left,
     moves_few: taken[going_left..].count(key => key <= limit) <= count * K.bytes / 256,
-    least: sorted[0],
-    greatest: sorted[count - 1],
+    least,
+    greatest,
     variety: count * (count - repeats) / (2 * repeats + 1),
   }
 }
@@ -92,16 +97,16 @@ fn limit_at<K: Item>(sorted: [K], rank: Int) -> K {
   if below > above and key.previous() is some(limit) { limit } else { key }
 }
 
-// Takes one key from each of equal stretches of the list. The place within a stretch varies, so
-// that a repeating pattern can't line up with the sample.
-fn sample<K: Item, count>(keys: [K]) -> [K; count] {
+// Takes one key from each of equal stretches of the list, and orients it. The place within a
+// stretch varies, so that a repeating pattern can't line up with the sample.
+fn sample<K: Item, count>(keys: [K], direction: Direction) -> [K; count] {
   require count <= keys.size
 
   stretch = keys.size / count
   var taken: [K; count] = [0; count], phase = u64(keys.size) *% golden_step
   for at in 0..count {
     phase = phase +% golden_step
-    key = keys[at * stretch + place_in(stretch, phase)]
+    key = direction.oriented(keys[at * stretch + place_in(stretch, phase)])
     taken[at] = if K.infinite() is some(infinity) and is_nan(key) { infinity } else { key }
   }
 

@@ -56,7 +56,7 @@ fn sort_shared<K: Item, I: Item>(edit keys: [K], edit indexes: [I], part: Part) 
     return sort_alone(edit keys, edit indexes, part)
   }
 
-  chosen = pivot.choose(keys, part.wanted)
+  chosen = pivot.choose(keys, part.wanted, :ascending)
   (is_done, tried) = try_shortcut(edit keys, edit indexes, part, chosen)
   if is_done { return tried }
 
@@ -169,7 +169,7 @@ fn sort_part<K: Item, I: Item, capacity>(
     return Work { heapsorted: numbers }
   }
 
-  (end, start) = split(edit keys, edit indexes, pivot.choose(keys, part.wanted))
+  (end, start) = split(edit keys, edit indexes, pivot.choose(keys, part.wanted, :ascending))
   sides = part.sides(end, start)
 
   // allow(deep-input): the claims on `Part.sides` keep the depth logarithmic.
@@ -189,7 +189,7 @@ fn move_nans_last<K: Item, I: Item>(edit keys: [K], edit indexes: [I]) -> Size {
   claim result <= keys.size
 
   if K.infinite() is some(infinity) and has_nan(keys) {
-    partition(edit keys, edit indexes, infinity)
+    partition(edit keys, edit indexes, infinity, :ascending)
   } else {
     keys.size
   }
@@ -201,13 +201,18 @@ fn split<K: Item, I: Item>(edit keys: [K], edit indexes: [I], chosen: Pivot<K>) 
   require are_paired(keys, indexes)
   claim result.0 <= result.1 <= keys.size
 
+  Pivot { limit, direction, .. } = chosen
+
   // Most likely all the keys are then equal, and reading them is cheaper than moving them twice.
-  if chosen.is_alone() and is_run(keys, :ascending) { return (0, keys.size) }
-  middle = partition(edit keys, edit indexes, chosen.limit)
+  if chosen.is_alone() and is_run(keys, direction) { return (0, keys.size) }
+  middle = partition(edit keys, edit indexes, limit, direction)
   if not chosen.is_alone() { return (middle, middle) }
 
-  // The keys that equal the pivot are set apart. Only NaNs come after infinity.
-  right_start = if chosen.limit == K.infinite() { keys.size } else { middle }
-  below = chosen.limit.previous() else return (0, right_start)
-  (partition(edit keys[..middle], edit beside(edit indexes, 0, middle), below), right_start)
+  // The keys that equal the pivot are set apart. Only NaNs come after the last infinity.
+  right_start = if limit == direction.last_infinity<K>() { keys.size } else { middle }
+  before = direction.previous(limit) else return (0, right_start)
+  (
+    partition(edit keys[..middle], edit beside(edit indexes, 0, middle), before, direction),
+    right_start,
+  )
 }

@@ -35,11 +35,11 @@ pub inline fn Row.store(self, edit keys: [K], edit indexes: [I], at: Int) {
   }
 }
 
-// Has a bit for each key that's at most `limit`.
-pub inline fn Row.mask_up_to(self, limit: K) -> u8 {
+// Has a bit for each key that passes the test.
+pub inline fn Row.mask(self, passes: pure fn(K) -> Bool) -> u8 {
   var mask: u64 = 0
   for lane in 0..lanes {
-    mask |= if @keys[lane] <= limit { u64(1) << lane } else { 0 }
+    mask |= if passes(@keys[lane]) { u64(1) << lane } else { 0 }
   }
 
   u8(mask)

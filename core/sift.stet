@@ -3,8 +3,12 @@
 
 import ./items { Item, are_paired, read_ahead, scan_size, swap_entries }
 
-// Moves the few keys that are at most `limit` to the front, and returns how many there are.
-pub simd fn to_front<K: Item, I: Item>(edit keys: [K], edit indexes: [I], limit: K) -> Size {
+// Moves the few keys that go left to the front, and returns how many there are.
+pub simd fn to_front<K: Item, I: Item>(
+  edit keys: [K],
+  edit indexes: [I],
+  goes_left: pure fn(K) -> Bool,
+) -> Size {
   require are_paired(keys, indexes)
   claim result <= keys.size
 
@@ -14,7 +18,7 @@ pub simd fn to_front<K: Item, I: Item>(edit keys: [K], edit indexes: [I], limit:
 
     start = block * scan_size
     read_ahead(keys, start, 1)
-    var found = find(keys, start, key => key <= limit)
+    var found = find(keys, start, goes_left)
     while found != 0 {
       invariant boundary <= start + found.trailing_zeros()
       decreases scan_size - found.trailing_zeros()
@@ -29,8 +33,12 @@ pub simd fn to_front<K: Item, I: Item>(edit keys: [K], edit indexes: [I], limit:
   boundary
 }
 
-// Moves the few keys that aren't at most `limit` to the back, and returns where they start.
-pub simd fn to_back<K: Item, I: Item>(edit keys: [K], edit indexes: [I], limit: K) -> Size {
+// Moves the few keys that don't go left to the back, and returns where they start.
+pub simd fn to_back<K: Item, I: Item>(
+  edit keys: [K],
+  edit indexes: [I],
+  goes_left: pure fn(K) -> Bool,
+) -> Size {
   require are_paired(keys, indexes)
   claim result <= keys.size
 
@@ -40,7 +48,7 @@ pub simd fn to_back<K: Item, I: Item>(edit keys: [K], edit indexes: [I], limit: 
 
     start = block * scan_size
     read_ahead(keys, start, -1)
-    var found = find(keys, start, key => not key <= limit)
+    var found = find(keys, start, key => not goes_left(key))
     while found != 0 {
       invariant start + found.bit_width() <= boundary <= keys.size
       decreases found

@@ -5,9 +5,9 @@ test "partitions any shape from either end" (shape: Shape, is_to_front: Bool, se
   limit = input[Int(seed) % input.size].min_ignoring_nan(F32.infinity())
   var keys = copy input, indexes = positions(input.size)
   middle = if is_to_front {
-    to_front(edit keys, edit indexes, limit)
+    to_front(edit keys, edit indexes, key => key <= limit)
   } else {
-    to_back(edit keys, edit indexes, limit)
+    to_back(edit keys, edit indexes, key => key <= limit)
   }
 
   expect keys[..middle].all(key => key <= limit) and not keys[middle..].any(key => key <= limit)

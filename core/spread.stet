@@ -18,8 +18,8 @@ const pairs = 32
 // How many of each slice's keys belong on the left. The slices of the left side come first.
 type Counts = [Size; 2 * pairs]
 
-// Moves the keys that are at most the pivot's limit in front of the others, and returns how many
-// there are. It's fastest if the pivot's estimates are good.
+// Moves the keys up to the pivot's limit in front of the others, and returns how many there are.
+// It's fastest if the pivot's estimates are good.
 pub fn partition<K: Item, I: Item>(edit keys: [K], edit indexes: [I], pivot: Pivot<K>) -> Size {
   require pivot.left_size <= keys.size, are_paired(keys, indexes)
   claim result <= keys.size
@@ -39,7 +39,13 @@ pub fn partition<K: Item, I: Item>(edit keys: [K], edit indexes: [I], pivot: Piv
 
   // allow(slow-guard): it looks at 64 counts, once for millions of keys.
   boundary = swap_leftovers(edit keys, edit indexes, slices, counts)
-  partition_singly(edit keys, edit indexes, boundary, end, pivot.limit)
+  partition_singly(
+    edit keys,
+    edit indexes,
+    boundary,
+    end,
+    key => pivot.direction.is_up_to(key, pivot.limit),
+  )
 }
 
 type Slices { low_size: Size, high_size: Size }
@@ -94,13 +100,43 @@ fn split_pair<K: Item, I: Item>(
   require are_paired(low_keys, low_indexes), are_paired(high_keys, high_indexes)
   claim result.0 <= low_keys.size and result.1 <= high_keys.size
 
-  if pivot.moves_few {
+  // Each direction gets its own copy of the loops.
+  Pivot { limit, moves_few, .. } = pivot
+  match pivot.direction {
+    :ascending => split_pair_by(
+      edit low_keys,
+      edit low_indexes,
+      edit high_keys,
+      edit high_indexes,
+      moves_few,
+      key => key <= limit,
+    )
+    :descending => split_pair_by(
+      edit low_keys,
+      edit low_indexes,
+      edit high_keys,
+      edit high_indexes,
+      moves_few,
+      key => key >= limit,
+    )
+  }
+}
+
+inline fn split_pair_by<K: Item, I: Item>(
+  edit low_keys: [K],
+  edit low_indexes: [I],
+  edit high_keys: [K],
+  edit high_indexes: [I],
+  moves_few: Bool,
+  goes_left: pure fn(K) -> Bool,
+) -> (Size, Size) {
+  if moves_few {
     (
-      sift.to_back(edit low_keys, edit low_indexes, pivot.limit),
-      sift.to_front(edit high_keys, edit high_indexes, pivot.limit),
+      sift.to_back(edit low_keys, edit low_indexes, goes_left),
+      sift.to_front(edit high_keys, edit high_indexes, goes_left),
     )
   } else {
-    partition_pair(edit low_keys, edit low_indexes, edit high_keys, edit high_indexes, pivot.limit)
+    partition_pair(edit low_keys, edit low_indexes, edit high_keys, edit high_indexes, goes_left)
   }
 }
 

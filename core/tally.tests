@@ -4,7 +4,8 @@ import ./ranks { Ranks }
 // Returns whether the count sorted the keys. If it didn't, they have to be as they were.
 fn is_counted<K: Item>(input: [K]) -> Bool {
   var keys = copy input
-  is_sorted = try_sort(edit keys, pivot.choose(input, Ranks { from: 0, to: input.size }))
+  is_sorted =
+    try_sort(edit keys, pivot.choose(input, Ranks { from: 0, to: input.size }, :ascending))
   expected = if is_sorted {
     input.sorted_by(key => F64(key).bits() == 0).sorted()
   } else {
