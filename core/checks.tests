@@ -1,6 +1,7 @@
 // Inputs and checks that the tests share. Nothing here calls the package.
 
 import random
+import ./directions { Direction }
 
 pub type Shape =
   | scattered
@@ -45,14 +46,26 @@ pub fn expect_own_indexes<K: Number>(input: [K], keys: [K], indexes: [u32]) {
   expect positions(input.size).find_where(at => not is_same(keys[at], input[indexes[at]])) == none
 }
 
+// What the plain sort gives, with the numbers reversed if they're to descend. NaNs stay last.
+pub fn sorted_in<K: Number>(input: [K], direction: Direction) -> List<K> {
+  var keys = input.sorted()
+  if direction is :descending { keys[..input.count(key => key == key)].reverse() }
+  keys
+}
+
 // The input, with just `start..end` sorted by the plain sort.
-pub fn sorted_between<K: Number>(input: [K], start: Size, end: Size) -> List<K> {
+pub fn sorted_between<K: Number>(
+  input: [K],
+  start: Size,
+  end: Size,
+  direction: Direction = :ascending,
+) -> List<K> {
   var keys = copy input
-  keys[start..end].sort()
+  keys[start..end].copy_from(sorted_in(input[start..end], direction))
   keys
 }
 
 // The input, with the keys before `middle` and those from it on each sorted by the plain sort.
-pub fn two_runs<K: Number>(input: [K], middle: Size) -> List<K> {
-  input[..middle].sorted() + input[middle..].sorted()
+pub fn two_runs<K: Number>(input: [K], middle: Size, direction: Direction = :ascending) -> List<K> {
+  sorted_in(input[..middle], direction) + sorted_in(input[middle..], direction)
 }

@@ -1,6 +1,7 @@
 // Merges a short run into a much longer one. The short run is set aside, and the long one slides
 // into its room, a row at a time, leaving a place for each of its keys.
 
+import ./directions { Direction }
 import ./items { Item, are_paired, copy_entries, is_attached }
 import ./rows { lanes, load_rows }
 import ./small { Scratch }
@@ -12,6 +13,7 @@ pub simd fn merge<K: Item, I: Item, capacity>(
   edit keys: [K],
   edit indexes: [I],
   middle: Size,
+  direction: Direction,
   edit scratch: Scratch<K, I, capacity>,
 ) {
   require middle <= keys.size, are_paired(keys, indexes)
@@ -19,11 +21,11 @@ pub simd fn merge<K: Item, I: Item, capacity>(
 
   if middle < keys.size - middle {
     copy_entries(keys, indexes, 0, edit scratch.keys, edit scratch.indexes, 0, middle)
-    slide_down(edit keys, edit indexes, scratch, middle)
+    slide_down(edit keys, edit indexes, scratch, middle, direction)
   } else {
     count = keys.size - middle
     copy_entries(keys, indexes, middle, edit scratch.keys, edit scratch.indexes, 0, count)
-    slide_up(edit keys, edit indexes, scratch, count)
+    slide_up(edit keys, edit indexes, scratch, count, direction)
   }
 }
 
@@ -33,17 +35,18 @@ inline fn slide_down<K: Item, I: Item, capacity>(
   edit indexes: [I],
   held: Scratch<K, I, capacity>,
   count: Size,
+  direction: Direction,
 ) {
   var start = count
   for next in 0..count {
     key = held.keys[next]
     room = count - next
-    while start + lanes <= keys.size and keys[start + lanes - 1] < key {
+    while start + lanes <= keys.size and direction.is_before(keys[start + lanes - 1], key) {
       move_row(edit keys, edit indexes, start, start - room, start + prefetch_distance)
       start += lanes
     }
 
-    while start < keys.size and keys[start] < key {
+    while start < keys.size and direction.is_before(keys[start], key) {
       move_entry(edit keys, edit indexes, start, start - room)
       start += 1
     }
@@ -59,17 +62,18 @@ inline fn slide_up<K: Item, I: Item, capacity>(
   edit indexes: [I],
   held: Scratch<K, I, capacity>,
   count: Size,
+  direction: Direction,
 ) {
   var end = keys.size - count
   for next in reverse 0..count {
     key = held.keys[next]
     room = next + 1
-    while end >= lanes and key < keys[end - lanes] {
+    while end >= lanes and direction.is_before(key, keys[end - lanes]) {
       end -= lanes
       move_row(edit keys, edit indexes, end, end + room, end - prefetch_distance)
     }
 
-    while end > 0 and key < keys[end - 1] {
+    while end > 0 and direction.is_before(key, keys[end - 1]) {
       end -= 1
       move_entry(edit keys, edit indexes, end, end + room)
     }

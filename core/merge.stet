@@ -5,6 +5,7 @@
 //
 //     1 3 5 7 | 2 4 6 8   becomes   1 3 | 2 4   and   5 7 | 6 8
 
+import ./directions { Direction }
 import ./items { Item, are_paired }
 import ./moves { on_both_sides, swap_ranges, task_size }
 import ./ranks { Ranks }
@@ -12,11 +13,24 @@ import ./runs { Runs }
 import ./small { FullScratch }
 
 // Merges the runs that meet at `middle`, as far as the wanted ranks need. They must hold no NaN.
-pub fn merge<K: Item, I: Item>(edit keys: [K], edit indexes: [I], middle: Size, wanted: Ranks) {
+pub fn merge<K: Item, I: Item>(
+  edit keys: [K],
+  edit indexes: [I],
+  middle: Size,
+  wanted: Ranks,
+  direction: Direction,
+) {
   require middle <= keys.size, are_paired(keys, indexes)
 
   // Each round of trades can move half the keys, so this stops at about eight shares.
-  merge_in_shares(edit keys, edit indexes, middle, wanted, max(task_size, wanted.size() / 6))
+  merge_in_shares(
+    edit keys,
+    edit indexes,
+    middle,
+    wanted,
+    direction,
+    max(task_size, wanted.size() / 6),
+  )
 }
 
 fn merge_in_shares<K: Item, I: Item>(
@@ -24,25 +38,26 @@ fn merge_in_shares<K: Item, I: Item>(
   edit indexes: [I],
   middle: Size,
   wanted: Ranks,
+  direction: Direction,
   share_size: Size,
 ) {
   require middle <= keys.size, are_paired(keys, indexes), share_size >= 16
   decreases keys.size
 
-  runs = Runs { start: 0, middle, end: keys.size }.trimmed(keys)
+  runs = Runs { start: 0, middle, end: keys.size }.trimmed(keys, direction)
   if wanted.between(runs.start, runs.end).size() == 0 { return }
-  if runs.size() <= share_size { return merge_alone(edit keys, edit indexes, runs) }
+  if runs.size() <= share_size { return merge_alone(edit keys, edit indexes, runs, direction) }
 
   cut = if runs.is_uneven() { runs.start + runs.size() / 2 } else { middle }
-  (front, back) = trade(edit keys, edit indexes, runs, cut)
+  (front, back) = trade(edit keys, edit indexes, runs, cut, direction)
 
   // A cut inside the longer run leaves three runs on one side, until the short ones are merged.
   var middles: [Size; 2] = [front.middle, back.middle - cut]
   if cut > middle {
-    merge_alone(edit keys, edit indexes, front)
+    merge_alone(edit keys, edit indexes, front, direction)
     middles[0] = middle
   } else if cut < middle {
-    merge_alone(edit keys, edit indexes, back)
+    merge_alone(edit keys, edit indexes, back, direction)
     middles[1] = middle - cut
   }
 
@@ -54,25 +69,38 @@ fn merge_in_shares<K: Item, I: Item>(
     cut,
     (side, edit side_keys, edit side_indexes) => {
       // allow(deep-input): each side is at least a sixteenth smaller.
-      merge_in_shares(edit side_keys, edit side_indexes, middles[side], ranks[side], share_size)
+      merge_in_shares(
+        edit side_keys,
+        edit side_indexes,
+        middles[side],
+        ranks[side],
+        direction,
+        share_size,
+      )
     },
   )
 }
 
-fn merge_alone<K: Item, I: Item>(edit keys: [K], edit indexes: [I], runs: Runs) {
+fn merge_alone<K: Item, I: Item>(
+  edit keys: [K],
+  edit indexes: [I],
+  runs: Runs,
+  direction: Direction,
+) {
   require runs.end <= keys.size, are_paired(keys, indexes)
 
   var scratch = FullScratch<K, I> {}
-  runs.merge(edit keys, edit indexes, edit scratch)
+  runs.merge(edit keys, edit indexes, direction, edit scratch)
 }
 
-// Swaps keys between the runs so that none before `cut` is greater than any after it. Returns the
-// two runs that the keys then begin with, and the two that they end with.
+// Swaps keys between the runs so that none before `cut` belongs after any from there on. Returns
+// the two runs that the keys then begin with, and the two that they end with.
 fn trade<K: Item, I: Item>(
   edit keys: [K],
   edit indexes: [I],
   runs: Runs,
   cut: Size,
+  direction: Direction,
 ) -> (Runs, Runs) {
   require runs.start <= cut <= runs.end <= keys.size, are_paired(keys, indexes)
   claim result.0.end <= cut <= result.1.start and result.1.end == runs.end
@@ -83,7 +111,11 @@ fn trade<K: Item, I: Item>(
   var taken = max(0, cut - middle), most = min(cut - start, end - middle)
   while taken < most {
     guess = (taken + most) / 2
-    if keys[middle + guess] < keys[cut - guess - 1] { taken = guess + 1 } else { most = guess }
+    if direction.is_before(keys[middle + guess], keys[cut - guess - 1]) {
+      taken = guess + 1
+    } else {
+      most = guess
+    }
   }
 
   count = taken - max(0, cut - middle)

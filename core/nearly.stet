@@ -3,6 +3,7 @@
 // It's a merge sort. Such runs only overlap at their ends, so the merges have little to do, and
 // nearly all the time goes on one pass through the network. Any other input takes n log n steps.
 
+import ./directions { Direction }
 import ./items { Item, are_paired, beside }
 import ./merge { merge }
 import ./moves { on_both_sides, task_size }
@@ -14,7 +15,7 @@ import ./small { FullScratch }
 const block_size = 2048
 
 // Whether a sample finds few keys more than a block out of place, and none very far.
-pub fn seems_in_order<K: Item>(keys: [K]) -> Bool {
+pub fn seems_in_order<K: Item>(keys: [K], direction: Direction) -> Bool {
   require keys.size >= 2 * block_size
 
   probes = min(1024, keys.size / (2 * block_size))
@@ -23,20 +24,28 @@ pub fn seems_in_order<K: Item>(keys: [K]) -> Bool {
   var misplaced = 0
   for probe in 0..probes {
     at = probe * step
-    if probe >= far and not keys[at - far * step] <= keys[at] { return false }
-    misplaced += Int(not keys[at] <= keys[at + block_size])
+    if probe >= far and not direction.is_up_to(keys[at - far * step], keys[at]) { return false }
+    misplaced += Int(not direction.is_up_to(keys[at], keys[at + block_size]))
   }
 
   misplaced <= probes / 16
 }
 
 // Returns whether it sorted the keys. If it meets a NaN, it leaves them in some other order.
-pub fn try_sort<K: Item, I: Item>(edit keys: [K], edit indexes: [I], may_hold_nan: Bool) -> Bool {
+pub fn try_sort<K: Item, I: Item>(
+  edit keys: [K],
+  edit indexes: [I],
+  direction: Direction,
+  may_hold_nan: Bool,
+) -> Bool {
   require are_paired(keys, indexes)
   claim result or may_hold_nan
   decreases keys.size
 
-  if keys.size < 2 * task_size { return sort_alone(edit keys, edit indexes, may_hold_nan) }
+  if keys.size < 2 * task_size {
+    return sort_alone(edit keys, edit indexes, direction, may_hold_nan)
+  }
+
   middle = keys.size / 2
   halves = on_both_sides(
     edit keys,
@@ -45,16 +54,21 @@ pub fn try_sort<K: Item, I: Item>(edit keys: [K], edit indexes: [I], may_hold_na
     middle,
     (_, edit half, edit half_indexes) => {
       // allow(deep-input): it halves the keys.
-      try_sort(edit half, edit half_indexes, may_hold_nan)
+      try_sort(edit half, edit half_indexes, direction, may_hold_nan)
     },
   )
 
   if halves != (true, true) { return false }
-  merge(edit keys, edit indexes, middle, Ranks { from: 0, to: keys.size })
+  merge(edit keys, edit indexes, middle, Ranks { from: 0, to: keys.size }, direction)
   true
 }
 
-fn sort_alone<K: Item, I: Item>(edit keys: [K], edit indexes: [I], may_hold_nan: Bool) -> Bool {
+fn sort_alone<K: Item, I: Item>(
+  edit keys: [K],
+  edit indexes: [I],
+  direction: Direction,
+  may_hold_nan: Bool,
+) -> Bool {
   require are_paired(keys, indexes), keys.size < 2 * task_size
   claim result or may_hold_nan
 
@@ -64,7 +78,9 @@ fn sort_alone<K: Item, I: Item>(edit keys: [K], edit indexes: [I], may_hold_nan:
     start = block * block_size
     end = min(start + block_size, keys.size)
     if may_hold_nan and has_nan(keys[start..end]) { return false }
-    small.sort(edit keys[start..end], edit beside(edit indexes, start, end), edit scratch)
+    direction.sort_oriented(edit keys[start..end], (edit oriented) => {
+      small.sort(edit oriented, edit beside(edit indexes, start, end), edit scratch)
+    })
   }
 
   for round in 0..blocks.bit_width() {
@@ -72,7 +88,7 @@ fn sort_alone<K: Item, I: Item>(edit keys: [K], edit indexes: [I], may_hold_nan:
     for pair in 0..(keys.size + width - 1) / (2 * width) {
       start = 2 * pair * width
       runs = Runs { start, middle: start + width, end: min(start + 2 * width, keys.size) }
-      runs.merge(edit keys, edit indexes, edit scratch)
+      runs.merge(edit keys, edit indexes, direction, edit scratch)
     }
   }
 

@@ -49,7 +49,7 @@ fn try_merging<K: Item, I: Item>(
   }
 
   numbers = run + keys[run..].partition_point(key => not is_nan(key))
-  merge(edit keys[..numbers], edit beside(edit indexes, 0, numbers), run, wanted)
+  merge(edit keys[..numbers], edit beside(edit indexes, 0, numbers), run, wanted, :ascending)
   true
 }
 

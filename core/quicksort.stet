@@ -95,12 +95,14 @@ fn try_shortcut<K: Item, I: Item>(
   }
 
   // The merge sort may take n log n steps before it meets a NaN, so it mustn't meet one twice.
-  if part.nans is :found or not chosen.moves_few or not nearly.seems_in_order(keys) {
+  if part.nans is :found
+      or not chosen.moves_few
+      or not nearly.seems_in_order(keys, chosen.direction) {
     return (false, work)
   }
 
   work.merge_sorted = keys.size
-  (nearly.try_sort(edit keys, edit indexes, part.may_hold_nan()), work)
+  (nearly.try_sort(edit keys, edit indexes, chosen.direction, part.may_hold_nan()), work)
 }
 
 // A shorter part is partitioned by one core.

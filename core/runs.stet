@@ -3,6 +3,7 @@
 // The runs are cut into blocks, which are put in the order of their first keys. That leaves each
 // key within a block of its place, and the network then merges each block with the one before.
 
+import ./directions { Direction }
 import ./insert
 import ./items { Item, are_paired, beside, copy_entries, is_attached, prefetch, scan_size }
 import ./small { FullScratch }
@@ -19,18 +20,19 @@ fn Runs.shorter_size(self) -> Size { min(@middle - @start, @end - @middle) }
 pub fn Runs.is_uneven(self) -> Bool { @shorter_size() < @size() / 16 }
 
 // Leaves out the keys at each end that are already in place.
-pub fn Runs.trimmed<K: Item>(self, keys: [K]) -> Runs {
+pub fn Runs.trimmed<K: Item>(self, keys: [K], direction: Direction) -> Runs {
   require @end <= keys.size
   claim @start <= result.start and result.middle == @middle and result.end <= @end
 
-  if @shorter_size() == 0 or keys[@middle - 1] <= keys[@middle] {
+  if @shorter_size() == 0 or direction.is_up_to(keys[@middle - 1], keys[@middle]) {
     return Runs { start: @middle, middle: @middle, end: @middle }
   }
 
+  (first, second) = (keys[@start..@middle], keys[@middle..@end])
   Runs {
-    start: @start + keys[@start..@middle].partition_point(key => key <= keys[@middle]),
+    start: @start + first.partition_point(key => direction.is_up_to(key, keys[@middle])),
     middle: @middle,
-    end: @middle + keys[@middle..@end].partition_point(key => key < keys[@middle - 1]),
+    end: @middle + second.partition_point(key => direction.is_before(key, keys[@middle - 1])),
   }
 }
 
@@ -41,13 +43,14 @@ pub fn Runs.merge<K: Item, I: Item>(
   self,
   edit keys: [K],
   edit indexes: [I],
+  direction: Direction,
   edit scratch: FullScratch<K, I>,
 ) {
   require @end <= keys.size, are_paired(keys, indexes)
 
-  runs = @trimmed(keys)
+  runs = @trimmed(keys, direction)
   if runs.size() <= small.max_size or runs.suits_insertion() {
-    return runs.merge_short(edit keys, edit indexes, edit scratch)
+    return runs.merge_short(edit keys, edit indexes, direction, edit scratch)
   }
 
   // The keys that don't fill a block stay at the two ends for now.
@@ -57,15 +60,17 @@ pub fn Runs.merge<K: Item, I: Item>(
     edit keys[start..end],
     edit beside(edit indexes, start, end),
     runs.middle - start,
+    direction,
     edit scratch,
   )
   for block in 0..(end - start) / block_size {
     middle = start + block * block_size
     pair = Runs { start: max(runs.start, middle - block_size), middle, end: middle + block_size }
-    pair.trimmed(keys).merge_short(edit keys, edit indexes, edit scratch)
+    pair.trimmed(keys, direction).merge_short(edit keys, edit indexes, direction, edit scratch)
   }
 
-  Runs { ..runs, middle: end }.trimmed(keys).merge_short(edit keys, edit indexes, edit scratch)
+  Runs { ..runs, middle: end }.trimmed(keys, direction)
+    .merge_short(edit keys, edit indexes, direction, edit scratch)
 }
 
 // Merges runs of which the shorter fits in the scratch space.
@@ -73,6 +78,7 @@ fn Runs.merge_short<K: Item, I: Item>(
   self,
   edit keys: [K],
   edit indexes: [I],
+  direction: Direction,
   edit scratch: FullScratch<K, I>,
 ) {
   require @end <= keys.size, are_paired(keys, indexes), @shorter_size() <= small.max_size
@@ -80,9 +86,11 @@ fn Runs.merge_short<K: Item, I: Item>(
   edit run_keys = keys[@start..@end]
   edit run_indexes = beside(edit indexes, @start, @end)
   if @is_uneven() or @size() > small.max_size {
-    insert.merge(edit run_keys, edit run_indexes, @middle - @start, edit scratch)
+    insert.merge(edit run_keys, edit run_indexes, @middle - @start, direction, edit scratch)
   } else {
-    small.sort(edit run_keys, edit run_indexes, edit scratch, @middle - @start)
+    direction.sort_oriented(edit run_keys, (edit oriented) => {
+      small.sort(edit oriented, edit run_indexes, edit scratch, @middle - @start)
+    })
   }
 }
 
@@ -91,12 +99,13 @@ fn order_blocks<K: Item, I: Item>(
   edit keys: [K],
   edit indexes: [I],
   middle: Size,
+  direction: Direction,
   edit scratch: FullScratch<K, I>,
 ) {
   require middle <= keys.size, middle % block_size == 0, are_paired(keys, indexes)
 
   blocks = keys.size / block_size
-  var sources = blocks_in_order(keys, middle / block_size)
+  var sources = blocks_in_order(keys, middle / block_size, direction)
   for first in 0..blocks {
     invariant sources.size == blocks and sources.all(source => source < blocks)
 
@@ -136,7 +145,7 @@ simd fn move_block<T: Item>(edit entries: [T], from: Size, to: Size, next: Size)
 
 // Lists the blocks' numbers in the order of their first keys. The second run begins at block
 // `middle`.
-fn blocks_in_order<K: Item>(keys: [K], middle: Size) -> List<Size> {
+fn blocks_in_order<K: Item>(keys: [K], middle: Size, direction: Direction) -> List<Size> {
   require middle <= keys.size / block_size
   claim result.size == keys.size / block_size and result.all(block => block < result.size)
 
@@ -145,7 +154,8 @@ fn blocks_in_order<K: Item>(keys: [K], middle: Size) -> List<Size> {
   for at in 0..blocks {
     second = middle + at - first
     if first == middle
-        or (second < blocks and keys[second * block_size] < keys[first * block_size]) {
+        or (second < blocks
+          and direction.is_before(keys[second * block_size], keys[first * block_size])) {
       ordered[at] = second
     } else {
       ordered[at] = first
