@@ -75,6 +75,6 @@ fn order<K: Item, I: Item>(edit keys: [K], edit indexes: [I], wanted: Ranks) {
     keys.reverse()
     indexes.reverse()
   } else {
-    _ = quicksort.sort_on_one_core(edit keys, edit indexes, wanted)
+    _ = quicksort.sort_on_one_core(edit keys, edit indexes, wanted, :ascending)
   }
 }

@@ -27,7 +27,9 @@ pub fn order<K: Item, I: Item>(edit keys: [K], edit indexes: [I], wanted: Ranks)
 
   is_done =
     run > 0 and keys.size > small.max_size and try_merging(edit keys, edit indexes, run, wanted)
-  if not is_done { _ = quicksort.sort(edit keys, edit indexes, wanted) }
+  if not is_done {
+    _ = quicksort.sort(edit keys, edit indexes, wanted, :ascending)
+  }
 }
 
 // Sorts the keys that follow a sorted `run` and merges the two, if that's faster than starting
@@ -45,7 +47,7 @@ fn try_merging<K: Item, I: Item>(
   if rising_size(keys[run..]) < rest {
     if rest > max(size / 32, wanted.size() / 2) { return false }
     all = Ranks { from: 0, to: rest }
-    _ = quicksort.sort(edit keys[run..], edit beside(edit indexes, run, size), all)
+    _ = quicksort.sort(edit keys[run..], edit beside(edit indexes, run, size), all, :ascending)
   }
 
   numbers = run + keys[run..].partition_point(key => not is_nan(key))

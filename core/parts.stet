@@ -1,6 +1,7 @@
 // The parts that quicksort splits a list into, and how much work each of them may take.
 
 import ./depth
+import ./directions { Direction }
 import ./items { Item }
 import ./ranks { Ranks }
 import ./small
@@ -10,17 +11,17 @@ pub type Nans = absent | possible | found
 
 // Describes keys that are still to be sorted. After `patience` more lopsided splits, heapsort takes
 // over.
-pub data Part { size: Size, wanted: Ranks, patience: Int, nans: Nans }
+pub data Part { size: Size, wanted: Ranks, direction: Direction, patience: Int, nans: Nans }
   where wanted.to <= size <= 1 << 48 and 0 <= patience <= 49
 
-pub fn whole<K: Item>(keys: [K], wanted: Ranks) -> Part {
+pub fn whole<K: Item>(keys: [K], wanted: Ranks, direction: Direction) -> Part {
   require wanted.to <= keys.size
   claim result.size == keys.size
   claim result.split_limit() <= 7 * keys.size * keys.size.bit_width()
 
   patience = keys.size.bit_width()
   nans: Nans = if K.infinite() is none { :absent } else { :possible }
-  part = Part { size: keys.size, wanted, patience, nans }
+  part = Part { size: keys.size, wanted, direction, patience, nans }
   proof split_limit_is_n_log_n(part, patience)
   part
 }
@@ -50,6 +51,7 @@ fn Part.side(self, start: Size, end: Size) -> Part {
   Part {
     size: end - start,
     wanted: @wanted.between(start, end),
+    direction: @direction,
     patience: @patience - Int(is_lopsided),
     nans: if end == @size { @nans } else { :absent },
   }

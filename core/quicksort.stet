@@ -4,6 +4,7 @@
 // A NaN goes right at every split. So only the last part can hold any, and they needn't be looked
 // for until that part is small.
 
+import ./directions { Direction }
 import ./heapsort
 import ./items { Item, are_paired, beside, is_attached }
 import ./moves { task_size }
@@ -18,11 +19,16 @@ import ./spread
 import ./tally
 
 // Puts the wanted ranks in order, with any NaNs last.
-pub fn sort<K: Item, I: Item>(edit keys: [K], edit indexes: [I], wanted: Ranks) -> Work {
+pub fn sort<K: Item, I: Item>(
+  edit keys: [K],
+  edit indexes: [I],
+  wanted: Ranks,
+  direction: Direction,
+) -> Work {
   require are_paired(keys, indexes), wanted.to <= keys.size
   claim is_n_log_n(result, keys.size)
 
-  sort_shared(edit keys, edit indexes, whole(keys, wanted))
+  sort_shared(edit keys, edit indexes, whole(keys, wanted, direction))
 }
 
 // Like `sort`, but it starts no thread and allocates nothing.
@@ -30,11 +36,12 @@ pub fn sort_on_one_core<K: Item, I: Item>(
   edit keys: [K],
   edit indexes: [I],
   wanted: Ranks,
+  direction: Direction,
 ) -> Work {
   require are_paired(keys, indexes), wanted.to <= keys.size
   claim is_n_log_n(result, keys.size)
 
-  sort_alone(edit keys, edit indexes, whole(keys, wanted))
+  sort_alone(edit keys, edit indexes, whole(keys, wanted, direction))
 }
 
 // A split or a tally takes a few passes over its keys, and heapsort or the merge sort takes n log n
@@ -56,7 +63,7 @@ fn sort_shared<K: Item, I: Item>(edit keys: [K], edit indexes: [I], part: Part) 
     return sort_alone(edit keys, edit indexes, part)
   }
 
-  chosen = pivot.choose(keys, part.wanted, :ascending)
+  chosen = pivot.choose(keys, part.wanted, part.direction)
   (is_done, tried) = try_shortcut(edit keys, edit indexes, part, chosen)
   if is_done { return tried }
 
@@ -161,17 +168,24 @@ fn sort_part<K: Item, I: Item, capacity>(
 
   if part.size <= 1 or part.wanted.size() == 0 { return Work {} }
   if part.suits_network() or part.patience == 0 {
-    numbers = if part.may_hold_nan() { move_nans_last(edit keys, edit indexes) } else { part.size }
-    if part.suits_network() {
-      small.sort(edit keys[..numbers], edit beside(edit indexes, 0, numbers), edit scratch)
-      return Work {}
+    numbers = if part.may_hold_nan() {
+      move_nans_last(edit keys, edit indexes, part.direction)
+    } else {
+      part.size
     }
 
-    heapsort.sort(edit keys[..numbers], edit beside(edit indexes, 0, numbers))
-    return Work { heapsorted: numbers }
+    part.direction.sort_oriented(edit keys[..numbers], (edit oriented) => {
+      if part.suits_network() {
+        small.sort(edit oriented, edit beside(edit indexes, 0, numbers), edit scratch)
+      } else {
+        heapsort.sort(edit oriented, edit beside(edit indexes, 0, numbers))
+      }
+    })
+
+    return Work { heapsorted: if part.suits_network() { 0 } else { numbers } }
   }
 
-  (end, start) = split(edit keys, edit indexes, pivot.choose(keys, part.wanted, :ascending))
+  (end, start) = split(edit keys, edit indexes, pivot.choose(keys, part.wanted, part.direction))
   sides = part.sides(end, start)
 
   // allow(deep-input): the claims on `Part.sides` keep the depth logarithmic.
@@ -186,12 +200,16 @@ fn sort_part<K: Item, I: Item, capacity>(
 }
 
 // Returns how many keys aren't NaNs.
-fn move_nans_last<K: Item, I: Item>(edit keys: [K], edit indexes: [I]) -> Size {
+fn move_nans_last<K: Item, I: Item>(
+  edit keys: [K],
+  edit indexes: [I],
+  direction: Direction,
+) -> Size {
   require are_paired(keys, indexes)
   claim result <= keys.size
 
-  if K.infinite() is some(infinity) and has_nan(keys) {
-    partition(edit keys, edit indexes, infinity, :ascending)
+  if direction.last_infinity<K>() is some(infinity) and has_nan(keys) {
+    partition(edit keys, edit indexes, infinity, direction)
   } else {
     keys.size
   }

@@ -3,7 +3,7 @@ import ./checks { Shape, expect_own_indexes, positions, shaped }
 
 fn expect_sorted<K: Item>(input: [K]) -> Work {
   var keys = copy input, indexes = positions(input.size)
-  work = sort(edit keys, edit indexes, Ranks { from: 0, to: input.size })
+  work = sort(edit keys, edit indexes, Ranks { from: 0, to: input.size }, :ascending)
   expect keys == input.sorted()
   expect_own_indexes(input, keys, indexes)
   work
@@ -39,7 +39,7 @@ test "input that's hostile to a partial sort is handed to the fallback too" {
   wanted = Ranks { from: 4000, to: 4600 }
   input = hostile.make(8000, 40, wanted)
   var keys = copy input, indexes = positions(8000)
-  work = sort(edit keys, edit indexes, wanted)
+  work = sort(edit keys, edit indexes, wanted, :ascending)
   expect work.split <= 13 * 8000 and work.heapsorted > 7200
   expect keys[..4000].sorted() + keys[4000..4600].list() + keys[4600..].sorted() == input.sorted()
   expect_own_indexes(input, keys, indexes)
@@ -55,7 +55,7 @@ test "hostile input reaches the fallback while it's still long enough to share a
 // How many times over the list is split to find some ranks.
 fn passes(shape: Shape, from: Size, to: Size) -> F64 {
   var keys = shaped(shape, 100_000), indexes = positions(100_000)
-  work = sort(edit keys, edit indexes, Ranks { from, to })
+  work = sort(edit keys, edit indexes, Ranks { from, to }, :ascending)
   expect work.heapsorted == 0
   F64(work.split) / 100_000.0
 }
@@ -70,7 +70,7 @@ test "a few ranks take a few passes, where a full sort takes five" {
 test "a merge sort that a NaN stops is counted" {
   var keys = shaped(:jittered, 2 * task_size).map(F32), indexes = positions(keys.size)
   keys[keys.size - 7] = F32.nan()
-  work = sort(edit keys, edit indexes, Ranks { from: 0, to: keys.size })
+  work = sort(edit keys, edit indexes, Ranks { from: 0, to: keys.size }, :ascending)
   expect keys[..keys.size - 1].is_sorted() and keys[keys.size - 1].is_nan()
   expect work.merge_sorted == keys.size and work.split > 0
 }
@@ -79,7 +79,30 @@ test "a tally that gives up is counted, and so is the next one" {
   // A sample finds few values, but there are many rare ones.
   input = List.filled_by(5 * task_size, at => if at % 40 == 0 { at << 20 } else { (at % 2) << 38 })
   var keys = copy input, indexes = items.no_indexes()
-  work = sort(edit keys, edit indexes, Ranks { from: 0, to: input.size })
+  work = sort(edit keys, edit indexes, Ranks { from: 0, to: input.size }, :ascending)
   expect keys == input.sorted()
   expect input.size < work.tallied <= work.split
+}
+
+// Descending has to make the very same moves as ascending does on the mirrored keys.
+fn expect_mirror_image<K: Item>(input: [K], wanted: Ranks) {
+  var up = copy input, up_indexes = positions(input.size)
+  var down = input.map(key => key.mirrored()), down_indexes = positions(input.size)
+  work = sort(edit up, edit up_indexes, wanted, :ascending)
+  expect sort(edit down, edit down_indexes, wanted, :descending) == work
+  expect down_indexes == up_indexes
+  expect_own_indexes(input.map(key => key.mirrored()), down, down_indexes)
+}
+
+test "descending takes the same steps as ascending does on the mirrored keys" {
+  input = shaped(each(Shape.all), 20_000)
+  wanted = each(Ranks { from: 0, to: 20_000 }, Ranks { from: 300, to: 400 })
+  expect_mirror_image(input, wanted)
+  expect_mirror_image(input.map(key => if key % 5 == 2 { F32.nan() } else { F32(key) }), wanted)
+}
+
+test "descending reaches the fallback and the merge sort as ascending does" {
+  all = Ranks { from: 0, to: 8000 }
+  expect_mirror_image(hostile.make(8000, 40, all), all)
+  expect_mirror_image(shaped(:jittered, 2 * task_size), Ranks { from: 0, to: 2 * task_size })
 }

@@ -4,6 +4,7 @@
 // changed nothing.
 
 import parallel
+import ./directions { Direction }
 import ./items { Item, read_ahead, scan_size }
 import ./moves { task_size }
 import ./pivot { Pivot }
@@ -18,45 +19,50 @@ const max_base = u64.max_value() - (tables.range_slots - 1)
 // Returns whether it sorted the keys.
 pub fn try_sort<K: Item>(edit keys: [K], pivot: Pivot<K>) -> Bool {
   if K.bytes > 8 or keys.size > tables.max_total { return false }
-  if K.bytes <= 2 { return sort_in_range(edit keys, 0) }
+  if K.bytes <= 2 { return sort_in_range(edit keys, 0, pivot.direction) }
 
   span = pivot.greatest.ordinal().saturating_sub(pivot.least.ordinal())
   if span < tables.range_slots / 2 {
     // The sample has probably missed the extremes, so it goes in the middle of the table.
     base = pivot.least.ordinal().saturating_sub((tables.range_slots - span) / 2)
-    if sort_in_range(edit keys, min(base, max_base)) { return true }
+    if sort_in_range(edit keys, min(base, max_base), pivot.direction) { return true }
   }
 
-  pivot.variety <= tables.max_values and sort_by_hashing(edit keys)
+  pivot.variety <= tables.max_values and sort_by_hashing(edit keys, pivot.direction)
 }
 
-fn sort_in_range<K: Item>(edit keys: [K], base: u64) -> Bool {
+fn sort_in_range<K: Item>(edit keys: [K], base: u64, direction: Direction) -> Bool {
   require keys.size <= tables.max_total, base <= max_base
 
   var table = count(keys, max_tasks, RangeTable<K>.new(base)) else return false
-  write_range(edit keys, edit table.counts, base)
+  write_range(edit keys, edit table.counts, base, direction)
   true
 }
 
-fn write_range<K: Item>(edit keys: [K], edit counts: [u32], base: u64) {
+fn write_range<K: Item>(edit keys: [K], edit counts: [u32], base: u64, direction: Direction) {
   require counts.size == tables.range_slots, base <= max_base
   proved require counts.sum() == keys.size and keys.size <= tables.max_total
 
-  write_out(edit keys, edit counts, slot => K.from_ordinal(base + u64(slot)))
+  // No range holds a NaN, whose ordinal is far from any number's.
+  if direction is :descending { counts.reverse() }
+  write_out(edit keys, edit counts, at => {
+    slot = if direction is :ascending { at } else { tables.range_slots - 1 - at }
+    K.from_ordinal(base + u64(slot))
+  })
 }
 
-fn sort_by_hashing<K: Item>(edit keys: [K]) -> Bool {
+fn sort_by_hashing<K: Item>(edit keys: [K], direction: Direction) -> Bool {
   require keys.size <= tables.max_total
 
   table = count(keys, max_tasks, HashTable<K>.new()) else return false
-  write_hashed(edit keys, table)
+  write_hashed(edit keys, table, direction)
   true
 }
 
-fn write_hashed<K: Item>(edit keys: [K], table: HashTable<K>) {
+fn write_hashed<K: Item>(edit keys: [K], table: HashTable<K>, direction: Direction) {
   proved require table.total() == keys.size and keys.size <= tables.max_total
 
-  entries = table.entries().sorted_by(((key, _)) => key.ordinal())
+  entries = table.entries().sorted_by(((key, _)) => direction.oriented(key).ordinal())
   var counts = entries.map(((_, total)) => total)
   write_out(edit keys, edit counts, at => entries[at].0)
 }

@@ -1,13 +1,13 @@
-import ./checks { Shape, is_same, positions, shaped }
+import ./checks { Shape, is_same, positions, shaped, sorted_in }
 import ./ranks { Ranks }
 
 // Returns whether the count sorted the keys. If it didn't, they have to be as they were.
 fn is_counted<K: Item>(input: [K]) -> Bool {
+  direction = each(Direction.all)
   var keys = copy input
-  is_sorted =
-    try_sort(edit keys, pivot.choose(input, Ranks { from: 0, to: input.size }, :ascending))
+  is_sorted = try_sort(edit keys, pivot.choose(input, Ranks { from: 0, to: input.size }, direction))
   expected = if is_sorted {
-    input.sorted_by(key => F64(key).bits() == 0).sorted()
+    sorted_in(input.sorted_by(key => F64(key).bits() == 0), direction)
   } else {
     input.list()
   }
@@ -47,4 +47,10 @@ test "gives up on too many values, even if neither half has too many" {
   } else {
     at % 2
   }))
+}
+
+test "NaNs go last when all the other keys are infinite" {
+  infinity = each(F64.infinity(), -F64.infinity())
+  input = shaped(:two_values, 1000).map(key => if key == 0 { infinity } else { F64.nan() })
+  expect is_counted(input) and is_counted(input.map(F32))
 }

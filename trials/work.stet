@@ -49,7 +49,7 @@ fn try_rare_values() {
 
   column = Column("rare values", input)
   var keys = copy column.input, indexes = no_indexes()
-  work = quicksort.sort(edit keys, edit indexes, Ranks { from: 0, to: size })
+  work = quicksort.sort(edit keys, edit indexes, Ranks { from: 0, to: size }, :ascending)
   Console.print("{column.name}: {work}")
   column.check_ranks(keys, 0, size)
   column.check_keys(keys)
@@ -58,7 +58,7 @@ fn try_rare_values() {
 
 fn sort_indexed<K: Item>(column: Column<K>, wanted: Ranks) -> Work {
   var keys = copy column.input, indexes = List.filled_by(keys.size, at => u32(at))
-  work = quicksort.sort(edit keys, edit indexes, wanted)
+  work = quicksort.sort(edit keys, edit indexes, wanted, :ascending)
   Console.print("{column.name}: {work}")
   column.check_ranks(keys, wanted.from, wanted.to)
   column.check_indexes(keys, indexes, index => index)
