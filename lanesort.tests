@@ -1,16 +1,10 @@
 // The package is compared with Stet's own plain sort, which also puts NaNs last.
 
 import random
-import ./core/checks { Shape, expect_own_indexes, is_same, positions, shaped }
-
-fn is_tie<K: Item>(a: K, b: K) -> Bool { a == b or (a != a and b != b) }
-
-fn expect_same_order<K: Item>(keys: [K], expected: [K]) {
-  expect keys.size == expected.size
-  expect positions(keys.size).find_where(at => not is_tie(keys[at], expected[at])) == none
+import ./core/checks {
+  Shape, expect_own_indexes, expect_same_order, floats, huddled, negative_zeros, positions, shaped,
+  some_size,
 }
-
-fn negative_zeros<K: Item>(keys: [K]) -> Int { keys.count(key => is_same(F64(key), -0.0)) }
 
 fn expect_sorts<K: Item>(input: [K]) {
   expected = input.sorted()
@@ -24,31 +18,6 @@ fn expect_sorts<K: Item>(input: [K]) {
   sort_indexed(edit keys, edit indexes)
   expect_same_order(keys, expected)
   expect_own_indexes(input, keys, indexes)
-}
-
-const odd_floats: List<F64> = [
-  F64.nan(),
-  F64.infinity(),
-  -F64.infinity(),
-  0.0,
-  -0.0,
-  F64.max_value(),
-  F64.min_value(),
-  F64.from_bits(1),
-]
-
-// Floats of a shape, of which about `odd_share` in 255 are replaced with odd ones.
-fn floats(shape: Shape, size: Size, odd_share: u8, seed: Int) -> List<F64> {
-  var rng = random.new(seed + 1)
-  shaped(shape, size, seed).map(key => {
-    if rng.below(255) < odd_share { odd_floats[rng.below(odd_floats.size)] } else { F64(key) / 4.0 }
-  })
-}
-
-// Generated numbers lean toward small ones, so this spreads sizes from 0 to 20,000.
-fn some_size(seed: Int) -> Size {
-  var rng = random.new(seed)
-  rng.below(20_000) >> rng.below(10)
 }
 
 test "the example at the top of the module" {
@@ -203,17 +172,6 @@ test "merges runs that have both zeros, and the floats next to them" {
   values = [-0.9999999999999998, -5e-324, 0.0, -0.0, 5e-324, 1.0]
   expect_sorts(checks.two_runs(List.filled_by(4200, at => values[at % 6]), 1000))
 }
-
-// Draws keys from the values next to zero, and from three that are near landmarks. So they have
-// many ties, and neighbors on both sides of wherever the sort draws a line.
-fn huddled<K: Item>(landmarks: [K], size: Size, edit rng: random.Rng) -> List<K> {
-  zero: K = 0
-  values = List.filled_by(5, at => nudged(zero, at - 2))
-    + List.filled_by(3, _ => nudged(landmarks[rng.below(landmarks.size)], rng.below(5) - 2))
-  List.filled_by(size, _ => values[rng.below(values.size)])
-}
-
-fn nudged<K: Item>(key: K, places: Int) -> K { K.from_ordinal(key.ordinal() +% u64.wrap(places)) }
 
 fn expect_sorts_huddles<K: Item>(landmarks: [K], seed: Int) {
   var rng = random.new(seed)

@@ -3,43 +3,73 @@
 
 pub module
 
+import ./core/directions
 import ./core/items { IndexItem, Item, are_paired, no_indexes }
 import ./core/promises { has_ranks_in_place, keeps_entries }
 import ./core/ranks { Ranks }
 import ./core/quicksort
 import ./core/scans { is_run }
 
-// Sorts all of the keys.
-pub fn sort<K: Item>(edit keys: [K]) { sort_ranks(edit keys, 0, keys.size) }
+// Either `:ascending` or `:descending`. NaNs go last in both.
+pub type Direction = directions.Direction
 
-// Puts the `count` smallest keys first, in order, and the rest after them in any order. If there
-// are fewer keys than that, it sorts them all.
-pub fn sort_smallest<K: Item>(edit keys: [K], count: Size) {
-  sort_ranks(edit keys, 0, min(count, keys.size))
+// Sorts all of the keys.
+pub fn sort<K: Item>(edit keys: [K], direction: Direction = :ascending) {
+  sort_ranks(edit keys, 0, keys.size, direction)
 }
+
+// Puts the first `count` keys of a full sort in their places, and the rest after them in any order.
+// If there are fewer keys than that, it sorts them all.
+pub fn sort_first<K: Item>(edit keys: [K], count: Size, direction: Direction = :ascending) {
+  sort_ranks(edit keys, 0, min(count, keys.size), direction)
+}
+
+// `sort_first`, in ascending order.
+pub fn sort_smallest<K: Item>(edit keys: [K], count: Size) { sort_first(edit keys, count) }
 
 // Makes `keys[from..to]` what a full sort would. The keys before them are those that a full sort
 // would put before them, in any order, and likewise the keys after. An empty range does nothing.
-pub fn sort_ranks<K: Item>(edit keys: [K], from: Size, to: Size) {
+pub fn sort_ranks<K: Item>(
+  edit keys: [K],
+  from: Size,
+  to: Size,
+  direction: Direction = :ascending,
+) {
   require from <= to <= keys.size
   claim terminates
   claim never panics except ["deep recursion"]
   claim never allocates
-  tested claim from == to or has_ranks_in_place(keys, from, to)
+  tested claim from == to or has_ranks_in_place(keys, from, to, direction)
   tested claim is_permutation(keys, old keys)
 
   var indexes = no_indexes()
-  order(edit keys, edit indexes, Ranks { from, to })
+  order(edit keys, edit indexes, Ranks { from, to }, direction)
 }
 
 // Like `sort`, and each index moves with the key at its position.
-pub fn sort_indexed<K: Item, I: IndexItem>(edit keys: [K], edit indexes: [I]) {
+pub fn sort_indexed<K: Item, I: IndexItem>(
+  edit keys: [K],
+  edit indexes: [I],
+  direction: Direction = :ascending,
+) {
   require indexes.size == keys.size
 
-  sort_ranks_indexed(edit keys, edit indexes, 0, keys.size)
+  sort_ranks_indexed(edit keys, edit indexes, 0, keys.size, direction)
 }
 
-// Like `sort_smallest`, and each index moves with the key at its position.
+// Like `sort_first`, and each index moves with the key at its position.
+pub fn sort_first_indexed<K: Item, I: IndexItem>(
+  edit keys: [K],
+  edit indexes: [I],
+  count: Size,
+  direction: Direction = :ascending,
+) {
+  require indexes.size == keys.size
+
+  sort_ranks_indexed(edit keys, edit indexes, 0, min(count, keys.size), direction)
+}
+
+// `sort_first_indexed`, in ascending order.
 pub fn sort_smallest_indexed<K: Item, I: IndexItem>(
   edit keys: [K],
   edit indexes: [I],
@@ -47,7 +77,7 @@ pub fn sort_smallest_indexed<K: Item, I: IndexItem>(
 ) {
   require indexes.size == keys.size
 
-  sort_ranks_indexed(edit keys, edit indexes, 0, min(count, keys.size))
+  sort_first_indexed(edit keys, edit indexes, count)
 }
 
 // Like `sort_ranks`, and each index moves with the key at its position.
@@ -56,25 +86,26 @@ pub fn sort_ranks_indexed<K: Item, I: IndexItem>(
   edit indexes: [I],
   from: Size,
   to: Size,
+  direction: Direction = :ascending,
 ) {
   require indexes.size == keys.size, from <= to <= keys.size
   claim terminates
   claim never panics except ["deep recursion"]
   claim never allocates
-  tested claim from == to or has_ranks_in_place(keys, from, to)
+  tested claim from == to or has_ranks_in_place(keys, from, to, direction)
   tested claim keeps_entries(keys, indexes, old keys, old indexes)
 
-  order(edit keys, edit indexes, Ranks { from, to })
+  order(edit keys, edit indexes, Ranks { from, to }, direction)
 }
 
-fn order<K: Item, I: Item>(edit keys: [K], edit indexes: [I], wanted: Ranks) {
+fn order<K: Item, I: Item>(edit keys: [K], edit indexes: [I], wanted: Ranks, direction: Direction) {
   require wanted.to <= keys.size, are_paired(keys, indexes)
 
-  if wanted.from == wanted.to or is_run(keys, :ascending) { return }
-  if is_run(keys, :descending) {
+  if wanted.from == wanted.to or is_run(keys, direction) { return }
+  if is_run(keys, direction.opposite()) {
     keys.reverse()
     indexes.reverse()
   } else {
-    _ = quicksort.sort_on_one_core(edit keys, edit indexes, wanted, :ascending)
+    _ = quicksort.sort_on_one_core(edit keys, edit indexes, wanted, direction)
   }
 }

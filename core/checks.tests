@@ -1,7 +1,8 @@
-// Inputs and checks that the tests share. Nothing here calls the package.
+// Inputs and checks that the tests share. Nothing here calls the package's sorts.
 
 import random
 import ./directions { Direction }
+import ./items { Item }
 
 pub type Shape =
   | scattered
@@ -69,3 +70,48 @@ pub fn sorted_between<K: Number>(
 pub fn two_runs<K: Number>(input: [K], middle: Size, direction: Direction = :ascending) -> List<K> {
   sorted_in(input[..middle], direction) + sorted_in(input[middle..], direction)
 }
+
+fn is_tie<K: Item>(a: K, b: K) -> Bool { a == b or (a != a and b != b) }
+
+pub fn expect_same_order<K: Item>(keys: [K], expected: [K]) {
+  expect keys.size == expected.size
+  expect positions(keys.size).find_where(at => not is_tie(keys[at], expected[at])) == none
+}
+
+pub fn negative_zeros<K: Item>(keys: [K]) -> Int { keys.count(key => is_same(F64(key), -0.0)) }
+
+const odd_floats: List<F64> = [
+  F64.nan(),
+  F64.infinity(),
+  -F64.infinity(),
+  0.0,
+  -0.0,
+  F64.max_value(),
+  F64.min_value(),
+  F64.from_bits(1),
+]
+
+// Floats of a shape, of which about `odd_share` in 255 are replaced with odd ones.
+pub fn floats(shape: Shape, size: Size, odd_share: u8, seed: Int) -> List<F64> {
+  var rng = random.new(seed + 1)
+  shaped(shape, size, seed).map(key => {
+    if rng.below(255) < odd_share { odd_floats[rng.below(odd_floats.size)] } else { F64(key) / 4.0 }
+  })
+}
+
+// Generated numbers lean toward small ones, so this spreads sizes from 0 to 20,000.
+pub fn some_size(seed: Int) -> Size {
+  var rng = random.new(seed)
+  rng.below(20_000) >> rng.below(10)
+}
+
+// Draws keys from the values next to zero, and from three that are near landmarks. So they have
+// many ties, and neighbors on both sides of wherever the sort draws a line.
+pub fn huddled<K: Item>(landmarks: [K], size: Size, edit rng: random.Rng) -> List<K> {
+  zero: K = 0
+  values = List.filled_by(5, at => nudged(zero, at - 2))
+    + List.filled_by(3, _ => nudged(landmarks[rng.below(landmarks.size)], rng.below(5) - 2))
+  List.filled_by(size, _ => values[rng.below(values.size)])
+}
+
+fn nudged<K: Item>(key: K, places: Int) -> K { K.from_ordinal(key.ordinal() +% u64.wrap(places)) }

@@ -1,16 +1,24 @@
 // The terms of the claims about a sort's result. None of them uses the code that sorts.
 
+import ./directions { Direction }
 import ./items { Item }
 
 // Whether `from..to` is in order, and every other key is on its correct side of those.
-pub spec fn has_ranks_in_place<K: Item>(keys: [K], from: Int, to: Int) -> Bool {
-  (every at in 0..from { may_precede(keys[at], keys[from]) })
-    and (every at in from + 1..to { may_precede(keys[at - 1], keys[at]) })
-    and (every at in to..keys.size { may_precede(keys[to - 1], keys[at]) })
+pub spec fn has_ranks_in_place<K: Item>(
+  keys: [K],
+  from: Int,
+  to: Int,
+  direction: Direction,
+) -> Bool {
+  (every at in 0..from { may_precede(keys[at], keys[from], direction) })
+    and (every at in from + 1..to { may_precede(keys[at - 1], keys[at], direction) })
+    and (every at in to..keys.size { may_precede(keys[to - 1], keys[at], direction) })
 }
 
 // Anything may come before a NaN, and a NaN before nothing else.
-spec fn may_precede<K: Item>(a: K, b: K) -> Bool { a <= b or b != b }
+spec fn may_precede<K: Item>(a: K, b: K, direction: Direction) -> Bool {
+  b != b or if direction is :ascending { a <= b } else { a >= b }
+}
 
 // Each key together with its index.
 pub spec fn entries<K: Item, I: Item>(keys: [K], indexes: [I]) -> [(K, I?)] {
