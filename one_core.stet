@@ -4,14 +4,18 @@
 pub module
 
 import ./core/directions
-import ./core/items { IndexItem, Item, are_paired, no_indexes }
-import ./core/promises { has_ranks_in_place, keeps_entries }
+import ./core/items { IndexItem, Item, no_indexes }
+import ./core/order { order_on_one_core }
+import ./core/promises { has_ranks_in_place, has_ties_by_index, keeps_entries }
 import ./core/ranks { Ranks }
-import ./core/quicksort
-import ./core/scans { is_run }
+import ./core/ties as tie_breaking
 
 // Either `:ascending` or `:descending`. NaNs go last in both.
 pub type Direction = directions.Direction
+
+// Equal keys come out in `:any_order`, or `:by_index`, with the smallest index first in both
+// directions. The two zeros are equal keys, and so are all NaNs.
+pub type Ties = tie_breaking.Ties
 
 // Sorts all of the keys.
 pub fn sort<K: Item>(edit keys: [K], direction: Direction = :ascending) {
@@ -43,7 +47,7 @@ pub fn sort_ranks<K: Item>(
   tested claim is_permutation(keys, old keys)
 
   var indexes = no_indexes()
-  order(edit keys, edit indexes, Ranks { from, to }, direction)
+  _ = order_on_one_core(edit keys, edit indexes, Ranks { from, to }, direction)
 }
 
 // Like `sort`, and each index moves with the key at its position.
@@ -51,10 +55,11 @@ pub fn sort_indexed<K: Item, I: IndexItem>(
   edit keys: [K],
   edit indexes: [I],
   direction: Direction = :ascending,
+  ties: Ties = :any_order,
 ) {
   require indexes.size == keys.size
 
-  sort_ranks_indexed(edit keys, edit indexes, 0, keys.size, direction)
+  sort_ranks_indexed(edit keys, edit indexes, 0, keys.size, direction, ties)
 }
 
 // Like `sort_first`, and each index moves with the key at its position.
@@ -63,10 +68,11 @@ pub fn sort_first_indexed<K: Item, I: IndexItem>(
   edit indexes: [I],
   count: Size,
   direction: Direction = :ascending,
+  ties: Ties = :any_order,
 ) {
   require indexes.size == keys.size
 
-  sort_ranks_indexed(edit keys, edit indexes, 0, min(count, keys.size), direction)
+  sort_ranks_indexed(edit keys, edit indexes, 0, min(count, keys.size), direction, ties)
 }
 
 // `sort_first_indexed`, in ascending order.
@@ -87,25 +93,19 @@ pub fn sort_ranks_indexed<K: Item, I: IndexItem>(
   from: Size,
   to: Size,
   direction: Direction = :ascending,
+  ties: Ties = :any_order,
 ) {
   require indexes.size == keys.size, from <= to <= keys.size
   claim terminates
   claim never panics except ["deep recursion"]
   claim never allocates
   tested claim from == to or has_ranks_in_place(keys, from, to, direction)
+  tested claim from == to or ties is :any_order or has_ties_by_index(keys, indexes, from, to)
   tested claim keeps_entries(keys, indexes, old keys, old indexes)
 
-  order(edit keys, edit indexes, Ranks { from, to }, direction)
-}
-
-fn order<K: Item, I: Item>(edit keys: [K], edit indexes: [I], wanted: Ranks, direction: Direction) {
-  require wanted.to <= keys.size, are_paired(keys, indexes)
-
-  if wanted.from == wanted.to or is_run(keys, direction) { return }
-  if is_run(keys, direction.opposite()) {
-    keys.reverse()
-    indexes.reverse()
-  } else {
-    _ = quicksort.sort_on_one_core(edit keys, edit indexes, wanted, direction)
+  wanted = Ranks { from, to }
+  _ = order_on_one_core(edit keys, edit indexes, wanted, direction)
+  if ties is :by_index {
+    _ = tie_breaking.break_on_one_core(edit keys, edit indexes, wanted)
   }
 }

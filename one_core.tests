@@ -1,6 +1,9 @@
 // These calls share their sorting code with lanesort's, whose tests try every type of key.
 
-import ./core/checks { Shape, expect_own_indexes, positions, shaped }
+import random
+import ./core/checks {
+  Shape, expect_own_indexes, expect_ranked, floats, positions, ranked, shaped, some_size,
+}
 
 test "each call gives the plain sort's keys" (shape: Shape, seed: u32) {
   input = shaped(shape, Int(seed) * 997 % 10_000, seed)
@@ -27,4 +30,22 @@ test "each indexed call keeps the indexes with their keys, and puts NaNs last" {
 
   expect keys[8000..9000] == input.sorted()[8000..9000] and keys[9000..].all(key => key.is_nan())
   expect_own_indexes(input, keys, indexes)
+}
+
+test "ties by index give the model's entries in any range of ranks" (
+  shape: Shape,
+  index_shape: Shape,
+  direction: Direction,
+  odd_share: u8,
+  seed: u32,
+) {
+  var rng = random.new(Int(seed) + 2)
+  size = some_size(seed) + 1
+  from = rng.below(size)
+  to = from + 1 + (rng.below(size - from) >> rng.below(12))
+  var keys = floats(shape, size, odd_share, seed)
+  var indexes = shaped(index_shape, size, Int(seed) + 3)
+  expected = ranked(keys, indexes, direction)
+  sort_ranks_indexed(edit keys, edit indexes, from, to, direction, :by_index)
+  expect_ranked(expected, keys, indexes, from, to, direction)
 }

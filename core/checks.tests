@@ -115,3 +115,35 @@ pub fn huddled<K: Item>(landmarks: [K], size: Size, edit rng: random.Rng) -> Lis
 }
 
 fn nudged<K: Item>(key: K, places: Int) -> K { K.from_ordinal(key.ordinal() +% u64.wrap(places)) }
+
+// The slow model of ties by index: a stable sort by index, and then by key.
+pub fn ranked<K: Item, I: Item>(keys: [K], indexes: [I], direction: Direction) -> List<(K, I)> {
+  var entries = List.filled_by(keys.size, at => (keys[at], indexes[at]))
+  entries.sort_by(((_, index)) => index)
+  entries.sort_with(((a, _), (b, _)) => {
+    if b != b { a == a } else if direction is :ascending { a < b } else { a > b }
+  })
+
+  entries
+}
+
+// Expects just the model's entries in `from..to`, and on each side of those.
+pub fn expect_ranked<K: Item, I: Item>(
+  expected: [(K, I)],
+  keys: [K],
+  indexes: [I],
+  from: Size,
+  to: Size,
+  direction: Direction,
+) {
+  found = ranked(keys[..from], indexes[..from], direction)
+    + List.filled_by(to - from, at => (keys[from + at], indexes[from + at]))
+    + ranked(keys[to..], indexes[to..], direction)
+  expect_same_order(found.map(((key, _)) => key), expected.map(((key, _)) => key))
+  expect_same_order(found.map(((_, index)) => index), expected.map(((_, index)) => index))
+  expect negative_zero_indexes(found) == negative_zero_indexes(expected)
+}
+
+fn negative_zero_indexes<K: Item, I: Item>(entries: [(K, I)]) -> List<I> {
+  entries.filter(((key, _)) => is_same(F64(key), -0.0)).map(((_, index)) => index)
+}

@@ -6,6 +6,7 @@
 // Something that fits in one lane of a vector.
 pub trait Item: Number {
   const bytes: Int
+  const is_float: Bool = false
 
   // Numbers the type's values in rising order, with -0.0 just before 0.0, and a NaN after them all.
   // An i128 gives only the low 64 bits of its number, and so can't be made again from them.
@@ -101,6 +102,7 @@ i128 is Item {
 
 F32 is Item {
   bytes = 4
+  is_float = true
   fn ordinal(self) -> u64 { @ordered_bits() }
   fn from_ordinal(ordinal: u64) -> F32 { F32.from_ordered_bits(u32.wrap(ordinal)) }
   fn word(self) -> u64 { @bits() }
@@ -111,6 +113,7 @@ F32 is Item {
 
 F64 is Item {
   bytes = 8
+  is_float = true
   fn ordinal(self) -> u64 { @ordered_bits() }
   fn from_ordinal(ordinal: u64) -> F64 { F64.from_ordered_bits(ordinal) }
   fn word(self) -> u64 { @bits() }

@@ -5,6 +5,7 @@ import ./directions { Direction }
 import ./items { Item, are_paired, beside }
 import ./merge { merge }
 import ./moves { task_size }
+import ./parts { Work }
 import ./quicksort
 import ./ranks { Ranks }
 import ./scans { is_nan, is_run }
@@ -37,6 +38,25 @@ pub fn order<K: Item, I: Item>(
   if not is_done {
     _ = quicksort.sort(edit keys, edit indexes, wanted, direction)
   }
+}
+
+// Like `order`, but it starts no thread and allocates nothing.
+pub fn order_on_one_core<K: Item, I: Item>(
+  edit keys: [K],
+  edit indexes: [I],
+  wanted: Ranks,
+  direction: Direction,
+) -> Work {
+  require wanted.to <= keys.size, are_paired(keys, indexes)
+
+  if wanted.size() == 0 or is_run(keys, direction) { return Work {} }
+  if not is_run(keys, direction.opposite()) {
+    return quicksort.sort_on_one_core(edit keys, edit indexes, wanted, direction)
+  }
+
+  keys.reverse()
+  indexes.reverse()
+  Work {}
 }
 
 // Sorts the keys that follow a sorted `run` and merges the two, if that's faster than starting

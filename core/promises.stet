@@ -20,6 +20,29 @@ spec fn may_precede<K: Item>(a: K, b: K, direction: Direction) -> Bool {
   b != b or if direction is :ascending { a <= b } else { a >= b }
 }
 
+// Where `has_ranks_in_place` compares two keys that are equal, their indexes are in order.
+pub spec fn has_ties_by_index<K: Item, I: Item>(
+  keys: [K],
+  indexes: [I],
+  from: Int,
+  to: Int,
+) -> Bool {
+  (every at in 0..from { has_tie_in_order(keys, indexes, at, from) })
+    and (every at in from + 1..to { has_tie_in_order(keys, indexes, at - 1, at) })
+    and (every at in to..keys.size { has_tie_in_order(keys, indexes, to - 1, at) })
+}
+
+spec fn has_tie_in_order<K: Item, I: Item>(
+  keys: [K],
+  indexes: [I],
+  first: Int,
+  second: Int,
+) -> Bool {
+  are_equal =
+    keys[first] == keys[second] or (keys[first] != keys[first] and keys[second] != keys[second])
+  not are_equal or indexes[first] <= indexes[second]
+}
+
 // Each key together with its index.
 pub spec fn entries<K: Item, I: Item>(keys: [K], indexes: [I]) -> [(K, I?)] {
   range_list(0, keys.size).map(at => (keys[at], indexes.get(at)))

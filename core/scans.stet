@@ -43,6 +43,37 @@ pub simd fn has_nan<K: Item>(keys: [K]) -> Bool { K.infinite() is not none and k
 
 pub inline fn is_nan<K: Item>(key: K) -> Bool { key != key }
 
+// The two zeros tie, and so do all NaNs.
+pub inline fn is_tie<K: Item>(a: K, b: K) -> Bool { a == b or (is_nan(a) and is_nan(b)) }
+
+// How many keys at the front don't tie with the next.
+pub simd fn untied_size<K: Item>(keys: [K]) -> Size {
+  require not keys.is_empty()
+  claim result <= keys.size
+
+  before = pairs_before(keys, (key, next) => is_tie(key, next))
+  if before == keys.size - 1 { keys.size } else { before }
+}
+
+// How many keys at the front tie with each other.
+pub simd fn tied_size<K: Item>(keys: [K]) -> Size {
+  require not keys.is_empty()
+  claim 0 < result <= keys.size
+
+  1 + pairs_before(keys, (key, next) => not is_tie(key, next))
+}
+
+// Whether some keys that all tie hold both -0.0 and 0.0.
+pub inline fn has_both_zeros<K: Item>(keys: [K]) -> Bool {
+  not keys.is_empty() and keys[0] == 0 and not are_identical(keys)
+}
+
+simd fn are_identical<K: Item>(keys: [K]) -> Bool {
+  require not keys.is_empty()
+
+  1 + pairs_before(keys, (key, next) => key.word() != next.word()) == keys.size
+}
+
 // The least and the greatest of some keys that hold no NaN.
 pub simd fn bounds<K: Item>(keys: [K]) -> (K, K) {
   require keys.size >= 16

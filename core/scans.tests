@@ -32,3 +32,20 @@ test "the least and the greatest key are found at any position" {
     expect bounds(keys) == (-1, 1)
   }
 }
+
+test "the first tie, and its end, are found at any position" {
+  size = each(2, 64, 65, 66, 200)
+  distinct = List.filled_by(size, at => F64(at + 1))
+  expect untied_size(distinct) == size and tied_size(distinct) == 1
+
+  (a, b) = each((0.0, -0.0), (F64.nan(), F64.nan()), (0.5, 0.5))
+  for at in 1..size {
+    var keys = copy distinct
+    (keys[at - 1], keys[at]) = (a, b)
+    expect untied_size(keys) == at - 1
+
+    keys[..at].fill(a)
+    expect tied_size(keys) == at + 1 and has_both_zeros(keys[..at + 1]) == (a == 0.0)
+    expect not has_both_zeros(keys[..at])
+  }
+}

@@ -214,7 +214,7 @@ fn fetch<T: Item, capacity>(edit items: [T], edit spare: [T; capacity], codes: [
   for at in 0..items.size { items[at] = spare[codes[at] & mask] }
 }
 
-fn sort_by_insertion<K: Item, I: Item>(edit keys: [K], edit indexes: [I]) {
+pub fn sort_by_insertion<K: Item, I: Item>(edit keys: [K], edit indexes: [I]) {
   require are_paired(keys, indexes)
 
   for next in 1..keys.size {

@@ -1,0 +1,68 @@
+// Puts equal keys in the order of their indexes, once the keys themselves are in order.
+//
+// A group is all the keys that tie. Its keys needn't move, so its indexes are sorted as if they
+// were bare keys. A partial sort leaves each group that has a wanted rank in one piece, so it's
+// enough to do a partial sort of the groups at the two ends of those ranks.
+
+import ./items { Item, no_indexes }
+import ./order { order_on_one_core }
+import ./parts { Work }
+import ./ranks { Ranks }
+import ./scans { has_both_zeros, is_tie, tied_size, untied_size }
+import ./small
+
+pub type Ties = any_order | by_index
+
+// It starts no thread and allocates nothing.
+pub fn break_on_one_core<K: Item, I: Item>(
+  edit keys: [K],
+  edit indexes: [I],
+  wanted: Ranks,
+) -> Work {
+  require indexes.size == keys.size, wanted.to <= keys.size
+
+  if wanted.size() == 0 { return Work {} }
+  Ranks { from, to } = whole_groups(keys, wanted)
+  var work = Work {}, done = from
+  while done < to {
+    decreases to - done
+
+    start = done + untied_size(keys[done..to])
+    if start == to { break }
+    done = start + tied_size(keys[start..to])
+    work = work.plus(
+      sort_group(edit keys[start..done], edit indexes[start..done], wanted.between(start, done))
+    )
+  }
+
+  work
+}
+
+// Widens some ranks that are in order, to take in the keys that tie with the first or the last.
+fn whole_groups<K: Item>(keys: [K], ranks: Ranks) -> Ranks {
+  require ranks.from < ranks.to <= keys.size
+  claim result.from <= ranks.from and ranks.to <= result.to <= keys.size
+
+  Ranks { from, to } = ranks
+  Ranks {
+    from: keys[..from].partition_point(key => not is_tie(key, keys[from])),
+    to: to + keys[to..].partition_point(key => is_tie(key, keys[to - 1])),
+  }
+}
+
+fn sort_group<K: Item, I: Item>(edit keys: [K], edit indexes: [I], wanted: Ranks) -> Work {
+  require indexes.size == keys.size, wanted.to <= keys.size
+
+  // Each zero's sign has to follow its index, so here the keys ride along as indexes usually do.
+  if K.is_float and has_both_zeros(keys) {
+    return order_on_one_core(edit indexes, edit keys, wanted, :ascending)
+  }
+
+  var nothing = no_indexes()
+  if indexes.size > small.insertion_size {
+    return order_on_one_core(edit indexes, edit nothing, wanted, :ascending)
+  }
+
+  small.sort_by_insertion(edit indexes, edit nothing)
+  Work {}
+}
