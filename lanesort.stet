@@ -4,18 +4,23 @@
 //     lanesort.sort_indexed(edit prices, edit rows)   // [2, 4.25, 9.5] and [1, 2, 0]
 //
 // Keys may be any of Stet's integers or floats, and indexes may be u32, i32, u64 or Int. NaNs go
-// last in either direction. Equal keys, such as -0.0 and 0.0, come out in no particular order.
+// last in either direction. Equal keys come out in no particular order, unless ties go by index.
 
 pub module
 
 import ./core/directions
+import ./core/groups { break_ties }
 import ./core/items { IndexItem, Item, no_indexes }
 import ./core/order { order }
-import ./core/promises { has_ranks_in_place, keeps_entries }
+import ./core/promises { has_ranks_in_place, has_ties_by_index, keeps_entries }
 import ./core/ranks { Ranks }
 
 // Either `:ascending` or `:descending`. NaNs go last in both.
 pub type Direction = directions.Direction
+
+// Equal keys come out in `:any_order`, or `:by_index`, with the smallest index first in both
+// directions. The two zeros are equal keys, and so are all NaNs.
+pub type Ties = groups.Ties
 
 // Sorts all of the keys.
 pub fn sort<K: Item>(edit keys: [K], direction: Direction = :ascending) {
@@ -46,7 +51,7 @@ pub fn sort_ranks<K: Item>(
   tested claim is_permutation(keys, old keys)
 
   var indexes = no_indexes()
-  order(edit keys, edit indexes, Ranks { from, to }, direction)
+  _ = order(edit keys, edit indexes, Ranks { from, to }, direction)
 }
 
 // Like `sort`, and each index moves with the key at its position.
@@ -54,10 +59,11 @@ pub fn sort_indexed<K: Item, I: IndexItem>(
   edit keys: [K],
   edit indexes: [I],
   direction: Direction = :ascending,
+  ties: Ties = :any_order,
 ) {
   require indexes.size == keys.size
 
-  sort_ranks_indexed(edit keys, edit indexes, 0, keys.size, direction)
+  sort_ranks_indexed(edit keys, edit indexes, 0, keys.size, direction, ties)
 }
 
 // Like `sort_first`, and each index moves with the key at its position.
@@ -66,10 +72,11 @@ pub fn sort_first_indexed<K: Item, I: IndexItem>(
   edit indexes: [I],
   count: Size,
   direction: Direction = :ascending,
+  ties: Ties = :any_order,
 ) {
   require indexes.size == keys.size
 
-  sort_ranks_indexed(edit keys, edit indexes, 0, min(count, keys.size), direction)
+  sort_ranks_indexed(edit keys, edit indexes, 0, min(count, keys.size), direction, ties)
 }
 
 // `sort_first_indexed`, in ascending order.
@@ -90,12 +97,16 @@ pub fn sort_ranks_indexed<K: Item, I: IndexItem>(
   from: Size,
   to: Size,
   direction: Direction = :ascending,
+  ties: Ties = :any_order,
 ) {
   require indexes.size == keys.size, from <= to <= keys.size
   claim terminates
   claim never panics except ["deep recursion"]
   tested claim from == to or has_ranks_in_place(keys, from, to, direction)
+  tested claim from == to or ties is :any_order or has_ties_by_index(keys, indexes, from, to)
   tested claim keeps_entries(keys, indexes, old keys, old indexes)
 
-  order(edit keys, edit indexes, Ranks { from, to }, direction)
+  wanted = Ranks { from, to }
+  _ = order(edit keys, edit indexes, wanted, direction, keeps_groups: ties is :by_index)
+  if ties is :by_index { _ = break_ties(edit keys, edit indexes, wanted) }
 }

@@ -1,21 +1,22 @@
 // The calls of lanesort.stet, for a caller that mustn't start threads or allocate memory. They give
-// the same keys in the wanted ranks, though ties and the other keys may be arranged differently.
+// the same keys in the wanted ranks, though the other keys may be arranged differently, and so may
+// ties that aren't by index.
 
 pub module
 
 import ./core/directions
+import ./core/groups { break_ties_on_one_core }
 import ./core/items { IndexItem, Item, no_indexes }
 import ./core/order { order_on_one_core }
 import ./core/promises { has_ranks_in_place, has_ties_by_index, keeps_entries }
 import ./core/ranks { Ranks }
-import ./core/ties as tie_breaking
 
 // Either `:ascending` or `:descending`. NaNs go last in both.
 pub type Direction = directions.Direction
 
 // Equal keys come out in `:any_order`, or `:by_index`, with the smallest index first in both
 // directions. The two zeros are equal keys, and so are all NaNs.
-pub type Ties = tie_breaking.Ties
+pub type Ties = groups.Ties
 
 // Sorts all of the keys.
 pub fn sort<K: Item>(edit keys: [K], direction: Direction = :ascending) {
@@ -105,7 +106,5 @@ pub fn sort_ranks_indexed<K: Item, I: IndexItem>(
 
   wanted = Ranks { from, to }
   _ = order_on_one_core(edit keys, edit indexes, wanted, direction)
-  if ties is :by_index {
-    _ = tie_breaking.break_on_one_core(edit keys, edit indexes, wanted)
-  }
+  if ties is :by_index { _ = break_ties_on_one_core(edit keys, edit indexes, wanted) }
 }

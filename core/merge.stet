@@ -106,8 +106,21 @@ fn trade<K: Item, I: Item>(
   claim result.0.end <= cut <= result.1.start and result.1.end == runs.end
 
   Runs { start, middle, end } = runs
+  taken = taken_before(keys, runs, cut, direction)
+  count = taken - max(0, cut - middle)
+  swap_ranges(edit keys, edit indexes, cut - taken, middle + taken - count, count)
+  (
+    Runs { start, middle: cut - taken, end: min(cut, middle) },
+    Runs { start: max(cut, middle), middle: middle + taken, end },
+  )
+}
 
-  // A binary search finds how many keys of the second run belong before the cut.
+// How many keys of the second run belong before `cut`.
+fn taken_before<K: Item>(keys: [K], runs: Runs, cut: Size, direction: Direction) -> Size {
+  require runs.start <= cut <= runs.end <= keys.size
+  claim cut - runs.middle <= result <= min(cut - runs.start, runs.end - runs.middle)
+
+  Runs { start, middle, end } = runs
   var taken = max(0, cut - middle), most = min(cut - start, end - middle)
   while taken < most {
     guess = (taken + most) / 2
@@ -118,10 +131,39 @@ fn trade<K: Item, I: Item>(
     }
   }
 
-  count = taken - max(0, cut - middle)
-  swap_ranges(edit keys, edit indexes, cut - taken, middle + taken - count, count)
-  (
-    Runs { start, middle: cut - taken, end: min(cut, middle) },
-    Runs { start: max(cut, middle), middle: middle + taken, end },
-  )
+  taken
+}
+
+// Widens the wanted ranks of a merge, to take in the keys that tie with the first or the last.
+pub fn whole_groups<K: Item>(
+  keys: [K],
+  middle: Size,
+  wanted: Ranks,
+  direction: Direction,
+) -> Ranks {
+  require middle <= keys.size
+
+  Ranks { from, to } = wanted.between(0, keys.size)
+  if from == to { return wanted }
+  (first, last) = (key_at(keys, middle, from, direction), key_at(keys, middle, to - 1, direction))
+  Ranks {
+    from: min(from, count_leading(keys, middle, key => direction.is_before(key, first))),
+    to: max(to, count_leading(keys, middle, key => direction.is_up_to(key, last))),
+  }
+}
+
+// The key that merging would put at `rank`.
+fn key_at<K: Item>(keys: [K], middle: Size, rank: Size, direction: Direction) -> K {
+  require middle <= keys.size, rank < keys.size
+
+  taken = taken_before(keys, Runs { start: 0, middle, end: keys.size }, rank, direction)
+  (first, second) = (rank - taken, middle + taken)
+  is_second =
+    first == middle or (second < keys.size and direction.is_before(keys[second], keys[first]))
+  keys[if is_second { second } else { first }]
+}
+
+// How many keys pass a test, if those are at the front of each run.
+inline fn count_leading<K: Item>(keys: [K], middle: Size, passes: fn(K) -> Bool) -> Size {
+  keys[..middle].partition_point(passes) + keys[middle..].partition_point(passes)
 }

@@ -20,3 +20,20 @@ test "merges the wanted ranks of even and uneven runs" (
   expect before + keys[from..to].list() + after == sorted_in(input, direction)
   expect_own_indexes(input, keys, indexes)
 }
+
+test "widens the wanted ranks to just the keys that tie with them" (
+  shape: Shape,
+  direction: Direction,
+  seed: u32,
+) {
+  var rng = random.new(seed)
+  size = 1 + rng.below(200)
+  (middle, from) = (rng.below(size + 1), rng.below(size))
+  to = from + 1 + rng.below(size - from)
+  input = two_runs(shaped(shape, size, seed), middle, direction)
+
+  merged = sorted_in(input, direction)
+  widened = whole_groups(input, middle, Ranks { from, to }, direction)
+  expect merged.find(merged[from]) == widened.from
+  expect merged.find_last_where(key => key == merged[to - 1]) == widened.to - 1
+}

@@ -3,7 +3,7 @@
 import parallel
 import ./directions { Direction }
 import ./items { Item, are_paired, beside }
-import ./merge { merge }
+import ./merge
 import ./moves { task_size }
 import ./parts { Work }
 import ./quicksort
@@ -11,33 +11,37 @@ import ./ranks { Ranks }
 import ./scans { is_nan, is_run }
 import ./small
 
-// Puts the wanted ranks in order, with any NaNs last.
+// Puts the wanted ranks in order, with any NaNs last. If `keeps_groups`, the other keys that tie
+// with a wanted one are left right beside those ranks. Only a merge could part them, since a split
+// sends equal keys to the same side.
 pub fn order<K: Item, I: Item>(
   edit keys: [K],
   edit indexes: [I],
   wanted: Ranks,
   direction: Direction,
-) {
+  keeps_groups: Bool = false,
+) -> Work {
   require wanted.to <= keys.size, are_paired(keys, indexes)
 
-  if wanted.size() == 0 { return }
+  if wanted.size() == 0 { return Work {} }
 
   // Finding a few ranks takes little more than one pass, so it can't afford a long search in vain.
   is_cheap = keys.size <= max(small.max_size, 2 * wanted.size())
   run = if is_cheap or seems_like_run(keys, direction) { run_size(keys, direction) } else { 0 }
-  if run == keys.size { return }
+  if run == keys.size { return Work {} }
   if is_run(keys, direction.opposite()) {
     keys.reverse()
     indexes.reverse()
-    return
+    return Work {}
   }
 
-  is_done = run > 0
-    and keys.size > small.max_size
-    and try_merging(edit keys, edit indexes, run, wanted, direction)
-  if not is_done {
-    _ = quicksort.sort(edit keys, edit indexes, wanted, direction)
+  if run > 0
+      and keys.size > small.max_size
+      and try_merging(edit keys, edit indexes, run, wanted, direction, keeps_groups) is some(work) {
+    return work
   }
+
+  quicksort.sort(edit keys, edit indexes, wanted, direction)
 }
 
 // Like `order`, but it starts no thread and allocates nothing.
@@ -67,20 +71,28 @@ fn try_merging<K: Item, I: Item>(
   run: Size,
   wanted: Ranks,
   direction: Direction,
-) -> Bool {
+  keeps_groups: Bool,
+) -> Work? {
   require run <= keys.size, are_paired(keys, indexes)
 
   size = keys.size
   rest = size - run
+  var work = Work {}
   if run_size(keys[run..], direction) < rest {
-    if rest > max(size / 32, wanted.size() / 2) { return false }
+    if rest > max(size / 32, wanted.size() / 2) { return none }
     all = Ranks { from: 0, to: rest }
-    _ = quicksort.sort(edit keys[run..], edit beside(edit indexes, run, size), all, direction)
+    work = quicksort.sort(edit keys[run..], edit beside(edit indexes, run, size), all, direction)
   }
 
   numbers = run + keys[run..].partition_point(key => not is_nan(key))
-  merge(edit keys[..numbers], edit beside(edit indexes, 0, numbers), run, wanted, direction)
-  true
+  merged = if keeps_groups {
+    merge.whole_groups(keys[..numbers], run, wanted, direction)
+  } else {
+    wanted
+  }
+
+  merge.merge(edit keys[..numbers], edit beside(edit indexes, 0, numbers), run, merged, direction)
+  work
 }
 
 fn seems_like_run<K: Item>(keys: [K], direction: Direction) -> Bool {

@@ -1,6 +1,6 @@
 // Makes each call through either module, so that one test can cover both.
 
-import lanesort { Direction }
+import lanesort { Direction, Ties }
 import ../core/items { IndexItem, Item }
 import ../one_core
 
@@ -32,10 +32,11 @@ pub fn Cores.sort_indexed<K: Item, I: IndexItem>(
   edit keys: [K],
   edit indexes: [I],
   direction: Direction,
+  ties: Ties = :any_order,
 ) {
   match self {
-    :every_core => lanesort.sort_indexed(edit keys, edit indexes, direction)
-    :one_core => one_core.sort_indexed(edit keys, edit indexes, direction)
+    :every_core => lanesort.sort_indexed(edit keys, edit indexes, direction, ties)
+    :one_core => one_core.sort_indexed(edit keys, edit indexes, direction, ties)
   }
 }
 
@@ -45,10 +46,11 @@ pub fn Cores.sort_first_indexed<K: Item, I: IndexItem>(
   edit indexes: [I],
   count: Size,
   direction: Direction,
+  ties: Ties = :any_order,
 ) {
   match self {
-    :every_core => lanesort.sort_first_indexed(edit keys, edit indexes, count, direction)
-    :one_core => one_core.sort_first_indexed(edit keys, edit indexes, count, direction)
+    :every_core => lanesort.sort_first_indexed(edit keys, edit indexes, count, direction, ties)
+    :one_core => one_core.sort_first_indexed(edit keys, edit indexes, count, direction, ties)
   }
 }
 
@@ -59,9 +61,10 @@ pub fn Cores.sort_ranks_indexed<K: Item, I: IndexItem>(
   from: Size,
   to: Size,
   direction: Direction,
+  ties: Ties = :any_order,
 ) {
   match self {
-    :every_core => lanesort.sort_ranks_indexed(edit keys, edit indexes, from, to, direction)
-    :one_core => one_core.sort_ranks_indexed(edit keys, edit indexes, from, to, direction)
+    :every_core => lanesort.sort_ranks_indexed(edit keys, edit indexes, from, to, direction, ties)
+    :one_core => one_core.sort_ranks_indexed(edit keys, edit indexes, from, to, direction, ties)
   }
 }

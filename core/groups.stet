@@ -5,7 +5,8 @@
 // enough to do a partial sort of the groups at the two ends of those ranks.
 
 import ./items { Item, no_indexes }
-import ./order { order_on_one_core }
+import ./moves { on_both_sides, task_size }
+import ./order { order, order_on_one_core }
 import ./parts { Work }
 import ./ranks { Ranks }
 import ./scans { has_both_zeros, is_tie, tied_size, untied_size }
@@ -13,8 +14,37 @@ import ./small
 
 pub type Ties = any_order | by_index
 
-// It starts no thread and allocates nothing.
-pub fn break_on_one_core<K: Item, I: Item>(
+// Sorts the group in the middle of the wanted ranks, and then those on its two sides at the same
+// time, until they're too short to share.
+pub fn break_ties<K: Item, I: Item>(edit keys: [K], edit indexes: [I], wanted: Ranks) -> Work {
+  require indexes.size == keys.size, wanted.to <= keys.size
+  decreases wanted.size()
+
+  if wanted.size() == 0 { return Work {} }
+  if whole_groups(keys, wanted).size() < 2 * task_size {
+    return break_ties_on_one_core(edit keys, edit indexes, wanted)
+  }
+
+  middle = wanted.from + wanted.size() / 2
+  Ranks { from, to } = whole_groups(keys, Ranks { from: middle, to: middle + 1 })
+  work = sort_group(edit keys[from..to], edit indexes[from..to], wanted.between(from, to))
+  sides = [wanted.between(0, from), wanted.between(to, keys.size)]
+  (left, right) = on_both_sides(
+    edit keys,
+    edit indexes,
+    from,
+    to,
+    (side, edit side_keys, edit side_indexes) => {
+      // allow(deep-input): it halves the wanted ranks.
+      break_ties(edit side_keys, edit side_indexes, sides[side])
+    },
+  )
+
+  left.plus(right).plus(work)
+}
+
+// Like `break_ties`, but it starts no thread and allocates nothing.
+pub fn break_ties_on_one_core<K: Item, I: Item>(
   edit keys: [K],
   edit indexes: [I],
   wanted: Ranks,
@@ -31,7 +61,11 @@ pub fn break_on_one_core<K: Item, I: Item>(
     if start == to { break }
     done = start + tied_size(keys[start..to])
     work = work.plus(
-      sort_group(edit keys[start..done], edit indexes[start..done], wanted.between(start, done))
+      sort_group_on_one_core(
+        edit keys[start..done],
+        edit indexes[start..done],
+        wanted.between(start, done),
+      )
     )
   }
 
@@ -54,6 +88,21 @@ fn sort_group<K: Item, I: Item>(edit keys: [K], edit indexes: [I], wanted: Ranks
   require indexes.size == keys.size, wanted.to <= keys.size
 
   // Each zero's sign has to follow its index, so here the keys ride along as indexes usually do.
+  if K.is_float and has_both_zeros(keys) {
+    return order(edit indexes, edit keys, wanted, :ascending)
+  }
+
+  var nothing = no_indexes()
+  order(edit indexes, edit nothing, wanted, :ascending)
+}
+
+fn sort_group_on_one_core<K: Item, I: Item>(
+  edit keys: [K],
+  edit indexes: [I],
+  wanted: Ranks,
+) -> Work {
+  require indexes.size == keys.size, wanted.to <= keys.size
+
   if K.is_float and has_both_zeros(keys) {
     return order_on_one_core(edit indexes, edit keys, wanted, :ascending)
   }
