@@ -1,6 +1,7 @@
 // Times each call of the package on many kinds of column, and checks each answer against Stet's
 // plain sort. The arguments are the number of keys, which is 50 million if it's left out, and any
-// words that pick columns by name.
+// words that pick columns by name. With --choices first, it times descending order and ties by
+// index.
 
 import ./timing { Bench }
 
@@ -8,7 +9,7 @@ type Usage {}
 
 Usage is Shown {
   fn text(self) -> LogLine {
-    "usage: bench [NUMBER_OF_KEYS [WORD...]], with at least one key"
+    "usage: bench [--choices] [NUMBER_OF_KEYS [WORD...]], with at least one key"
   }
 }
 
@@ -16,7 +17,9 @@ Usage is Shown {
 const epoch = 1_798_761_600_000_000
 
 fn main() {
-  arguments = Env.args()
+  all = Env.args().map(word => word.utf8_lossy())
+  times_choices = all.first() == "--choices"
+  arguments = all[Int(times_choices)..]
   size = if arguments.first() is some(first) {
     first.to_int() else fail Usage {}
   } else {
@@ -25,7 +28,7 @@ fn main() {
 
   if size < 1 { fail Usage {} }
 
-  bench = Bench { size, words: arguments[min(1, arguments.size)..].map(word => word.utf8_lossy()) }
+  bench = Bench { size, words: arguments[min(1, arguments.size)..].list(), times_choices }
   bench.print_heading()
   time_usual_columns(bench)
   time_unusual_columns(bench)
@@ -60,6 +63,7 @@ fn time_usual_columns(bench: Bench) {
 fn time_unusual_columns(bench: Bench) {
   size = bench.size
   bench.time("16 values", (_, edit rng) => rng.below(16))
+  bench.time("a few of each", (_, edit rng) => rng.below(size.ceil_div(3)))
   bench.time("all equal", (_, edit _rng) => 7)
   bench.time("rising", (at, edit _rng) => at)
   bench.time("falling", (at, edit _rng) => -at)

@@ -1,8 +1,9 @@
 // Times the calls on one column, and checks their answers.
 
-import lanesort
+import lanesort { Direction, Ties }
 import random { Rng }
 import ../core/items { IndexItem, Item }
+import ./choices
 
 // A call is timed this many times, and the best is reported.
 const rounds = 3
@@ -10,7 +11,7 @@ const rounds = 3
 // Short columns are timed in a batch that has about this many keys in all.
 const batch_size = 1_000_000
 
-pub data Bench { size: Size, words: List<Text> }
+pub data Bench { size: Size, words: List<Text>, times_choices: Bool }
 
 type WrongAnswer { column: Text, from: Size, to: Size }
 
@@ -21,10 +22,17 @@ WrongAnswer is Shown {
 }
 
 // One or more columns of `size` keys, end to end, before and after a plain sort of each.
-type Batch<K: Item> { name: Text, size: Size, input: List<K>, expected: List<K> }
+pub data Batch<K: Item> {
+  name: Text,
+  size: Size,
+  direction: Direction = :ascending,
+  input: List<K>,
+  expected: List<K>,
+}
 
 pub fn Bench.print_heading(self) {
   Console.print("Milliseconds for {@columns().with_noun("column", "columns")} of {@size} keys")
+  if @times_choices { return print_row("", choices.headings) }
   print_row("", ["sort", "u32 rows", "Int rows", "smallest", "median", "p90-p99", "plain"])
 }
 
@@ -33,19 +41,25 @@ fn Bench.columns(self) -> Size { max(1, batch_size / @size) }
 pub fn Bench.time<K: Item>(self, name: Str, key_at: fn(Int, edit Rng) -> K) {
   if not @words.is_empty() and not @words.any(word => name.contains(word)) { return }
   var rng = random.new(1)
-  time_calls(name, @size, List.filled_by(@columns() * @size, at => key_at(at % @size, edit rng)))
+  input = List.filled_by(@columns() * @size, at => key_at(at % @size, edit rng))
+  var expected = copy input
+  plain = time_columns(@columns(), column => expected.chunk(column, @size).sort())
+  batch = Batch { name, size: @size, input, expected }
+  if @times_choices { choices.time_choices(batch) } else { time_calls(batch, plain) }
 }
 
-fn time_calls<K: Item>(name: Str, size: Size, take input: List<K>) {
-  var expected = copy input
-  plain = time_columns(input.size / size, column => expected.chunk(column, size).sort())
-  batch = Batch { name, size, input, expected }
+fn time_calls<K: Item>(batch: Batch<K>, plain: F64) {
+  size = batch.size
   middle = size / 2
   (p90, p99) = (size * 90 / 100, size * 99 / 100 + 1)
-  print_row(name, [
+  print_row(batch.name, [
     batch.time(0, size, (edit keys) => lanesort.sort(edit keys)),
-    batch.time_indexed(at => u32(at), row => row),
-    if K.bytes == 8 { batch.time_indexed(at => at, row => row) } else { "" },
+    batch.time_indexed(0, size, :any_order, at => u32(at), row => row, lanesort.sort_indexed),
+    if K.bytes == 8 {
+      batch.time_indexed(0, size, :any_order, at => at, row => row, lanesort.sort_indexed)
+    } else {
+      ""
+    },
     batch.time(0, min(1000, size), (edit keys) => lanesort.sort_smallest(edit keys, 1000)),
     batch.time(
       middle,
@@ -57,7 +71,18 @@ fn time_calls<K: Item>(name: Str, size: Size, take input: List<K>) {
   ])
 }
 
-fn Batch.time(self, from: Size, to: Size, sort: fn(edit [K])) -> Text {
+// The columns that are to a descending sort what these are to an ascending one.
+pub fn Batch.mirrored(self) -> Batch<K> {
+  Batch {
+    name: "mirrored {@name}",
+    size: @size,
+    direction: :descending,
+    input: @input.map(key => key.mirrored()),
+    expected: @expected.map(key => key.mirrored()),
+  }
+}
+
+pub fn Batch.time(self, from: Size, to: Size, sort: fn(edit [K])) -> Text {
   var keys = copy @input, best = F64.infinity()
   for _ in 0..rounds {
     keys.copy_from(@input)
@@ -69,24 +94,54 @@ fn Batch.time(self, from: Size, to: Size, sort: fn(edit [K])) -> Text {
   best.to_fixed(1)
 }
 
-fn Batch.time_indexed<K, I: IndexItem>(self, row_at: fn(Int) -> I, origin: fn(I) -> Int) -> Text {
+pub fn Batch.time_indexed<K, I: IndexItem>(
+  self,
+  from: Size,
+  to: Size,
+  ties: Ties,
+  row_at: fn(Int) -> I,
+  origin: fn(I) -> Int,
+  sort: fn(edit [K], edit [I]),
+) -> Text {
   var keys = copy @input, rows = List<I>.filled(keys.size, 0), best = F64.infinity()
   for _ in 0..rounds {
     keys.copy_from(@input)
     for at in 0..rows.size { rows[at] = row_at(at) }
     best = min(best, time_columns(keys.size / @size, column => {
-      lanesort.sort_indexed(edit keys.chunk(column, @size), edit rows.chunk(column, @size))
+      sort(edit keys.chunk(column, @size), edit rows.chunk(column, @size))
     }))
   }
 
-  var is_seen = List.filled(keys.size, false), is_right = @has_ranks(keys, 0, @size)
+  var is_seen = List.filled(keys.size, false), is_right = @has_ranks(keys, from, to)
   for at, row in rows {
     is_seen[origin(row)] = true
     is_right &= fingerprint(keys[at]) == fingerprint(@input[origin(row)])
   }
 
-  if not is_right or is_seen.has(false) { fail WrongAnswer { column: @name, from: 0, to: @size } }
+  if ties is :by_index { is_right &= @has_ties_by_row(keys, rows, from, to) }
+  if not is_right or is_seen.has(false) { fail WrongAnswer { column: @name, from, to } }
   best.to_fixed(1)
+}
+
+// Whether each key is in the order of its row with the nearest other wanted key, if the two tie.
+fn Batch.has_ties_by_row<K, I: IndexItem>(
+  self,
+  keys: [K],
+  rows: [I],
+  from: Size,
+  to: Size,
+) -> Bool {
+  for column in 0..keys.size / @size {
+    (found, found_rows) = (keys.chunk(column, @size), rows.chunk(column, @size))
+    for at in 0..@size {
+      (first, second) = if at <= from { (at, from) } else { (min(at, to) - 1, at) }
+      if @may_precede(found[second], found[first]) and found_rows[first] > found_rows[second] {
+        return false
+      }
+    }
+  }
+
+  true
 }
 
 // Whether each column still has its keys, with `from..to` as the plain sort left them and the rest
@@ -96,13 +151,13 @@ fn Batch.has_ranks(self, keys: [K], from: Size, to: Size) -> Bool {
     found = keys.chunk(column, @size)
     expected = @expected.chunk(column, @size)
     for at in from..to {
-      if not may_precede(found[at], expected[at]) or not may_precede(expected[at], found[at]) {
+      if not @may_precede(found[at], expected[at]) or not @may_precede(expected[at], found[at]) {
         return false
       }
     }
 
-    is_right = found[..from].all(key => may_precede(key, expected[from]))
-      and found[to..].all(key => may_precede(expected[to - 1], key))
+    is_right = found[..from].all(key => @may_precede(key, expected[from]))
+      and found[to..].all(key => @may_precede(expected[to - 1], key))
       and checksum(found) == checksum(expected)
     if not is_right { return false }
   }
@@ -110,7 +165,9 @@ fn Batch.has_ranks(self, keys: [K], from: Size, to: Size) -> Bool {
   true
 }
 
-fn may_precede<K: Item>(a: K, b: K) -> Bool { a <= b or b != b }
+fn Batch.may_precede(self, a: K, b: K) -> Bool {
+  b != b or if @direction is :ascending { a <= b } else { a >= b }
+}
 
 // It's the same for the same keys in any order.
 fn checksum<K: Item>(keys: [K]) -> u64 {
@@ -132,6 +189,6 @@ fn time_columns(count: Size, sort: fn(Int)) -> F64 {
   (Clock.monotonic() - start).float_seconds() * 1000.0
 }
 
-fn print_row(name: Str, cells: [Text]) {
+pub fn print_row(name: Str, cells: [Text]) {
   Console.print(name.pad_end(18) + cells.map(cell => cell.pad_start(10)).join(""))
 }

@@ -1,0 +1,68 @@
+// Times descending order and ties by index, each beside what it should be no slower than.
+
+import lanesort { Ties }
+import ../core/items { Item }
+import ../core/order { order }
+import ../core/ranks { Ranks }
+import ../core/scans { is_tie }
+import ./timing { Batch, print_row }
+
+const page_size = 100
+
+pub const headings: List<Text> = [
+  "sort", "descend", "u32 rows", "descend", "first", "descend", "by index", "descend", "by hand",
+  "page",
+]
+
+pub fn time_choices<K: Item>(batch: Batch<K>) {
+  size = batch.size
+  mirror = batch.mirrored()
+  first = min(1000, size)
+  (from, to) = (size / 2, min(size / 2 + page_size, size))
+  print_row(batch.name, [
+    batch.time(0, size, (edit keys) => lanesort.sort(edit keys)),
+    mirror.time(0, size, (edit keys) => lanesort.sort(edit keys, :descending)),
+    time_rows(batch, 0, size, :any_order),
+    time_rows(mirror, 0, size, :any_order),
+    batch.time(0, first, (edit keys) => lanesort.sort_first(edit keys, first)),
+    mirror.time(0, first, (edit keys) => lanesort.sort_first(edit keys, first, :descending)),
+    time_rows(batch, 0, size, :by_index),
+    time_rows(mirror, 0, size, :by_index),
+    batch.time_indexed(0, size, :by_index, at => u32(at), row => row, sort_ties_by_hand),
+    time_rows(mirror, from, to, :by_index),
+  ])
+}
+
+fn time_rows<K: Item>(batch: Batch<K>, from: Size, to: Size, ties: Ties) -> Text {
+  batch.time_indexed(
+    from,
+    to,
+    ties,
+    at => u32(at),
+    row => row,
+    (edit keys, edit rows) => {
+      lanesort.sort_ranks_indexed(edit keys, edit rows, from, to, batch.direction, ties)
+    },
+  )
+}
+
+// What a caller would write if there were no ties by index. The rows of zeros carry their keys.
+fn sort_ties_by_hand<K: Item>(edit keys: [K], edit rows: [u32]) {
+  lanesort.sort_indexed(edit keys, edit rows)
+  var start = 0
+  for end in 1..=keys.size {
+    if end < keys.size and is_tie(keys[start], keys[end]) { continue }
+    if K.is_float and keys[start] == 0 {
+      _ = order(
+        edit rows[start..end],
+        edit keys[start..end],
+        Ranks { from: 0, to: end - start },
+        :ascending,
+      )
+    } else if end - start > 1 {
+      lanesort.sort(edit rows[start..end])
+    }
+
+    start = end
+  }
+}
