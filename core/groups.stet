@@ -96,7 +96,7 @@ fn sort_group<K: Item, I: Item>(edit keys: [K], edit indexes: [I], wanted: Ranks
   order(edit indexes, edit nothing, wanted, :ascending)
 }
 
-fn sort_group_on_one_core<K: Item, I: Item>(
+inline fn sort_group_on_one_core<K: Item, I: Item>(
   edit keys: [K],
   edit indexes: [I],
   wanted: Ranks,

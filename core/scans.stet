@@ -47,31 +47,26 @@ pub inline fn is_nan<K: Item>(key: K) -> Bool { key != key }
 pub inline fn is_tie<K: Item>(a: K, b: K) -> Bool { a == b or (is_nan(a) and is_nan(b)) }
 
 // How many keys at the front don't tie with the next.
-pub simd fn untied_size<K: Item>(keys: [K]) -> Size {
+pub inline fn untied_size<K: Item>(keys: [K]) -> Size {
   require not keys.is_empty()
   claim result <= keys.size
 
-  before = pairs_before(keys, (key, next) => is_tie(key, next))
+  before = few_pairs_before(keys, (key, next) => is_tie(key, next))
   if before == keys.size - 1 { keys.size } else { before }
 }
 
 // How many keys at the front tie with each other.
-pub simd fn tied_size<K: Item>(keys: [K]) -> Size {
+pub inline fn tied_size<K: Item>(keys: [K]) -> Size {
   require not keys.is_empty()
   claim 0 < result <= keys.size
 
-  1 + pairs_before(keys, (key, next) => not is_tie(key, next))
+  1 + few_pairs_before(keys, (key, next) => not is_tie(key, next))
 }
 
 // Whether some keys that all tie hold both -0.0 and 0.0.
 pub inline fn has_both_zeros<K: Item>(keys: [K]) -> Bool {
-  not keys.is_empty() and keys[0] == 0 and not are_identical(keys)
-}
-
-simd fn are_identical<K: Item>(keys: [K]) -> Bool {
-  require not keys.is_empty()
-
-  1 + pairs_before(keys, (key, next) => key.word() != next.word()) == keys.size
+  if keys.is_empty() or keys[0] != 0 { return false }
+  1 + few_pairs_before(keys, (key, next) => key.word() != next.word()) < keys.size
 }
 
 // The least and the greatest of some keys that hold no NaN.
@@ -104,6 +99,28 @@ inline fn lesser<K: Item>(a: K, b: K) -> K {
 
 inline fn greater<K: Item>(a: K, b: K) -> K {
   if a > b { a } else { b }
+}
+
+// About this many pairs can be tested singly in the time that a vector scan takes to start.
+const few_pairs = 16
+
+// Like `pairs_before`, for when the answer is often small.
+inline fn few_pairs_before<K: Item>(keys: [K], is_found: pure fn(K, K) -> Bool) -> Size {
+  require not keys.is_empty()
+  claim result < keys.size
+
+  for at in 0..min(few_pairs, keys.size - 1) {
+    if is_found(keys[at], keys[at + 1]) { return at }
+  }
+
+  many_pairs_before(keys, is_found)
+}
+
+simd fn many_pairs_before<K: Item>(keys: [K], is_found: pure fn(K, K) -> Bool) -> Size {
+  require not keys.is_empty()
+  claim result < keys.size
+
+  pairs_before(keys, is_found)
 }
 
 // Counts the pairs of neighbors before the first that `is_found`, or all of them.
