@@ -107,6 +107,6 @@ pub fn sort_ranks_indexed<K: Item, I: IndexItem>(
   tested claim keeps_entries(keys, indexes, old keys, old indexes)
 
   wanted = Ranks { from, to }
-  _ = order(edit keys, edit indexes, wanted, direction, keeps_groups: ties is :by_index)
+  _ = order(edit keys, edit indexes, wanted, direction, for_ties: ties is :by_index)
   if ties is :by_index { _ = break_ties(edit keys, edit indexes, wanted) }
 }

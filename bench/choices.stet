@@ -1,6 +1,7 @@
 // Times descending order and ties by index, each beside what it should be no slower than.
 
 import lanesort { Ties }
+import random
 import ../core/items { Item }
 import ../core/order { order }
 import ../core/ranks { Ranks }
@@ -11,7 +12,7 @@ const page_size = 100
 
 pub const headings: List<Text> = [
   "sort", "descend", "u32 rows", "descend", "first", "descend", "by index", "descend", "by hand",
-  "page",
+  "page", "shuffled", "page",
 ]
 
 pub fn time_choices<K: Item>(batch: Batch<K>) {
@@ -30,6 +31,8 @@ pub fn time_choices<K: Item>(batch: Batch<K>) {
     time_rows(mirror, 0, size, :by_index),
     batch.time_indexed(0, size, :by_index, at => u32(at), row => row, sort_ties_by_hand),
     time_rows(mirror, from, to, :by_index),
+    time_shuffled_rows(mirror, 0, size),
+    time_shuffled_rows(mirror, from, to),
   ])
 }
 
@@ -42,6 +45,24 @@ fn time_rows<K: Item>(batch: Batch<K>, from: Size, to: Size, ties: Ties) -> Text
     row => row,
     (edit keys, edit rows) => {
       lanesort.sort_ranks_indexed(edit keys, edit rows, from, to, batch.direction, ties)
+    },
+  )
+}
+
+// Rows that are in order would leave nothing to do where all the keys are equal.
+fn time_shuffled_rows<K: Item>(batch: Batch<K>, from: Size, to: Size) -> Text {
+  var rows = List.filled_by(batch.input.size, at => u32(at)), origins = copy rows
+  var rng = random.new(2)
+  rng.shuffle(edit rows)
+  for at, row in rows { origins[row] = u32(at) }
+  batch.time_indexed(
+    from,
+    to,
+    :by_index,
+    at => rows[at],
+    row => origins[row],
+    (edit keys, edit indexes) => {
+      lanesort.sort_ranks_indexed(edit keys, edit indexes, from, to, batch.direction, :by_index)
     },
   )
 }

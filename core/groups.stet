@@ -89,11 +89,11 @@ fn sort_group<K: Item, I: Item>(edit keys: [K], edit indexes: [I], wanted: Ranks
 
   // Each zero's sign has to follow its index, so here the keys ride along as indexes usually do.
   if K.is_float and has_both_zeros(keys) {
-    return order(edit indexes, edit keys, wanted, :ascending)
+    return order(edit indexes, edit keys, wanted, :ascending, for_ties: true)
   }
 
   var nothing = no_indexes()
-  order(edit indexes, edit nothing, wanted, :ascending)
+  order(edit indexes, edit nothing, wanted, :ascending, for_ties: true)
 }
 
 inline fn sort_group_on_one_core<K: Item, I: Item>(

@@ -11,15 +11,15 @@ import ./ranks { Ranks }
 import ./scans { is_nan, is_run }
 import ./small
 
-// Puts the wanted ranks in order, with any NaNs last. If `keeps_groups`, the other keys that tie
-// with a wanted one are left right beside those ranks. Only a merge could part them, since a split
-// sends equal keys to the same side.
+// Puts the wanted ranks in order, with any NaNs last. If it's `for_ties` by index, the other keys
+// that tie with a wanted one are left right beside those ranks. Only a merge could part them, since
+// a split sends equal keys to the same side.
 pub fn order<K: Item, I: Item>(
   edit keys: [K],
   edit indexes: [I],
   wanted: Ranks,
   direction: Direction,
-  keeps_groups: Bool = false,
+  for_ties: Bool = false,
 ) -> Work {
   require wanted.to <= keys.size, are_paired(keys, indexes)
 
@@ -29,7 +29,10 @@ pub fn order<K: Item, I: Item>(
   is_cheap = keys.size <= max(small.max_size, 2 * wanted.size())
   run = if is_cheap or seems_like_run(keys, direction) { run_size(keys, direction) } else { 0 }
   if run == keys.size { return Work {} }
-  if is_run(keys, direction.opposite()) {
+
+  // Reversing takes longer than finding a page. Other sorts do it anyway, since their callers have
+  // always had its arrangement of the keys.
+  if (is_cheap or not for_ties) and is_run(keys, direction.opposite()) {
     keys.reverse()
     indexes.reverse()
     return Work {}
@@ -37,7 +40,7 @@ pub fn order<K: Item, I: Item>(
 
   if run > 0
       and keys.size > small.max_size
-      and try_merging(edit keys, edit indexes, run, wanted, direction, keeps_groups) is some(work) {
+      and try_merging(edit keys, edit indexes, run, wanted, direction, for_ties) is some(work) {
     return work
   }
 
@@ -71,7 +74,7 @@ fn try_merging<K: Item, I: Item>(
   run: Size,
   wanted: Ranks,
   direction: Direction,
-  keeps_groups: Bool,
+  for_ties: Bool,
 ) -> Work? {
   require run <= keys.size, are_paired(keys, indexes)
 
@@ -85,7 +88,7 @@ fn try_merging<K: Item, I: Item>(
   }
 
   numbers = run + keys[run..].partition_point(key => not is_nan(key))
-  merged = if keeps_groups {
+  merged = if for_ties {
     merge.whole_groups(keys[..numbers], run, wanted, direction)
   } else {
     wanted
