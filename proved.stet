@@ -3,7 +3,8 @@
 
 import ./core/items { IndexItem, Item, NoIndex }
 import ./core/small
-import ./lanesort
+import ./core/tables
+import ./lanesort { Direction, Ties }
 import ./one_core
 
 // A list of each type that a key or an index can have.
@@ -21,91 +22,91 @@ pub data Columns {
   f64s: List<F64>,
 }
 
-pub fn sorts_end(edit keys: Columns, edit indexes: Columns, from: Size, to: Size) {
+// The other arguments of a call.
+pub data Call { from: Size, to: Size, direction: Direction, ties: Ties }
+
+pub fn sorts_end(edit keys: Columns, edit indexes: Columns, call: Call) {
   claim terminates
   claim never panics except ["deep recursion"]
 
-  sort_each_way(edit keys.u8s, edit indexes, from, to)
-  sort_each_way(edit keys.i8s, edit indexes, from, to)
-  sort_each_way(edit keys.u16s, edit indexes, from, to)
-  sort_each_way(edit keys.i16s, edit indexes, from, to)
-  sort_each_way(edit keys.u32s, edit indexes, from, to)
-  sort_each_way(edit keys.i32s, edit indexes, from, to)
-  sort_each_way(edit keys.u64s, edit indexes, from, to)
-  sort_each_way(edit keys.ints, edit indexes, from, to)
-  sort_each_way(edit keys.i128s, edit indexes, from, to)
-  sort_each_way(edit keys.f32s, edit indexes, from, to)
-  sort_each_way(edit keys.f64s, edit indexes, from, to)
+  sort_each_way(edit keys.u8s, edit indexes, call)
+  sort_each_way(edit keys.i8s, edit indexes, call)
+  sort_each_way(edit keys.u16s, edit indexes, call)
+  sort_each_way(edit keys.i16s, edit indexes, call)
+  sort_each_way(edit keys.u32s, edit indexes, call)
+  sort_each_way(edit keys.i32s, edit indexes, call)
+  sort_each_way(edit keys.u64s, edit indexes, call)
+  sort_each_way(edit keys.ints, edit indexes, call)
+  sort_each_way(edit keys.i128s, edit indexes, call)
+  sort_each_way(edit keys.f32s, edit indexes, call)
+  sort_each_way(edit keys.f64s, edit indexes, call)
 }
 
-fn sort_each_way<K: Item>(edit keys: [K], edit indexes: Columns, from: Size, to: Size) {
-  lanesort.sort(edit keys)
+fn sort_each_way<K: Item>(edit keys: [K], edit indexes: Columns, call: Call) {
+  Call { from, to, direction, .. } = call
+  lanesort.sort(edit keys, direction)
+  lanesort.sort_first(edit keys, to, direction)
   lanesort.sort_smallest(edit keys, to)
-  if from <= to <= keys.size { lanesort.sort_ranks(edit keys, from, to) }
-  sort_indexed_each_way(edit keys, edit indexes.u32s, from, to)
-  sort_indexed_each_way(edit keys, edit indexes.i32s, from, to)
-  sort_indexed_each_way(edit keys, edit indexes.u64s, from, to)
-  sort_indexed_each_way(edit keys, edit indexes.ints, from, to)
+  if from <= to <= keys.size { lanesort.sort_ranks(edit keys, from, to, direction) }
+  sort_indexed_each_way(edit keys, edit indexes.u32s, call)
+  sort_indexed_each_way(edit keys, edit indexes.i32s, call)
+  sort_indexed_each_way(edit keys, edit indexes.u64s, call)
+  sort_indexed_each_way(edit keys, edit indexes.ints, call)
 }
 
-fn sort_indexed_each_way<K: Item, I: IndexItem>(
-  edit keys: [K],
-  edit indexes: [I],
-  from: Size,
-  to: Size,
-) {
+fn sort_indexed_each_way<K: Item, I: IndexItem>(edit keys: [K], edit indexes: [I], call: Call) {
   if indexes.size != keys.size { return }
-  lanesort.sort_indexed(edit keys, edit indexes)
+  Call { from, to, direction, ties } = call
+  lanesort.sort_indexed(edit keys, edit indexes, direction, ties)
+  lanesort.sort_first_indexed(edit keys, edit indexes, to, direction, ties)
   lanesort.sort_smallest_indexed(edit keys, edit indexes, to)
   if from <= to <= keys.size {
-    lanesort.sort_ranks_indexed(edit keys, edit indexes, from, to)
+    lanesort.sort_ranks_indexed(edit keys, edit indexes, from, to, direction, ties)
   }
 }
 
 pub fn one_core_sorts_end_without_allocating(
   edit keys: Columns,
   edit indexes: Columns,
-  from: Size,
-  to: Size,
+  call: Call,
 ) {
   claim terminates
   claim never panics except ["deep recursion"]
   claim never allocates
 
-  sort_on_one_core(edit keys.u8s, edit indexes, from, to)
-  sort_on_one_core(edit keys.i8s, edit indexes, from, to)
-  sort_on_one_core(edit keys.u16s, edit indexes, from, to)
-  sort_on_one_core(edit keys.i16s, edit indexes, from, to)
-  sort_on_one_core(edit keys.u32s, edit indexes, from, to)
-  sort_on_one_core(edit keys.i32s, edit indexes, from, to)
-  sort_on_one_core(edit keys.u64s, edit indexes, from, to)
-  sort_on_one_core(edit keys.ints, edit indexes, from, to)
-  sort_on_one_core(edit keys.i128s, edit indexes, from, to)
-  sort_on_one_core(edit keys.f32s, edit indexes, from, to)
-  sort_on_one_core(edit keys.f64s, edit indexes, from, to)
+  sort_on_one_core(edit keys.u8s, edit indexes, call)
+  sort_on_one_core(edit keys.i8s, edit indexes, call)
+  sort_on_one_core(edit keys.u16s, edit indexes, call)
+  sort_on_one_core(edit keys.i16s, edit indexes, call)
+  sort_on_one_core(edit keys.u32s, edit indexes, call)
+  sort_on_one_core(edit keys.i32s, edit indexes, call)
+  sort_on_one_core(edit keys.u64s, edit indexes, call)
+  sort_on_one_core(edit keys.ints, edit indexes, call)
+  sort_on_one_core(edit keys.i128s, edit indexes, call)
+  sort_on_one_core(edit keys.f32s, edit indexes, call)
+  sort_on_one_core(edit keys.f64s, edit indexes, call)
 }
 
-fn sort_on_one_core<K: Item>(edit keys: [K], edit indexes: Columns, from: Size, to: Size) {
-  one_core.sort(edit keys)
+fn sort_on_one_core<K: Item>(edit keys: [K], edit indexes: Columns, call: Call) {
+  Call { from, to, direction, .. } = call
+  one_core.sort(edit keys, direction)
+  one_core.sort_first(edit keys, to, direction)
   one_core.sort_smallest(edit keys, to)
-  if from <= to <= keys.size { one_core.sort_ranks(edit keys, from, to) }
-  sort_indexed_on_one_core(edit keys, edit indexes.u32s, from, to)
-  sort_indexed_on_one_core(edit keys, edit indexes.i32s, from, to)
-  sort_indexed_on_one_core(edit keys, edit indexes.u64s, from, to)
-  sort_indexed_on_one_core(edit keys, edit indexes.ints, from, to)
+  if from <= to <= keys.size { one_core.sort_ranks(edit keys, from, to, direction) }
+  sort_indexed_on_one_core(edit keys, edit indexes.u32s, call)
+  sort_indexed_on_one_core(edit keys, edit indexes.i32s, call)
+  sort_indexed_on_one_core(edit keys, edit indexes.u64s, call)
+  sort_indexed_on_one_core(edit keys, edit indexes.ints, call)
 }
 
-fn sort_indexed_on_one_core<K: Item, I: IndexItem>(
-  edit keys: [K],
-  edit indexes: [I],
-  from: Size,
-  to: Size,
-) {
+fn sort_indexed_on_one_core<K: Item, I: IndexItem>(edit keys: [K], edit indexes: [I], call: Call) {
   if indexes.size != keys.size { return }
-  one_core.sort_indexed(edit keys, edit indexes)
+  Call { from, to, direction, ties } = call
+  one_core.sort_indexed(edit keys, edit indexes, direction, ties)
+  one_core.sort_first_indexed(edit keys, edit indexes, to, direction, ties)
   one_core.sort_smallest_indexed(edit keys, edit indexes, to)
   if from <= to <= keys.size {
-    one_core.sort_ranks_indexed(edit keys, edit indexes, from, to)
+    one_core.sort_ranks_indexed(edit keys, edit indexes, from, to, direction, ties)
   }
 }
 
@@ -117,10 +118,16 @@ pub proof fn numbers_stand_for_keys<K: Item>(key: K, other: K) {
       or (other.upper_ordinal() == key.upper_ordinal() and other.ordinal() < key.ordinal())
   }
 
-  // That's all that puts the NaNs last when keys are counted.
-  claim if other == other and key != key { other.ordinal() < key.ordinal() }
+  // That's all that puts the NaNs last when keys are counted. A table of a range, which is read
+  // backward to descend, can't reach from a number to a NaN.
+  claim if other == other and key != key { other.ordinal() + tables.range_slots <= key.ordinal() }
   claim if K.bytes <= 8 and key == key { identical(K.from_ordinal(key.ordinal()), key) }
   claim if K.bytes <= 8 { identical(K.from_word(key.word()), key) }
+
+  // To descend, they sort mirrored keys, and then mirror them again.
+  claim (key < other) == (other.mirrored() < key.mirrored())
+  claim (key == other) == (key.mirrored() == other.mirrored())
+  claim identical(key.mirrored().mirrored(), key)
 }
 
 pub fn numbers_stand_for_every_type() {

@@ -30,7 +30,7 @@ pub fn Direction.previous<K: Item>(self, key: K) -> K? { @oriented(try @oriented
 pub fn Direction.last_infinity<K: Item>(self) -> K? { @oriented(try K.infinite()) }
 
 // Sorts in this direction with a `sort` that only ascends. Descending takes two more passes, so
-// it's for keys that fit in the cache, or a sort that's slow anyway.
+// it's for keys that fit in the cache.
 pub inline fn Direction.sort_oriented<K: Item>(self, edit keys: [K], sort: fn(edit [K])) {
   if self is :descending { mirror(edit keys) }
   sort(edit keys)
@@ -38,12 +38,30 @@ pub inline fn Direction.sort_oriented<K: Item>(self, edit keys: [K], sort: fn(ed
 }
 
 simd fn mirror<K: Item>(edit keys: [K]) {
+  claim every at in 0..keys.size { identical(keys[at], (old keys)[at].mirrored()) }
+
   blocks = keys.size / scan_size
   for block in 0..blocks {
+    invariant is_mirrored_before(block * scan_size, keys, old keys)
+
     start = block * scan_size
     read_ahead(keys, start, 1)
-    for lane in 0..scan_size { keys[start + lane] = keys[start + lane].mirrored() }
+    for lane in 0..scan_size {
+      invariant is_mirrored_before(start + lane, keys, old keys)
+
+      keys[start + lane] = keys[start + lane].mirrored()
+    }
   }
 
-  for at in blocks * scan_size..keys.size { keys[at] = keys[at].mirrored() }
+  for at in blocks * scan_size..keys.size {
+    invariant is_mirrored_before(at, keys, old keys)
+
+    keys[at] = keys[at].mirrored()
+  }
+}
+
+spec fn is_mirrored_before<K: Item>(end: Int, keys: [K], original: [K]) -> Bool {
+  keys.size == original.size and every at in 0..keys.size {
+    identical(keys[at], if at < end { original[at].mirrored() } else { original[at] })
+  }
 }

@@ -7,7 +7,7 @@
 import ./items { Item, no_indexes }
 import ./moves { on_both_sides, task_size }
 import ./order { order, order_on_one_core }
-import ./parts { Work }
+import ./parts { Work, pieces_take_less }
 import ./ranks { Ranks }
 import ./scans { has_both_zeros, is_tie, tied_size, untied_size }
 import ./small
@@ -18,6 +18,7 @@ pub type Ties = any_order | by_index
 // time, until they're too short to share.
 pub fn break_ties<K: Item, I: Item>(edit keys: [K], edit indexes: [I], wanted: Ranks) -> Work {
   require indexes.size == keys.size, wanted.to <= keys.size
+  claim result.is_n_log_n(keys.size)
   decreases wanted.size()
 
   if wanted.size() == 0 { return Work {} }
@@ -40,6 +41,8 @@ pub fn break_ties<K: Item, I: Item>(edit keys: [K], edit indexes: [I], wanted: R
     },
   )
 
+  proof pieces_take_less(from, to - from, to)
+  proof pieces_take_less(to, keys.size - to, keys.size)
   left.plus(right).plus(work)
 }
 
@@ -50,25 +53,31 @@ pub fn break_ties_on_one_core<K: Item, I: Item>(
   wanted: Ranks,
 ) -> Work {
   require indexes.size == keys.size, wanted.to <= keys.size
+  claim result.is_n_log_n(keys.size)
 
   if wanted.size() == 0 { return Work {} }
   Ranks { from, to } = whole_groups(keys, wanted)
   var work = Work {}, done = from
   while done < to {
+    invariant done <= to and work.is_n_log_n(done)
     decreases to - done
 
     start = done + untied_size(keys[done..to])
     if start == to { break }
-    done = start + tied_size(keys[start..to])
+    end = start + tied_size(keys[start..to])
+    proof pieces_take_less(done, end - start, end)
     work = work.plus(
       sort_group_on_one_core(
-        edit keys[start..done],
-        edit indexes[start..done],
-        wanted.between(start, done),
+        edit keys[start..end],
+        edit indexes[start..end],
+        wanted.between(start, end),
       )
     )
+
+    done = end
   }
 
+  proof pieces_take_less(done, 0, keys.size)
   work
 }
 
@@ -86,6 +95,7 @@ fn whole_groups<K: Item>(keys: [K], ranks: Ranks) -> Ranks {
 
 fn sort_group<K: Item, I: Item>(edit keys: [K], edit indexes: [I], wanted: Ranks) -> Work {
   require indexes.size == keys.size, wanted.to <= keys.size
+  claim result.is_n_log_n(keys.size)
 
   // Each zero's sign has to follow its index, so here the keys ride along as indexes usually do.
   if K.is_float and has_both_zeros(keys) {
@@ -102,6 +112,7 @@ inline fn sort_group_on_one_core<K: Item, I: Item>(
   wanted: Ranks,
 ) -> Work {
   require indexes.size == keys.size, wanted.to <= keys.size
+  claim result.is_n_log_n(keys.size)
 
   if K.is_float and has_both_zeros(keys) {
     return order_on_one_core(edit indexes, edit keys, wanted, :ascending)

@@ -1,7 +1,25 @@
 // The fallback, which takes n log n steps whatever its input is.
 
+import ./directions { Direction }
 import ./items { Item, are_paired, swap_entries }
-import ./promises { entries, has_no_nan, is_ascending, keeps_entries }
+import ./promises { entries, has_no_nan, is_ascending, is_descending, keeps_entries }
+
+// Like `sort`, in either direction.
+pub fn sort_toward<K: Item, I: Item>(edit keys: [K], edit indexes: [I], direction: Direction) {
+  require are_paired(keys, indexes)
+  claim keeps_entries(keys, indexes, old keys, old indexes)
+  claim if has_no_nan(old keys) {
+    if direction is :ascending { is_ascending(keys) } else { is_descending(keys) }
+  }
+
+  sort(edit keys, edit indexes)
+  if direction is :descending {
+    spec before = entries(keys, indexes)
+    keys.reverse()
+    indexes.reverse()
+    prove identical(entries(keys, indexes), before.reversed())
+  }
+}
 
 // Sorts keys that hold no NaN.
 pub fn sort<K: Item, I: Item>(edit keys: [K], edit indexes: [I]) {

@@ -5,7 +5,7 @@ import ./directions { Direction }
 import ./items { Item, are_paired, beside }
 import ./merge
 import ./moves { task_size }
-import ./parts { Work }
+import ./parts { Work, pieces_take_less }
 import ./quicksort
 import ./ranks { Ranks }
 import ./scans { is_nan, is_run }
@@ -22,6 +22,7 @@ pub fn order<K: Item, I: Item>(
   for_ties: Bool = false,
 ) -> Work {
   require wanted.to <= keys.size, are_paired(keys, indexes)
+  claim result.is_n_log_n(keys.size)
 
   if wanted.size() == 0 { return Work {} }
 
@@ -55,6 +56,7 @@ pub fn order_on_one_core<K: Item, I: Item>(
   direction: Direction,
 ) -> Work {
   require wanted.to <= keys.size, are_paired(keys, indexes)
+  claim result.is_n_log_n(keys.size)
 
   if wanted.size() == 0 or is_run(keys, direction) { return Work {} }
   if not is_run(keys, direction.opposite()) {
@@ -77,6 +79,7 @@ fn try_merging<K: Item, I: Item>(
   for_ties: Bool,
 ) -> Work? {
   require run <= keys.size, are_paired(keys, indexes)
+  claim if result is some(work) { work.is_n_log_n(keys.size) }
 
   size = keys.size
   rest = size - run
@@ -85,6 +88,7 @@ fn try_merging<K: Item, I: Item>(
     if rest > max(size / 32, wanted.size() / 2) { return none }
     all = Ranks { from: 0, to: rest }
     work = quicksort.sort(edit keys[run..], edit beside(edit indexes, run, size), all, direction)
+    proof pieces_take_less(run, rest, size)
   }
 
   numbers = run + keys[run..].partition_point(key => not is_nan(key))

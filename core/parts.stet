@@ -17,7 +17,7 @@ pub data Part { size: Size, wanted: Ranks, direction: Direction, patience: Int, 
 pub fn whole<K: Item>(keys: [K], wanted: Ranks, direction: Direction) -> Part {
   require wanted.to <= keys.size
   claim result.size == keys.size
-  claim result.split_limit() <= 7 * keys.size * keys.size.bit_width()
+  claim result.split_limit() <= n_log_n(keys.size)
 
   patience = keys.size.bit_width()
   nans: Nans = if K.infinite() is none { :absent } else { :possible }
@@ -88,6 +88,31 @@ pub inline fn Work.plus(self, other: Work) -> Work {
   }
 }
 
+// A split or a tally takes a few passes over its keys, and heapsort or the merge sort takes n log n
+// steps.
+pub spec fn Work.is_n_log_n(self, size: Size) -> Bool {
+  0 <= @split <= n_log_n(size)
+    and 0 <= @tallied <= n_log_n(size)
+    and 0 <= @heapsorted <= size
+    and 0 <= @merge_sorted <= 2 * size
+}
+
+pub spec fn n_log_n(size: Size) -> Int {
+  opaque
+
+  claim 0 <= result <= 399 * size
+
+  7 * size * size.bit_width()
+}
+
+// Sorting pieces of a list one by one stays within the limit for the whole list.
+pub proof fn pieces_take_less(a: Size, b: Size, size: Size) {
+  require a + b <= size
+  claim n_log_n(a) + n_log_n(b) <= n_log_n(size)
+
+  prove a.bit_width() <= size.bit_width() and b.bit_width() <= size.bit_width()
+}
+
 pub spec fn Work.is_within(self, part: Part) -> Bool {
   0 <= @split <= part.split_limit()
     and 0 <= @heapsorted <= part.size
@@ -110,8 +135,8 @@ spec fn split_limit(size: Int, patience: Int) -> Int {
 }
 
 proof fn split_limit_is_n_log_n(part: Part, bits: Int) {
-  require part.patience == bits, part.size < 1 << bits
-  claim part.split_limit() <= 7 * part.size * bits
+  require part.patience == bits, bits == part.size.bit_width(), part.size < 1 << bits
+  claim part.split_limit() <= n_log_n(part.size)
 
   depth.is_logarithmic(part.size, bits)
 }

@@ -26,7 +26,7 @@ pub fn sort<K: Item, I: Item>(
   direction: Direction,
 ) -> Work {
   require are_paired(keys, indexes), wanted.to <= keys.size
-  claim is_n_log_n(result, keys.size)
+  claim result.is_n_log_n(keys.size)
 
   sort_shared(edit keys, edit indexes, whole(keys, wanted, direction))
 }
@@ -39,17 +39,9 @@ pub fn sort_on_one_core<K: Item, I: Item>(
   direction: Direction,
 ) -> Work {
   require are_paired(keys, indexes), wanted.to <= keys.size
-  claim is_n_log_n(result, keys.size)
+  claim result.is_n_log_n(keys.size)
 
   sort_alone(edit keys, edit indexes, whole(keys, wanted, direction))
-}
-
-// A split or a tally takes a few passes over its keys, and heapsort or the merge sort takes n log n
-// steps.
-spec fn is_n_log_n(work: Work, size: Size) -> Bool {
-  max(work.split, work.tallied) <= 7 * size * size.bit_width()
-    and work.heapsorted <= size
-    and work.merge_sorted <= 2 * size
 }
 
 // Sorts the two sides of each split at the same time, until they're too short to share.
@@ -174,15 +166,20 @@ fn sort_part<K: Item, I: Item, capacity>(
       part.size
     }
 
-    part.direction.sort_oriented(edit keys[..numbers], (edit oriented) => {
-      if part.suits_network() {
+    if part.suits_network() {
+      part.direction.sort_oriented(edit keys[..numbers], (edit oriented) => {
         small.sort(edit oriented, edit beside(edit indexes, 0, numbers), edit scratch)
-      } else {
-        heapsort.sort(edit oriented, edit beside(edit indexes, 0, numbers))
-      }
-    })
+      })
 
-    return Work { heapsorted: if part.suits_network() { 0 } else { numbers } }
+      return Work {}
+    }
+
+    heapsort.sort_toward(
+      edit keys[..numbers],
+      edit beside(edit indexes, 0, numbers),
+      part.direction,
+    )
+    return Work { heapsorted: numbers }
   }
 
   (end, start) = split(edit keys, edit indexes, pivot.choose(keys, part.wanted, part.direction))

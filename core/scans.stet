@@ -65,8 +65,11 @@ pub inline fn tied_size<K: Item>(keys: [K]) -> Size {
 
 // Whether some keys that all tie hold both -0.0 and 0.0.
 pub inline fn has_both_zeros<K: Item>(keys: [K]) -> Bool {
-  if keys.is_empty() or keys[0] != 0 { return false }
-  1 + few_pairs_before(keys, (key, next) => key.word() != next.word()) < keys.size
+  not keys.is_empty() and keys[0] == 0 and has_other_word(keys, keys[0].word())
+}
+
+simd fn has_other_word<K: Item>(keys: [K], word: u64) -> Bool {
+  keys.any(key => key.word() != word)
 }
 
 // The least and the greatest of some keys that hold no NaN.
@@ -120,7 +123,8 @@ simd fn many_pairs_before<K: Item>(keys: [K], is_found: pure fn(K, K) -> Bool) -
   require not keys.is_empty()
   claim result < keys.size
 
-  pairs_before(keys, is_found)
+  // The prover can't read `is_found` if it's passed on as it is.
+  pairs_before(keys, (key, next) => is_found(key, next))
 }
 
 // Counts the pairs of neighbors before the first that `is_found`, or all of them.
