@@ -7,3 +7,4 @@ trap 'rm -rf "$folder"' EXIT
 
 stet build bench/main.stet --no-avx512 -o "$folder/bench"
 "$folder/bench" 1000003
+"$folder/bench" --choices 1000003

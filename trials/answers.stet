@@ -7,11 +7,17 @@ WrongAnswer is Shown {
 }
 
 // A column, before and after a plain sort.
-pub data Column<K: Number> { name: Text, input: List<K>, sorted: List<K> }
+pub data Column<K: Number> { name: Text, is_descending: Bool, input: List<K>, sorted: List<K> }
 
-pub fn Column.new(name: Str, take input: List<K>) -> Column<K> {
-  sorted = input.sorted()
-  Column { name, input, sorted }
+pub fn Column.new(name: Str, take input: List<K>, is_descending: Bool = false) -> Column<K> {
+  sorted = plain_sort(input, is_descending)
+  Column { name, is_descending, input, sorted }
+}
+
+fn plain_sort<K: Number>(keys: [K], is_descending: Bool) -> List<K> {
+  var sorted = keys.sorted()
+  if is_descending { sorted[..keys.count(key => key == key)].reverse() }
+  sorted
 }
 
 pub fn Column.insist(self, is_right: Bool, fault: Str) {
@@ -21,8 +27,8 @@ pub fn Column.insist(self, is_right: Bool, fault: Str) {
 // `from..to` has to be as the plain sort left it, and the other keys on their correct sides.
 pub fn Column.check_ranks(self, keys: [K], from: Size, to: Size) {
   is_right = every_place(keys.size, at => {
-    (at >= to or may_precede(keys[at], @sorted[max(at, from)]))
-      and (at < from or may_precede(@sorted[min(at, to - 1)], keys[at]))
+    (at >= to or @may_precede(keys[at], @sorted[max(at, from)]))
+      and (at < from or @may_precede(@sorted[min(at, to - 1)], keys[at]))
   })
 
   @insist(is_right, "ranks {from}..{to} differ from the plain sort's")
@@ -30,7 +36,7 @@ pub fn Column.check_ranks(self, keys: [K], from: Size, to: Size) {
 
 // The keys have to be the input's, in any order.
 pub fn Column.check_keys(self, keys: [K]) {
-  found = keys.sorted()
+  found = plain_sort(keys, @is_descending)
   is_right = every_place(keys.size, at => is_tie(found[at], @sorted[at]))
     and keys.count(is_negative_zero) == @input.count(is_negative_zero)
   @insist(is_right, "a key was lost")
@@ -45,6 +51,16 @@ pub fn Column.check_indexes<K, I: Number>(self, keys: [K], indexes: [I], origin:
   @insist(is_right, "a key was parted from its index")
 }
 
+// Each key has to be in the order of its index with the nearest other wanted key, if the two tie.
+pub fn Column.check_ties<K, I: Number>(self, keys: [K], indexes: [I], from: Size, to: Size) {
+  is_right = every_place(keys.size, at => {
+    (first, second) = if at <= from { (at, from) } else { (min(at, to) - 1, at) }
+    not is_tie(keys[first], keys[second]) or indexes[first] <= indexes[second]
+  })
+
+  @insist(is_right, "ties around {from}..{to} aren't in the order of their indexes")
+}
+
 fn is_tie<K: Number>(a: K, b: K) -> Bool { a == b or (a != a and b != b) }
 
 fn is_same<K: Number>(a: K, b: K) -> Bool {
@@ -53,7 +69,9 @@ fn is_same<K: Number>(a: K, b: K) -> Bool {
 
 fn is_negative_zero<K: Number>(key: K) -> Bool { key == 0 and 1.0 / F64(key) < 0.0 }
 
-fn may_precede<K: Number>(a: K, b: K) -> Bool { a <= b or b != b }
+fn Column.may_precede(self, a: K, b: K) -> Bool {
+  b != b or if @is_descending { a >= b } else { a <= b }
+}
 
 fn every_place(size: Size, holds: fn(Int) -> Bool) -> Bool {
   for at in 0..size {

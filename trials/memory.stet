@@ -40,6 +40,7 @@ fn main() {
   })
 
   measure("falling", start, edit ints, edit rows, (at, edit _rng) => -at)
+  measure("zeros", start, edit floats, edit rows, (_, edit rng) => [0.0, -0.0][rng.below(2)])
   measure("narrow", start, edit shorts, edit rows, (_, edit rng) => i16.wrap(rng.next()))
   measure("floats", start, edit floats, edit rows, (_, edit rng) => {
     if rng.chance(0.01) { F64.nan() } else { rng.normal() }
@@ -63,6 +64,12 @@ fn measure<K: Item>(
         lanesort.sort_ranks(edit keys, from, to)
       }
     }
+
+    // The mirrored keys take the same way through a descending sort.
+    var rng = random.new(1)
+    for at in 0..size { keys[at] = key_at(at, edit rng).mirrored() }
+    for at in 0..size { rows[at] = u32.wrap(at * 2_654_435_761) }
+    lanesort.sort_ranks_indexed(edit keys, edit rows, from, to, :descending, :by_index)
   }
 
   bytes = peak() - start

@@ -1,8 +1,9 @@
 // Sorts every type of key, in lists that several cores partition, and checks each answer. It prints
 // a digest of each exact result, ties included, for comparing runs on different numbers of cores.
-// Given any argument, it only does that.
+// Given `unchecked`, it only does that. Given `choices`, it sorts the mirrored keys in descending
+// order, with ties by index.
 
-import lanesort
+import lanesort { Direction, Ties }
 import random { Rng }
 import ../core/items { IndexItem, Item }
 import ./answers { Column }
@@ -48,21 +49,34 @@ fn try_type<K: Item, I: IndexItem>(
   to_index: fn(Int) -> I,
   origin: fn(I) -> Int,
 ) {
-  is_checked = Env.args().is_empty()
+  words = Env.args().map(word => word.utf8_lossy())
+  is_checked = not words.has("unchecked")
+  (direction, ties) = if words.has("choices") {
+    (Direction.descending, Ties.by_index)
+  } else {
+    (Direction.ascending, Ties.any_order)
+  }
+
   for shape in Shape.all {
     var rng = random.new(1)
-    input = List.filled_by(size, at => to_key(shape.number(at, edit rng)))
-    column = if is_checked { some(Column("{shape} {name}", input)) } else { none }
+    input = List.filled_by(size, at => direction.oriented(to_key(shape.number(at, edit rng))))
+    column = if is_checked {
+      some(Column("{shape} {name}", input, direction is :descending))
+    } else {
+      none
+    }
+
     for (from, to) in [(0, size), (0, 1000), (size / 2, size / 2 + 1), (size / 3, size - 1000)] {
       var bare = copy input, keys = copy input, indexes = List.filled_by(size, to_index)
-      lanesort.sort_ranks(edit bare, from, to)
-      lanesort.sort_ranks_indexed(edit keys, edit indexes, from, to)
+      lanesort.sort_ranks(edit bare, from, to, direction)
+      lanesort.sort_ranks_indexed(edit keys, edit indexes, from, to, direction, ties)
       Console.print("{shape} {name} {from}..{to}: {digest(bare)} {digest(keys)} {digest(indexes)}")
       if column is some(expected) {
         expected.check_ranks(bare, from, to)
         expected.check_keys(bare)
         expected.check_ranks(keys, from, to)
         expected.check_indexes(keys, indexes, origin)
+        if ties is :by_index { expected.check_ties(keys, indexes, from, to) }
       }
     }
   }

@@ -2,6 +2,7 @@
 
 import random
 import ../bench/hostile
+import ../core/groups
 import ../core/items { Item, no_indexes }
 import ../core/parts { Work }
 import ../core/quicksort
@@ -14,6 +15,7 @@ const log_size = 23
 fn main() {
   try_hostile(Ranks { from: 0, to: size })
   try_hostile(Ranks { from: size / 2, to: size / 2 + 1 })
+  try_hostile_ties()
   try_late_keys_with_a_nan()
   try_rare_values()
 }
@@ -23,6 +25,18 @@ fn try_hostile(wanted: Ranks) {
   work = sort_indexed(column, wanted)
   column.insist(work.split <= log_size * size, "it was split more than log n times")
   column.insist(work.heapsorted > size * 99 / 100, "it didn't reach the fallback")
+}
+
+// All the keys tie, so it's their indexes that meet the pivots.
+fn try_hostile_ties() {
+  all = Ranks { from: 0, to: size }
+  column = Column("hostile indexes", hostile.make(size, 30, all))
+  var keys = List.filled(size, u8(4)), indexes = copy column.input
+  work = groups.break_ties(edit keys, edit indexes, all)
+  Console.print("{column.name}: {work}")
+  column.check_ranks(indexes, 0, size)
+  column.insist(work.split <= log_size * size, "they were split more than log n times")
+  column.insist(work.heapsorted > size * 99 / 100, "they didn't reach the fallback")
 }
 
 // The merge sort gives up on the whole list. Each side that's split off can use it, but the side
