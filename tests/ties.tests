@@ -121,3 +121,14 @@ test "ties are in order in lists that are long enough to share among cores" {
 
   trial.expect_ranks(input, shaped(:scattered, size, 2).map(index => i32.wrap(index)))
 }
+
+test "two stable sorts order a table by two columns, as README.md shows" {
+  cores = each(Cores.all)
+  regions = [2, 1, 2, 1, 1]
+  var sales: List<F64> = [10.0, 30.0, 50.0, 30.0, F64.nan()], rows = positions(5)
+  cores.sort_indexed(edit sales, edit rows, :descending, :by_index)
+
+  var region_keys = rows.map(row => regions[row]), places = positions(5)
+  cores.sort_indexed(edit region_keys, edit places, :ascending, :by_index)
+  expect places.map(place => rows[place]) == [1, 3, 4, 2, 0]
+}
