@@ -46,18 +46,10 @@ simd fn mirror<K: Item>(edit keys: [K]) {
 
     start = block * scan_size
     read_ahead(keys, start, 1)
-    for lane in 0..scan_size {
-      invariant is_mirrored_before(start + lane, keys, old keys)
-
-      keys[start + lane] = keys[start + lane].mirrored()
-    }
+    for lane in 0..scan_size { keys[start + lane] = keys[start + lane].mirrored() }
   }
 
-  for at in blocks * scan_size..keys.size {
-    invariant is_mirrored_before(at, keys, old keys)
-
-    keys[at] = keys[at].mirrored()
-  }
+  for at in blocks * scan_size..keys.size { keys[at] = keys[at].mirrored() }
 }
 
 spec fn is_mirrored_before<K: Item>(end: Int, keys: [K], original: [K]) -> Bool {

@@ -77,6 +77,8 @@ pub fn break_ties_on_one_core<K: Item, I: Item>(
     done = end
   }
 
+  // The limit for the keys that are done is within the whole list's. Without this step, the proof
+  // takes a long search.
   proof pieces_take_less(done, 0, keys.size)
   work
 }

@@ -88,6 +88,8 @@ fn try_merging<K: Item, I: Item>(
     if rest > max(size / 32, wanted.size() / 2) { return none }
     all = Ranks { from: 0, to: rest }
     work = quicksort.sort(edit keys[run..], edit beside(edit indexes, run, size), all, direction)
+
+    // The limit for the rest is within the whole list's.
     proof pieces_take_less(run, rest, size)
   }
 

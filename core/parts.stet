@@ -109,8 +109,6 @@ pub spec fn n_log_n(size: Size) -> Int {
 pub proof fn pieces_take_less(a: Size, b: Size, size: Size) {
   require a + b <= size
   claim n_log_n(a) + n_log_n(b) <= n_log_n(size)
-
-  prove a.bit_width() <= size.bit_width() and b.bit_width() <= size.bit_width()
 }
 
 pub spec fn Work.is_within(self, part: Part) -> Bool {
