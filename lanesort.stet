@@ -13,7 +13,7 @@ import ./core/groups { break_ties }
 import ./core/items { IndexItem, Item, no_indexes }
 import ./core/order { order }
 import ./core/promises { has_ranks_in_place, has_ties_by_index, keeps_entries }
-import ./core/ranks { Ranks }
+import ./core/ranks { Ranks, are_ranks }
 
 // Either `:ascending` or `:descending`. NaNs go last in both.
 pub type Direction = directions.Direction
@@ -52,6 +52,20 @@ pub fn sort_ranks<K: Item>(
 
   var indexes = no_indexes()
   _ = order(edit keys, edit indexes, Ranks { from, to }, direction)
+}
+
+// Makes `keys[rank]` what a full sort would, for all of `ranks` at once. The other keys are left in
+// their bands before, between and after those, in any order. The ranks go from least to greatest,
+// and may repeat. An empty list does nothing.
+pub fn sort_at<K: Item>(edit keys: [K], ranks: [Int], direction: Direction = :ascending) {
+  require are_ranks(ranks, keys.size)
+  claim terminates
+  claim never panics except ["deep recursion"]
+  tested claim every rank in ranks { has_ranks_in_place(keys, rank, rank + 1, direction) }
+  tested claim is_permutation(keys, old keys)
+
+  var indexes = no_indexes()
+  _ = order(edit keys, edit indexes, Ranks.listed(ranks, keys.size), direction)
 }
 
 // Like `sort`, and each index moves with the key at its position.
@@ -107,6 +121,27 @@ pub fn sort_ranks_indexed<K: Item, I: IndexItem>(
   tested claim keeps_entries(keys, indexes, old keys, old indexes)
 
   wanted = Ranks { from, to }
+  _ = order(edit keys, edit indexes, wanted, direction, for_ties: ties is :by_index)
+  if ties is :by_index { _ = break_ties(edit keys, edit indexes, wanted) }
+}
+
+// Like `sort_at`, and each index moves with the key at its position.
+pub fn sort_at_indexed<K: Item, I: IndexItem>(
+  edit keys: [K],
+  edit indexes: [I],
+  ranks: [Int],
+  direction: Direction = :ascending,
+  ties: Ties = :any_order,
+) {
+  require indexes.size == keys.size, are_ranks(ranks, keys.size)
+  claim terminates
+  claim never panics except ["deep recursion"]
+  tested claim every rank in ranks { has_ranks_in_place(keys, rank, rank + 1, direction) }
+  tested claim ties is :any_order
+    or every rank in ranks { has_ties_by_index(keys, indexes, rank, rank + 1) }
+  tested claim keeps_entries(keys, indexes, old keys, old indexes)
+
+  wanted = Ranks.listed(ranks, keys.size)
   _ = order(edit keys, edit indexes, wanted, direction, for_ties: ties is :by_index)
   if ties is :by_index { _ = break_ties(edit keys, edit indexes, wanted) }
 }

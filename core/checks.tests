@@ -139,6 +139,10 @@ pub fn expect_ranked<K: Item, I: Item>(
   found = ranked(keys[..from], indexes[..from], direction)
     + List.filled_by(to - from, at => (keys[from + at], indexes[from + at]))
     + ranked(keys[to..], indexes[to..], direction)
+  expect_same_entries(found, expected)
+}
+
+pub fn expect_same_entries<K: Item, I: Item>(found: [(K, I)], expected: [(K, I)]) {
   expect_same_order(found.map(((key, _)) => key), expected.map(((key, _)) => key))
   expect_same_order(found.map(((_, index)) => index), expected.map(((_, index)) => index))
   expect negative_zero_indexes(found) == negative_zero_indexes(expected)

@@ -26,8 +26,8 @@ pub fn break_ties<K: Item, I: Item>(edit keys: [K], edit indexes: [I], wanted: R
     return break_ties_on_one_core(edit keys, edit indexes, wanted)
   }
 
-  middle = wanted.from + wanted.size() / 2
-  Ranks { from, to } = whole_groups(keys, Ranks { from: middle, to: middle + 1 })
+  middle = wanted.middle()
+  Ranks { from, to, .. } = whole_groups(keys, Ranks { from: middle, to: middle + 1 })
   work = sort_group(edit keys[from..to], edit indexes[from..to], wanted.between(from, to))
   sides = [wanted.between(0, from), wanted.between(to, keys.size)]
   (left, right) = on_both_sides(
@@ -56,13 +56,19 @@ pub fn break_ties_on_one_core<K: Item, I: Item>(
   claim result.is_n_log_n(keys.size)
 
   if wanted.size() == 0 { return Work {} }
-  Ranks { from, to } = whole_groups(keys, wanted)
+  Ranks { from, to, .. } = whole_groups(keys, wanted)
   var work = Work {}, done = from
   while done < to {
     invariant done <= to and work.is_n_log_n(done)
     decreases to - done
 
-    start = done + untied_size(keys[done..to])
+    start = done
+      + if wanted.only is none {
+        untied_size(keys[done..to])
+      } else {
+        unwanted_size(keys[done..to], wanted.between(done, to))
+      }
+
     if start == to { break }
     end = start + tied_size(keys[start..to])
     proof pieces_take_less(done, end - start, end)
@@ -83,12 +89,22 @@ pub fn break_ties_on_one_core<K: Item, I: Item>(
   work
 }
 
+// How many keys come before the first group that has a wanted rank.
+fn unwanted_size<K: Item>(keys: [K], wanted: Ranks) -> Size {
+  require wanted.to <= keys.size
+  claim result <= keys.size
+
+  if wanted.size() == 0 { return keys.size }
+  keys[..wanted.from].partition_point(key => not is_tie(key, keys[wanted.from]))
+}
+
 // Widens some ranks that are in order, to take in the keys that tie with the first or the last.
 fn whole_groups<K: Item>(keys: [K], ranks: Ranks) -> Ranks {
+  from constants
   require ranks.from < ranks.to <= keys.size
   claim result.from <= ranks.from and ranks.to <= result.to <= keys.size
 
-  Ranks { from, to } = ranks
+  Ranks { from, to, .. } = ranks
   Ranks {
     from: keys[..from].partition_point(key => not is_tie(key, keys[from])),
     to: to + keys[to..].partition_point(key => is_tie(key, keys[to - 1])),

@@ -29,7 +29,7 @@ pub fn merge<K: Item, I: Item>(
     middle,
     wanted,
     direction,
-    max(task_size, wanted.size() / 6),
+    max(task_size, wanted.count() / 6),
   )
 }
 
@@ -141,9 +141,10 @@ pub fn whole_groups<K: Item>(
   wanted: Ranks,
   direction: Direction,
 ) -> Ranks {
+  from wanted
   require middle <= keys.size
 
-  Ranks { from, to } = wanted.between(0, keys.size)
+  Ranks { from, to, .. } = wanted.between(0, keys.size)
   if from == to { return wanted }
   (first, last) = (key_at(keys, middle, from, direction), key_at(keys, middle, to - 1, direction))
   Ranks {

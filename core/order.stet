@@ -27,7 +27,7 @@ pub fn order<K: Item, I: Item>(
   if wanted.size() == 0 { return Work {} }
 
   // Finding a few ranks takes little more than one pass, so it can't afford a long search in vain.
-  is_cheap = keys.size <= max(small.max_size, 2 * wanted.size())
+  is_cheap = keys.size <= max(small.max_size, 2 * wanted.count())
   run = if is_cheap or seems_like_run(keys, direction) { run_size(keys, direction) } else { 0 }
   if run == keys.size { return Work {} }
 
@@ -85,7 +85,7 @@ fn try_merging<K: Item, I: Item>(
   rest = size - run
   var work = Work {}
   if run_size(keys[run..], direction) < rest {
-    if rest > max(size / 32, wanted.size() / 2) { return none }
+    if rest > max(size / 32, wanted.count() / 2) { return none }
     all = Ranks { from: 0, to: rest }
     work = quicksort.sort(edit keys[run..], edit beside(edit indexes, run, size), all, direction)
 

@@ -15,6 +15,7 @@ pub data Part { size: Size, wanted: Ranks, direction: Direction, patience: Int, 
   where wanted.to <= size <= 1 << 48 and 0 <= patience <= 49
 
 pub fn whole<K: Item>(keys: [K], wanted: Ranks, direction: Direction) -> Part {
+  from wanted
   require wanted.to <= keys.size
   claim result.size == keys.size
   claim result.split_limit() <= n_log_n(keys.size)

@@ -87,7 +87,7 @@ fn try_shortcut<K: Item, I: Item>(
   require keys.size >= task_size, are_paired(keys, indexes)
 
   var work = Work {}
-  if chosen.is_alone() or 2 * part.wanted.size() < part.size { return (false, work) }
+  if chosen.is_alone() or 2 * part.wanted.count() < part.size { return (false, work) }
   if not is_attached<I>() {
     work.tallied = keys.size
     if tally.try_sort(edit keys, chosen) { return (true, work) }

@@ -68,3 +68,24 @@ pub fn Cores.sort_ranks_indexed<K: Item, I: IndexItem>(
     :one_core => one_core.sort_ranks_indexed(edit keys, edit indexes, from, to, direction, ties)
   }
 }
+
+pub fn Cores.sort_at<K: Item>(self, edit keys: [K], ranks: [Int], direction: Direction) {
+  match self {
+    :every_core => lanesort.sort_at(edit keys, ranks, direction)
+    :one_core => one_core.sort_at(edit keys, ranks, direction)
+  }
+}
+
+pub fn Cores.sort_at_indexed<K: Item, I: IndexItem>(
+  self,
+  edit keys: [K],
+  edit indexes: [I],
+  ranks: [Int],
+  direction: Direction,
+  ties: Ties = :any_order,
+) {
+  match self {
+    :every_core => lanesort.sort_at_indexed(edit keys, edit indexes, ranks, direction, ties)
+    :one_core => one_core.sort_at_indexed(edit keys, edit indexes, ranks, direction, ties)
+  }
+}

@@ -1,0 +1,167 @@
+// A list of ranks is right if sorting each band between them finishes the whole sort.
+
+import lanesort { Direction }
+import random { Rng }
+import sim
+import tasks
+import ../core/checks {
+  Shape, expect_own_indexes, expect_same_order, floats, negative_zeros, positions, ranked, shaped,
+  some_size, sorted_between, sorted_in, two_runs,
+}
+import ../core/items { IndexItem, Item }
+import ./calls { Cores }
+
+test "two ranks leave the other keys in three bands" {
+  var keys: List<Int> = [50, 10, 80, 30, 90, 20, 70, 40, 60]
+  each(Cores.all).sort_at(edit keys, [2, 6], :ascending)
+  expect keys[2] == 30 and keys[6] == 70
+  expect keys[..2].sorted() == [10, 20] and keys[3..6].sorted() == [40, 50, 60]
+  expect keys[7..].sorted() == [80, 90]
+}
+
+test "descending ranks count from the largest key, and a NaN is last" {
+  var keys: List<F64> = [2.5, F64.nan(), -1.0, 7.0, F64.infinity(), 0.5], indexes = positions(6)
+  each(Cores.all).sort_at_indexed(edit keys, edit indexes, [0, 3, 5], :descending)
+  expect keys[0] == F64.infinity() and keys[3..5] == [0.5, -1.0] and keys[5].is_nan()
+  expect indexes[0] == 4 and indexes[3..] == [5, 2, 1]
+  expect (keys[1..3] == [7.0, 2.5] and indexes[1..3] == [3, 0])
+    or (keys[1..3] == [2.5, 7.0] and indexes[1..3] == [0, 3])
+}
+
+test "with ties by index, the bands go by key and then by index" {
+  var keys: List<Int> = [5, 5, 1, 5, 5, 9, 5], indexes: List<u32> = [40, 10, 60, 30, 20, 50, 0]
+  each(Cores.all).sort_at_indexed(edit keys, edit indexes, [2, 4], :ascending, :by_index)
+  expect indexes[2..5] == [10, 20, 30]
+  expect indexes[..2].sorted() == [0, 60] and indexes[5..].sorted() == [40, 50]
+}
+
+test "a rank may be repeated, and an empty list does nothing" {
+  cores = each(Cores.all)
+  var keys: List<Int> = [3, 1, 2], indexes: List<u32> = [2, 1, 0]
+  cores.sort_at(edit keys, [], :ascending)
+  cores.sort_at_indexed(edit keys, edit indexes, [], :ascending, :by_index)
+  cores.sort_at(edit keys[..0], [], :ascending)
+  cores.sort_at_indexed(edit keys[..0], edit indexes[..0], [], :ascending, :by_index)
+  expect keys == [3, 1, 2] and indexes == [2, 1, 0]
+
+  cores.sort_at(edit keys, [1, 1, 1], :ascending)
+  expect keys == [1, 2, 3]
+}
+
+test "ranks that go backward or aren't among the keys are refused" {
+  (cores, is_indexed) = (each(Cores.all), each(true, false))
+  refused: List<(Size, List<Int>)> = [(3, [2, 0]), (3, [0, 3]), (3, [-1, 1]), (0, [0])]
+  (size, ranks) = refused[each(0..4)]
+  sim.allow_panics(1)
+  expect tasks.isolated(() => {
+    var keys: List<Int> = [3, 1, 2], indexes = positions(size)
+    if is_indexed {
+      cores.sort_at_indexed(edit keys[..size], edit indexes, ranks, :ascending)
+    } else {
+      cores.sort_at(edit keys[..size], ranks, :ascending)
+    }
+  }) fails tasks.StopReport { .. }
+}
+
+test "lists of different sizes are refused, even with no ranks" {
+  (cores, count) = (each(Cores.all), each(0, 1))
+  sim.allow_panics(1)
+  expect tasks.isolated(() => {
+    var keys: List<Int> = [3, 1, 2], indexes = positions(2)
+    cores.sort_at_indexed(edit keys, edit indexes, List.filled(count, 1), :ascending)
+  }) fails tasks.StopReport { .. }
+}
+
+// Where each band and each listed rank starts and ends.
+fn pieces(ranks: [Int], size: Size) -> List<(Int, Int)> {
+  edges = (ranks.flat_map(rank => [rank, rank + 1].list()) + [0, size]).sorted()
+  List.filled_by(edges.size - 1, at => (edges[at], edges[at + 1]))
+}
+
+fn expect_bands<K: Item>(expected: [K], keys: [K], ranks: [Int], direction: Direction) {
+  found = pieces(ranks, keys.size).flat_map(((from, to)) => sorted_in(keys[from..to], direction))
+  expect_same_order(found, expected)
+  expect negative_zeros(keys) == negative_zeros(expected)
+}
+
+// Mostly a few ranks. Some are at an end, and some repeat or closely follow another.
+fn some_ranks(size: Size, edit rng: Rng) -> List<Int> {
+  var ranks = [rng.below(size)].list()
+  for _ in 0..rng.below(100) >> rng.below(7) {
+    ranks.push(match rng.below(8) {
+      0 => [0, size - 1][rng.below(2)]
+      1 | 2 => (ranks[ranks.size - 1] + rng.below(3)) % size
+      else => rng.below(size)
+    })
+  }
+
+  ranks.sorted()
+}
+
+// How to sort, and a seed for the rest.
+type Trial { cores: Cores, direction: Direction, seed: u32 }
+
+// Tries some ranks with no indexes, with indexes, and with `tie_indexes` to break the ties.
+fn Trial.expect_ranks<K: Item, I: IndexItem>(self, input: [K], tie_indexes: [I]) {
+  var rng = random.new(Int(@seed) + 2)
+  ranks = some_ranks(input.size, edit rng)
+  expected = sorted_in(input, @direction)
+
+  var bare = copy input
+  @cores.sort_at(edit bare, ranks, @direction)
+  expect_bands(expected, bare, ranks, @direction)
+
+  var keys = copy input, indexes = positions(input.size)
+  @cores.sort_at_indexed(edit keys, edit indexes, ranks, @direction)
+  expect_bands(expected, keys, ranks, @direction)
+  expect_own_indexes(input, keys, indexes)
+
+  @expect_ties(input, tie_indexes, ranks)
+}
+
+fn Trial.expect_ties<K: Item, I: IndexItem>(self, input: [K], input_indexes: [I], ranks: [Int]) {
+  var keys = copy input, indexes = copy input_indexes
+  @cores.sort_at_indexed(edit keys, edit indexes, ranks, @direction, :by_index)
+  found = pieces(ranks, keys.size)
+    .flat_map(((from, to)) => { ranked(keys[from..to], indexes[from..to], @direction) })
+
+  checks.expect_same_entries(found, ranked(input, input_indexes, @direction))
+}
+
+test "any ranks are in place at once" (
+  trial: Trial,
+  shape: Shape,
+  index_shape: Shape,
+  odd_share: u8,
+) {
+  set_time_limit(120s)
+  size = some_size(trial.seed) / 2 + 1
+  indexes = shaped(index_shape, size, Int(trial.seed) + 3)
+  trial.expect_ranks(shaped(shape, size, trial.seed), indexes.map(index => u32.wrap(index)))
+  trial.expect_ranks(floats(shape, size, odd_share, trial.seed).map(F32), indexes)
+}
+
+test "ranks are in place after a merge" (trial: Trial, shape: Shape, odd_share: u8) {
+  set_time_limit(120s)
+  input = floats(shape, 5000, odd_share / 64, trial.seed)
+  middle = 5000 - (5000 >> (Int(trial.seed) % 13))
+  indexes = shaped(:scattered, 5000, Int(trial.seed) + 3)
+  trial.expect_ranks(two_runs(input, middle, trial.direction), indexes)
+  trial.expect_ranks(sorted_between(input, 0, middle, trial.direction), indexes)
+}
+
+test "ranks are in place in lists that are long enough to share among cores" {
+  set_time_limit(120s)
+  size = 270_000
+  input = match each(0..3) {
+    0 => floats(:few_values, size, 3, 1)
+    1 => shaped(:two_values, size).map(key => [0.0, -0.0][key])
+    else => floats(:scattered, size, 3, 1)
+  }
+
+  Trial { cores: :every_core, direction: :descending, seed: 1 }.expect_ties(
+    input,
+    shaped(:scattered, size, 2),
+    [0, 900, 900, 135_000, 243_000, size - 1],
+  )
+}
