@@ -1,15 +1,15 @@
 // Times each call of the package on many kinds of column, and checks each answer against Stet's
 // plain sort. The arguments are the number of keys, which is 50 million if it's left out, and any
 // words that pick columns by name. With --choices first, it times descending order and ties by
-// index.
+// index, and with --lists it times lists of ranks.
 
-import ./timing { Bench }
+import ./timing { Bench, Subject }
 
 type Usage {}
 
 Usage is Shown {
   fn text(self) -> LogLine {
-    "usage: bench [--choices] [NUMBER_OF_KEYS [WORD...]], with at least one key"
+    "usage: bench [--choices | --lists] [NUMBER_OF_KEYS [WORD...]], with at least one key"
   }
 }
 
@@ -18,8 +18,13 @@ const epoch = 1_798_761_600_000_000
 
 fn main() {
   all = Env.args().map(word => word.utf8_lossy())
-  times_choices = all.first() == "--choices"
-  arguments = all[Int(times_choices)..]
+  subject: Subject = match all {
+    ["--choices", ..] => :choices
+    ["--lists", ..] => :lists
+    else => :calls
+  }
+
+  arguments = all[Int(subject is not :calls)..]
   size = if arguments.first() is some(first) {
     first.to_int() else fail Usage {}
   } else {
@@ -28,7 +33,7 @@ fn main() {
 
   if size < 1 { fail Usage {} }
 
-  bench = Bench { size, words: arguments[min(1, arguments.size)..].list(), times_choices }
+  bench = Bench { size, words: arguments[min(1, arguments.size)..].list(), subject }
   bench.print_heading()
   time_usual_columns(bench)
   time_unusual_columns(bench)

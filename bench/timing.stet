@@ -4,6 +4,7 @@ import lanesort { Direction, Ties }
 import random { Rng }
 import ../core/items { IndexItem, Item }
 import ./choices
+import ./lists
 
 // A call is timed this many times, and the best is reported.
 const rounds = 3
@@ -11,7 +12,10 @@ const rounds = 3
 // Short columns are timed in a batch that has about this many keys in all.
 const batch_size = 1_000_000
 
-pub data Bench { size: Size, words: List<Text>, times_choices: Bool }
+// What to time: the plain calls, descending order and ties by index, or lists of ranks.
+pub type Subject = calls | choices | lists
+
+pub data Bench { size: Size, words: List<Text>, subject: Subject }
 
 type WrongAnswer { column: Text, from: Size, to: Size }
 
@@ -32,8 +36,13 @@ pub data Batch<K: Item> {
 
 pub fn Bench.print_heading(self) {
   Console.print("Milliseconds for {@columns().with_noun("column", "columns")} of {@size} keys")
-  if @times_choices { return print_row("", choices.headings) }
-  print_row("", ["sort", "u32 rows", "Int rows", "smallest", "median", "p90-p99", "plain"])
+  match @subject {
+    :calls => {
+      print_row("", ["sort", "u32 rows", "Int rows", "smallest", "median", "p90-p99", "plain"])
+    }
+    :choices => print_row("", choices.headings)
+    :lists => print_row("", lists.headings)
+  }
 }
 
 fn Bench.columns(self) -> Size { max(1, batch_size / @size) }
@@ -45,7 +54,11 @@ pub fn Bench.time<K: Item>(self, name: Str, key_at: fn(Int, edit Rng) -> K) {
   var expected = copy input
   plain = time_columns(@columns(), column => expected.chunk(column, @size).sort())
   batch = Batch { name, size: @size, input, expected }
-  if @times_choices { choices.time_choices(batch) } else { time_calls(batch, plain) }
+  match @subject {
+    :calls => time_calls(batch, plain)
+    :choices => choices.time_choices(batch)
+    :lists => lists.time_lists(batch)
+  }
 }
 
 fn time_calls<K: Item>(batch: Batch<K>, plain: F64) {
@@ -82,7 +95,8 @@ pub fn Batch.mirrored(self) -> Batch<K> {
   }
 }
 
-pub fn Batch.time(self, from: Size, to: Size, sort: fn(edit [K])) -> Text {
+// Afterward `from..to` has to be in place, and so does each of the `others`.
+pub fn Batch.time(self, from: Size, to: Size, sort: fn(edit [K]), others: [Int] = []) -> Text {
   var keys = copy @input, best = F64.infinity()
   for _ in 0..rounds {
     keys.copy_from(@input)
@@ -90,7 +104,10 @@ pub fn Batch.time(self, from: Size, to: Size, sort: fn(edit [K])) -> Text {
       min(best, time_columns(keys.size / @size, column => sort(edit keys.chunk(column, @size))))
   }
 
-  if not @has_ranks(keys, from, to) { fail WrongAnswer { column: @name, from, to } }
+  for (start, end) in ranges(from, to, others) {
+    if not @has_ranks(keys, start, end) { fail WrongAnswer { column: @name, from: start, to: end } }
+  }
+
   best.to_fixed(1)
 }
 
@@ -102,6 +119,7 @@ pub fn Batch.time_indexed<K, I: IndexItem>(
   row_at: fn(Int) -> I,
   origin: fn(I) -> Int,
   sort: fn(edit [K], edit [I]),
+  others: [Int] = [],
 ) -> Text {
   var keys = copy @input, rows = List<I>.filled(keys.size, 0), best = F64.infinity()
   for _ in 0..rounds {
@@ -112,15 +130,25 @@ pub fn Batch.time_indexed<K, I: IndexItem>(
     }))
   }
 
-  var is_seen = List.filled(keys.size, false), is_right = @has_ranks(keys, from, to)
+  var is_seen = List.filled(keys.size, false), is_right = true
   for at, row in rows {
     is_seen[origin(row)] = true
     is_right &= fingerprint(keys[at]) == fingerprint(@input[origin(row)])
   }
 
-  if ties is :by_index { is_right &= @has_ties_by_row(keys, rows, from, to) }
   if not is_right or is_seen.has(false) { fail WrongAnswer { column: @name, from, to } }
+  for (start, end) in ranges(from, to, others) {
+    if not @has_ranks(keys, start, end)
+        or (ties is :by_index and not @has_ties_by_row(keys, rows, start, end)) {
+      fail WrongAnswer { column: @name, from: start, to: end }
+    }
+  }
+
   best.to_fixed(1)
+}
+
+fn ranges(from: Size, to: Size, others: [Int]) -> List<(Size, Size)> {
+  others.map(rank => (Size(rank), Size(rank + 1))) + [(from, to)]
 }
 
 // Whether each key is in the order of its row with the nearest other wanted key, if the two tie.
