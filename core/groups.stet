@@ -73,11 +73,7 @@ pub fn break_ties_on_one_core<K: Item, I: Item>(
     end = start + tied_size(keys[start..to])
     proof pieces_take_less(done, end - start, end)
     work = work.plus(
-      sort_group_on_one_core(
-        edit keys[start..end],
-        edit indexes[start..end],
-        wanted.between(start, end),
-      )
+      sort_group_on_one_core(edit keys[start..end], edit indexes[start..end], wanted, start)
     )
 
     done = end
@@ -124,21 +120,25 @@ fn sort_group<K: Item, I: Item>(edit keys: [K], edit indexes: [I], wanted: Ranks
   order(edit indexes, edit nothing, wanted, :ascending, for_ties: true)
 }
 
+// The group begins at rank `start`. Most are so short that it doesn't pay to ask which of their
+// ranks are wanted.
 inline fn sort_group_on_one_core<K: Item, I: Item>(
   edit keys: [K],
   edit indexes: [I],
   wanted: Ranks,
+  start: Size,
 ) -> Work {
-  require indexes.size == keys.size, wanted.to <= keys.size
+  require indexes.size == keys.size, start + keys.size <= 1 << 48
   claim result.is_n_log_n(keys.size)
 
+  end = start + keys.size
   if K.is_float and has_both_zeros(keys) {
-    return order_on_one_core(edit indexes, edit keys, wanted, :ascending)
+    return order_on_one_core(edit indexes, edit keys, wanted.between(start, end), :ascending)
   }
 
   var nothing = no_indexes()
   if indexes.size > small.insertion_size {
-    return order_on_one_core(edit indexes, edit nothing, wanted, :ascending)
+    return order_on_one_core(edit indexes, edit nothing, wanted.between(start, end), :ascending)
   }
 
   small.sort_by_insertion(edit indexes, edit nothing)
