@@ -57,6 +57,7 @@ pub fn sort_ranks<K: Item>(
 // Makes `keys[rank]` what a full sort would, for all of `ranks` at once. The other keys are left in
 // their bands before, between and after those, in any order. The ranks go from least to greatest,
 // and may repeat. An empty list does nothing.
+// allow(slow-guard): checking the ranks costs little beside finding them.
 pub fn sort_at<K: Item>(edit keys: [K], ranks: [Int], direction: Direction = :ascending) {
   require are_ranks(ranks, keys.size)
   claim terminates
@@ -126,6 +127,7 @@ pub fn sort_ranks_indexed<K: Item, I: IndexItem>(
 }
 
 // Like `sort_at`, and each index moves with the key at its position.
+// allow(slow-guard): checking the ranks costs little beside finding them.
 pub fn sort_at_indexed<K: Item, I: IndexItem>(
   edit keys: [K],
   edit indexes: [I],
