@@ -64,7 +64,7 @@ pub fn sort_at<K: Item>(edit keys: [K], ranks: [Int], direction: Direction = :as
   tested claim is_permutation(keys, old keys)
 
   var indexes = no_indexes()
-  _ = order_on_one_core(edit keys, edit indexes, Ranks.listed(ranks, keys.size), direction)
+  _ = order_on_one_core(edit keys, edit indexes, Ranks.of_list(ranks, keys.size), direction)
 }
 
 // Like `sort`, and each index moves with the key at its position.
@@ -143,7 +143,7 @@ pub fn sort_at_indexed<K: Item, I: IndexItem>(
     or every rank in ranks { has_ties_by_index(keys, indexes, rank, rank + 1) }
   tested claim keeps_entries(keys, indexes, old keys, old indexes)
 
-  wanted = Ranks.listed(ranks, keys.size)
+  wanted = Ranks.of_list(ranks, keys.size)
   _ = order_on_one_core(edit keys, edit indexes, wanted, direction)
   if ties is :by_index { _ = break_ties_on_one_core(edit keys, edit indexes, wanted) }
 }

@@ -26,10 +26,12 @@ pub fn break_ties<K: Item, I: Item>(edit keys: [K], edit indexes: [I], wanted: R
     return break_ties_on_one_core(edit keys, edit indexes, wanted)
   }
 
-  middle = wanted.middle()
+  // Only a wanted rank's group is sure to be in one piece, so this takes the first from halfway on.
+  halfway = wanted.from + wanted.size() / 2
+  middle = halfway + wanted.between(halfway, wanted.to).from
   Ranks { from, to, .. } = whole_groups(keys, Ranks { from: middle, to: middle + 1 })
   work = sort_group(edit keys[from..to], edit indexes[from..to], wanted.between(from, to))
-  sides = [wanted.between(0, from), wanted.between(to, keys.size)]
+  sides = [wanted.between(0, min(from, halfway)), wanted.between(to, keys.size)]
   (left, right) = on_both_sides(
     edit keys,
     edit indexes,
@@ -63,10 +65,10 @@ pub fn break_ties_on_one_core<K: Item, I: Item>(
     decreases to - done
 
     start = done
-      + if wanted.only is none {
-        untied_size(keys[done..to])
-      } else {
+      + if wanted.is_listed() {
         unwanted_size(keys[done..to], wanted.between(done, to))
+      } else {
+        untied_size(keys[done..to])
       }
 
     if start == to { break }

@@ -134,7 +134,8 @@ fn taken_before<K: Item>(keys: [K], runs: Runs, cut: Size, direction: Direction)
   taken
 }
 
-// Widens the wanted ranks of a merge, to take in the keys that tie with the first or the last.
+// Widens the wanted ranks of a merge, to take in the keys that tie with the first or the last. Any
+// listed rank may have ties too, so it takes in all that lies among those.
 pub fn whole_groups<K: Item>(
   keys: [K],
   middle: Size,
