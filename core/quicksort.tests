@@ -67,6 +67,13 @@ test "a few ranks take a few passes, where a full sort takes five" {
   expect passes(each(Shape.all), 50_000, 50_001) < 3.0
 }
 
+test "four percentiles take under three passes, where each alone takes more than one" {
+  var keys = shaped(:scattered, 100_000), indexes = positions(100_000)
+  wanted = Ranks.of_list([50_000, 90_000, 99_000, 99_900], 100_000)
+  work = sort(edit keys, edit indexes, wanted, :ascending)
+  expect work.split < 3 * 100_000 and work.heapsorted == 0
+}
+
 test "a merge sort that a NaN stops is counted" {
   var keys = shaped(:jittered, 2 * task_size).map(F32), indexes = positions(keys.size)
   keys[keys.size - 7] = F32.nan()

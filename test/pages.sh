@@ -1,5 +1,5 @@
 #!/bin/sh
-# Checks pages of 3 million rows with ties by index, in both modules.
+# Checks pages and percentiles of 3 million rows with ties by index, in both modules.
 set -e
 
 folder=$(mktemp -d)

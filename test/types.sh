@@ -17,5 +17,5 @@ done
 
 STET_CORES=4 "$folder/types" > "$folder/expected"
 for other in $others; do wait "$other"; done
-test "$(wc -l < "$folder/expected")" -eq 176
+test "$(wc -l < "$folder/expected")" -eq 220
 for cores in 1 2 7; do diff "$folder/expected" "$folder/on_$cores"; done

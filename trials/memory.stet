@@ -72,6 +72,11 @@ fn measure<K: Item>(
     lanesort.sort_ranks_indexed(edit keys, edit rows, from, to, :descending, :by_index)
   }
 
+  var rng = random.new(1)
+  for at in 0..size { keys[at] = key_at(at, edit rng) }
+  percentiles = List.filled_by(100, percent => size * percent / 100)
+  lanesort.sort_at_indexed(edit keys, edit rows, percentiles, ties: :by_index)
+
   bytes = peak() - start
   Console.print("{name}: {bytes / 1000} KB")
   if bytes > limit { fail TooMuch { name, bytes } }

@@ -21,6 +21,14 @@ fn main() {
   try_module("one_core", (edit keys, edit rows, from, to, direction) => {
     one_core.sort_ranks_indexed(edit keys, edit rows, from, to, direction, :by_index)
   })
+
+  try_percentiles("lanesort", (edit keys, edit rows, ranks) => {
+    lanesort.sort_at_indexed(edit keys, edit rows, ranks, ties: :by_index)
+  })
+
+  try_percentiles("one_core", (edit keys, edit rows, ranks) => {
+    one_core.sort_at_indexed(edit keys, edit rows, ranks, ties: :by_index)
+  })
 }
 
 fn try_module(name: Str, sort: Sort) {
@@ -64,6 +72,24 @@ fn try_separate_pages(name: Str, sort: Sort) {
     sort(edit keys, edit rows, from, from + 100, :descending)
     if rows[from..from + 100] != expected[from..from + 100] {
       fail WrongPage { name: "{name}'s page at {from}" }
+    }
+  }
+}
+
+fn try_percentiles(name: Str, sort: fn(edit [Int], edit [u32], [Int])) {
+  var keys = List.filled_by(size, at => at % 1000), rows = List.filled_by(size, at => u32(at))
+  ranks = [1_501_234, 2_700_000, 2_970_001, 2_999_999]
+  sort(edit keys, edit rows, ranks)
+  expected: List<(Int, u32)> = [(500, 1_234_500), (900, 900), (990, 1990), (999, 2_999_999)]
+  if ranks.map(rank => (keys[rank], rows[rank])) != expected {
+    fail WrongPage { name: "{name}'s list of four percentiles" }
+  }
+
+  // Each key has 3,000 rows, so a row's number says where the whole sort would put it.
+  for at, row in rows {
+    place = Int(row) % 1000 * 3000 + Int(row) / 1000
+    if keys[at] != row % 1000 or ranks.any(rank => (at < rank) != (place < rank)) {
+      fail WrongPage { name: "{name}'s band around {at}" }
     }
   }
 }

@@ -11,6 +11,16 @@ import ./answers { Column }
 // Several cores partition a list of 2^21 keys or more.
 const size = 2_200_003
 
+type Request = range(Size, Size) | listed(List<Size>)
+
+const requests: List<Request> = [
+  :range(0, size),
+  :range(0, 1000),
+  :range(size / 2, size / 2 + 1),
+  :range(size / 3, size - 1000),
+  :listed([7, size / 2, size / 2 + 2, size * 9 / 10, size - 1]),
+]
+
 fn main() {
   try_type<u8, u32>("u8", number => u8.wrap(number), at => u32(at), row => row)
   try_type<i8, Int>("i8", number => i8.wrap(number), at => -at, row => -row)
@@ -66,17 +76,30 @@ fn try_type<K: Item, I: IndexItem>(
       none
     }
 
-    for (from, to) in [(0, size), (0, 1000), (size / 2, size / 2 + 1), (size / 3, size - 1000)] {
+    for request in requests {
       var bare = copy input, keys = copy input, indexes = List.filled_by(size, to_index)
-      lanesort.sort_ranks(edit bare, from, to, direction)
-      lanesort.sort_ranks_indexed(edit keys, edit indexes, from, to, direction, ties)
-      Console.print("{shape} {name} {from}..{to}: {digest(bare)} {digest(keys)} {digest(indexes)}")
+      ranges: List<(Size, Size)> = match request {
+        :range(from, to) => {
+          lanesort.sort_ranks(edit bare, from, to, direction)
+          lanesort.sort_ranks_indexed(edit keys, edit indexes, from, to, direction, ties)
+          [(from, to)]
+        }
+        :listed(ranks) => {
+          lanesort.sort_at(edit bare, ranks, direction)
+          lanesort.sort_at_indexed(edit keys, edit indexes, ranks, direction, ties)
+          ranks.map(rank => (rank, Size(rank + 1)))
+        }
+      }
+
+      Console.print("{shape} {name} {request}: {digest(bare)} {digest(keys)} {digest(indexes)}")
       if column is some(expected) {
-        expected.check_ranks(bare, from, to)
         expected.check_keys(bare)
-        expected.check_ranks(keys, from, to)
         expected.check_indexes(keys, indexes, origin)
-        if ties is :by_index { expected.check_ties(keys, indexes, from, to) }
+        for (from, to) in ranges {
+          expected.check_ranks(bare, from, to)
+          expected.check_ranks(keys, from, to)
+          if ties is :by_index { expected.check_ties(keys, indexes, from, to) }
+        }
       }
     }
   }

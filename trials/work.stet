@@ -15,6 +15,7 @@ const log_size = 23
 fn main() {
   try_hostile(Ranks { from: 0, to: size })
   try_hostile(Ranks { from: size / 2, to: size / 2 + 1 })
+  try_hostile_to_deciles()
   try_hostile_ties()
   try_late_keys_with_a_nan()
   try_rare_values()
@@ -23,6 +24,20 @@ fn main() {
 fn try_hostile(wanted: Ranks) {
   column = Column("hostile to {wanted.from}..{wanted.to}", hostile.make(size, 30, wanted))
   work = sort_indexed(column, wanted)
+  column.insist(work.split <= log_size * size, "it was split more than log n times")
+  column.insist(work.heapsorted > size * 99 / 100, "it didn't reach the fallback")
+}
+
+// The nine ranks share one limit on lopsided splits.
+fn try_hostile_to_deciles() {
+  deciles = List.filled_by(9, tenth => size * (tenth + 1) / 10)
+  wanted = Ranks.of_list(deciles, size)
+  column = Column("hostile to the deciles", hostile.make(size, 30, wanted))
+  var keys = copy column.input, indexes = no_indexes()
+  work = quicksort.sort(edit keys, edit indexes, wanted, :ascending)
+  Console.print("{column.name}: {work}")
+  for rank in deciles { column.check_ranks(keys, rank, rank + 1) }
+  column.check_keys(keys)
   column.insist(work.split <= log_size * size, "it was split more than log n times")
   column.insist(work.heapsorted > size * 99 / 100, "it didn't reach the fallback")
 }
