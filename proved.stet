@@ -2,6 +2,7 @@
 // each call with every type of key, both alone and with every type of index.
 
 import ./core/items { IndexItem, Item, NoIndex }
+import ./core/ranks { are_ranks }
 import ./core/small
 import ./core/tables
 import ./lanesort { Direction, Ties }
@@ -23,7 +24,7 @@ pub data Columns {
 }
 
 // The other arguments of a call.
-pub data Call { from: Size, to: Size, direction: Direction, ties: Ties }
+pub data Call { from: Size, to: Size, ranks: List<Int>, direction: Direction, ties: Ties }
 
 pub fn sorts_end(edit keys: Columns, edit indexes: Columns, call: Call) {
   claim terminates
@@ -43,11 +44,12 @@ pub fn sorts_end(edit keys: Columns, edit indexes: Columns, call: Call) {
 }
 
 fn sort_each_way<K: Item>(edit keys: [K], edit indexes: Columns, call: Call) {
-  Call { from, to, direction, .. } = call
+  Call { from, to, ranks, direction, .. } = call
   lanesort.sort(edit keys, direction)
   lanesort.sort_first(edit keys, to, direction)
   lanesort.sort_smallest(edit keys, to)
   if from <= to <= keys.size { lanesort.sort_ranks(edit keys, from, to, direction) }
+  if are_ranks(ranks, keys.size) { lanesort.sort_at(edit keys, ranks, direction) }
   sort_indexed_each_way(edit keys, edit indexes.u32s, call)
   sort_indexed_each_way(edit keys, edit indexes.i32s, call)
   sort_indexed_each_way(edit keys, edit indexes.u64s, call)
@@ -56,12 +58,16 @@ fn sort_each_way<K: Item>(edit keys: [K], edit indexes: Columns, call: Call) {
 
 fn sort_indexed_each_way<K: Item, I: IndexItem>(edit keys: [K], edit indexes: [I], call: Call) {
   if indexes.size != keys.size { return }
-  Call { from, to, direction, ties } = call
+  Call { from, to, ranks, direction, ties } = call
   lanesort.sort_indexed(edit keys, edit indexes, direction, ties)
   lanesort.sort_first_indexed(edit keys, edit indexes, to, direction, ties)
   lanesort.sort_smallest_indexed(edit keys, edit indexes, to)
   if from <= to <= keys.size {
     lanesort.sort_ranks_indexed(edit keys, edit indexes, from, to, direction, ties)
+  }
+
+  if are_ranks(ranks, keys.size) {
+    lanesort.sort_at_indexed(edit keys, edit indexes, ranks, direction, ties)
   }
 }
 
@@ -88,11 +94,12 @@ pub fn one_core_sorts_end_without_allocating(
 }
 
 fn sort_on_one_core<K: Item>(edit keys: [K], edit indexes: Columns, call: Call) {
-  Call { from, to, direction, .. } = call
+  Call { from, to, ranks, direction, .. } = call
   one_core.sort(edit keys, direction)
   one_core.sort_first(edit keys, to, direction)
   one_core.sort_smallest(edit keys, to)
   if from <= to <= keys.size { one_core.sort_ranks(edit keys, from, to, direction) }
+  if are_ranks(ranks, keys.size) { one_core.sort_at(edit keys, ranks, direction) }
   sort_indexed_on_one_core(edit keys, edit indexes.u32s, call)
   sort_indexed_on_one_core(edit keys, edit indexes.i32s, call)
   sort_indexed_on_one_core(edit keys, edit indexes.u64s, call)
@@ -101,12 +108,16 @@ fn sort_on_one_core<K: Item>(edit keys: [K], edit indexes: Columns, call: Call) 
 
 fn sort_indexed_on_one_core<K: Item, I: IndexItem>(edit keys: [K], edit indexes: [I], call: Call) {
   if indexes.size != keys.size { return }
-  Call { from, to, direction, ties } = call
+  Call { from, to, ranks, direction, ties } = call
   one_core.sort_indexed(edit keys, edit indexes, direction, ties)
   one_core.sort_first_indexed(edit keys, edit indexes, to, direction, ties)
   one_core.sort_smallest_indexed(edit keys, edit indexes, to)
   if from <= to <= keys.size {
     one_core.sort_ranks_indexed(edit keys, edit indexes, from, to, direction, ties)
+  }
+
+  if are_ranks(ranks, keys.size) {
+    one_core.sort_at_indexed(edit keys, edit indexes, ranks, direction, ties)
   }
 }
 

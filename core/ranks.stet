@@ -8,6 +8,8 @@ pub data Ranks { from: Size, to: Size, listed: [Int] = [], origin: Size = 0 }
 
 // Whether a caller may ask for these ranks of `size` keys.
 pub fn are_ranks(ranks: [Int], size: Size) -> Bool {
+  claim result == (is_rising(ranks) and every rank in ranks { 0 <= rank < size })
+
   ranks.is_sorted() and ranks.all(rank => 0 <= rank < size)
 }
 
@@ -68,4 +70,27 @@ fn count_below(ranks: [Int], limit: Int) -> Size {
   claim result == ranks.size or ranks[result] >= limit
 
   ranks.partition_point(rank => rank < limit)
+}
+
+spec fn is_rising(ranks: [Int]) -> Bool {
+  every b in 0..ranks.size {
+    every a in 0..b { ranks[a] <= ranks[b] }
+  }
+}
+
+spec fn Ranks.has(self, rank: Int) -> Bool {
+  @from <= rank < @to and (@listed.size == 0 or @listed.has(@origin + rank))
+}
+
+// Every rank that the caller lists is wanted.
+pub proof fn listed_ranks_are_wanted(listed: [Int], size: Size, rank: Int) {
+  require listed.size <= 1 << 48, are_ranks(listed, size), listed.has(rank)
+  claim Ranks.of_list(listed, size).has(rank) and is_rising(Ranks.of_list(listed, size).listed)
+}
+
+// A part of the keys wants just the ranks that are in it.
+pub proof fn parts_keep_their_ranks(wanted: Ranks, start: Size, end: Size, rank: Int) {
+  require is_rising(wanted.listed), start <= rank < end
+  claim wanted.between(start, end).has(rank - start) == wanted.has(rank)
+  claim is_rising(wanted.between(start, end).listed)
 }
