@@ -10,7 +10,7 @@ trap 'rm -rf "$folder"' EXIT
 cd "$folder"
 awk '/^```stet/ { file = "example" ++count; next } /^```/ { file = "" } file { print > file }' \
   "$package/README.md"
-test -f example3
+test -f example4
 
 stet new app tool empty > /dev/null
 cd app
