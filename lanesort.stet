@@ -13,7 +13,7 @@ import ./core/groups { break_ties }
 import ./core/items { IndexItem, Item, no_indexes }
 import ./core/order { order }
 import ./core/promises { has_ranks_in_place, has_ties_by_index, keeps_entries }
-import ./core/ranks { Ranks, are_ranks }
+import ./core/ranks { Ranks, are_ranks, check_ranks }
 
 // Either `:ascending` or `:descending`. NaNs go last in both.
 pub type Direction = directions.Direction
@@ -56,15 +56,16 @@ pub fn sort_ranks<K: Item>(
 
 // Makes `keys[rank]` what a full sort would, for all of `ranks` at once. The other keys are left in
 // their bands before, between and after those, in any order. The ranks go from least to greatest,
-// and may repeat. An empty list does nothing.
-// allow(slow-guard): checking the ranks costs little beside finding them.
+// and may repeat. An empty list does nothing. If they go backward or aren't among the keys, it
+// panics before it changes anything.
 pub fn sort_at<K: Item>(edit keys: [K], ranks: [Int], direction: Direction = :ascending) {
-  require are_ranks(ranks, keys.size)
+  claim are_ranks(ranks, keys.size)
   claim terminates
-  claim never panics except ["deep recursion"]
+  claim never panics except ["deep recursion", check_ranks]
   tested claim every rank in ranks { has_ranks_in_place(keys, rank, rank + 1, direction) }
   tested claim is_permutation(keys, old keys)
 
+  check_ranks(ranks, keys.size)
   var indexes = no_indexes()
   _ = order(edit keys, edit indexes, Ranks.of_list(ranks, keys.size), direction)
 }
@@ -127,7 +128,6 @@ pub fn sort_ranks_indexed<K: Item, I: IndexItem>(
 }
 
 // Like `sort_at`, and each index moves with the key at its position.
-// allow(slow-guard): checking the ranks costs little beside finding them.
 pub fn sort_at_indexed<K: Item, I: IndexItem>(
   edit keys: [K],
   edit indexes: [I],
@@ -135,14 +135,16 @@ pub fn sort_at_indexed<K: Item, I: IndexItem>(
   direction: Direction = :ascending,
   ties: Ties = :any_order,
 ) {
-  require indexes.size == keys.size, are_ranks(ranks, keys.size)
+  require indexes.size == keys.size
+  claim are_ranks(ranks, keys.size)
   claim terminates
-  claim never panics except ["deep recursion"]
+  claim never panics except ["deep recursion", check_ranks]
   tested claim every rank in ranks { has_ranks_in_place(keys, rank, rank + 1, direction) }
   tested claim ties is :any_order
     or every rank in ranks { has_ties_by_index(keys, indexes, rank, rank + 1) }
   tested claim keeps_entries(keys, indexes, old keys, old indexes)
 
+  check_ranks(ranks, keys.size)
   wanted = Ranks.of_list(ranks, keys.size)
   _ = order(edit keys, edit indexes, wanted, direction, for_ties: ties is :by_index)
   if ties is :by_index { _ = break_ties(edit keys, edit indexes, wanted) }

@@ -9,7 +9,7 @@ import ./core/groups { break_ties_on_one_core }
 import ./core/items { IndexItem, Item, no_indexes }
 import ./core/order { order_on_one_core }
 import ./core/promises { has_ranks_in_place, has_ties_by_index, keeps_entries }
-import ./core/ranks { Ranks, are_ranks }
+import ./core/ranks { Ranks, are_ranks, check_ranks }
 
 // Either `:ascending` or `:descending`. NaNs go last in both.
 pub type Direction = directions.Direction
@@ -53,16 +53,17 @@ pub fn sort_ranks<K: Item>(
 
 // Makes `keys[rank]` what a full sort would, for all of `ranks` at once. The other keys are left in
 // their bands before, between and after those, in any order. The ranks go from least to greatest,
-// and may repeat. An empty list does nothing.
-// allow(slow-guard): checking the ranks costs little beside finding them.
+// and may repeat. An empty list does nothing. If they go backward or aren't among the keys, it
+// panics before it changes anything.
 pub fn sort_at<K: Item>(edit keys: [K], ranks: [Int], direction: Direction = :ascending) {
-  require are_ranks(ranks, keys.size)
+  claim are_ranks(ranks, keys.size)
   claim terminates
-  claim never panics except ["deep recursion"]
+  claim never panics except ["deep recursion", check_ranks]
   claim never allocates
   tested claim every rank in ranks { has_ranks_in_place(keys, rank, rank + 1, direction) }
   tested claim is_permutation(keys, old keys)
 
+  check_ranks(ranks, keys.size)
   var indexes = no_indexes()
   _ = order_on_one_core(edit keys, edit indexes, Ranks.of_list(ranks, keys.size), direction)
 }
@@ -126,7 +127,6 @@ pub fn sort_ranks_indexed<K: Item, I: IndexItem>(
 }
 
 // Like `sort_at`, and each index moves with the key at its position.
-// allow(slow-guard): checking the ranks costs little beside finding them.
 pub fn sort_at_indexed<K: Item, I: IndexItem>(
   edit keys: [K],
   edit indexes: [I],
@@ -134,15 +134,17 @@ pub fn sort_at_indexed<K: Item, I: IndexItem>(
   direction: Direction = :ascending,
   ties: Ties = :any_order,
 ) {
-  require indexes.size == keys.size, are_ranks(ranks, keys.size)
+  require indexes.size == keys.size
+  claim are_ranks(ranks, keys.size)
   claim terminates
-  claim never panics except ["deep recursion"]
+  claim never panics except ["deep recursion", check_ranks]
   claim never allocates
   tested claim every rank in ranks { has_ranks_in_place(keys, rank, rank + 1, direction) }
   tested claim ties is :any_order
     or every rank in ranks { has_ties_by_index(keys, indexes, rank, rank + 1) }
   tested claim keeps_entries(keys, indexes, old keys, old indexes)
 
+  check_ranks(ranks, keys.size)
   wanted = Ranks.of_list(ranks, keys.size)
   _ = order_on_one_core(edit keys, edit indexes, wanted, direction)
   if ties is :by_index { _ = break_ties_on_one_core(edit keys, edit indexes, wanted) }

@@ -1,5 +1,6 @@
 // A generic function's claims are proved only for the types that it's called with. So these make
-// each call with every type of key, both alone and with every type of index.
+// each call with every type of key, both alone and with every type of index. They also show
+// that `check_ranks` never panics for a good list of ranks, which the calls' own claims leave open.
 
 import ./core/items { IndexItem, Item, NoIndex }
 import ./core/ranks { are_ranks }

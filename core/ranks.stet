@@ -13,6 +13,13 @@ pub fn are_ranks(ranks: [Int], size: Size) -> Bool {
   ranks.is_sorted() and ranks.all(rank => 0 <= rank < size)
 }
 
+// The public calls can't `require` this, or callers in other packages would be warned of its loop.
+pub fn check_ranks(ranks: [Int], size: Size) {
+  claim are_ranks(ranks, size)
+
+  if not are_ranks(ranks, size) { panic("the ranks must be in order, and among the keys") }
+}
+
 // Ranks that average at most this far apart are found sooner by sorting all that lies among them.
 const close_gap = 16
 
