@@ -14,7 +14,7 @@ pub fn Column.new(name: Str, take input: List<K>, is_descending: Bool = false) -
   Column { name, is_descending, input, sorted }
 }
 
-fn plain_sort<K: Number>(keys: [K], is_descending: Bool) -> List<K> {
+pub fn plain_sort<K: Number>(keys: [K], is_descending: Bool) -> List<K> {
   var sorted = keys.sorted()
   if is_descending { sorted[..keys.count(key => key == key)].reverse() }
   sorted
@@ -60,6 +60,8 @@ pub fn Column.check_ties<K, I: Number>(self, keys: [K], indexes: [I], from: Size
 
   @insist(is_right, "ties around {from}..{to} aren't in the order of their indexes")
 }
+
+pub fn Column.count_ties(self, key: K) -> Int { @input.count(other => is_tie(key, other)) }
 
 fn is_tie<K: Number>(a: K, b: K) -> Bool { a == b or (a != a and b != b) }
 

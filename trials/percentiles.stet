@@ -2,8 +2,9 @@
 // be right, and cost no more than a call for each rank.
 
 import lanesort { Direction }
+import random { Rng }
 import ../core/items { Item }
-import ./answers { Column }
+import ./answers { Column, plain_sort }
 
 const size = 30_000_000
 const four_ranks: List<Int> = [15_000_000, 27_000_000, 29_700_000, 29_970_000]
@@ -12,6 +13,14 @@ const four_ranks: List<Int> = [15_000_000, 27_000_000, 29_700_000, 29_970_000]
 const rounds = 9
 
 fn main() {
+  try_drawn_columns<u8>("u8", 256, number => u8(number))
+  try_drawn_columns<u16>("u16", 65_536, number => u16(number))
+  try_drawn_columns<i128>("i128", 1 << 24, number => i128(number - 100) * (1 << 60))
+  try_drawn_columns<F64>("F64", 1 << 12, to_float)
+  race_long_columns()
+}
+
+fn race_long_columns() {
   expected = [(500, 14_950_000), (900, 26_910_000), (990, 29_601_000), (999, 29_870_100)]
   race(Column("u32 times", List.filled_by(size, row => u32(response_time(row)))), expected)
   race(Column("Int times", List.filled_by(size, response_time)), expected)
@@ -60,6 +69,37 @@ fn race<K: Item>(column: Column<K>, expected: [(Int, Int)]) {
   column.insist(one <= four, "one call took longer than four")
 }
 
+// A few of the numbers stand for NaNs and both zeros.
+fn to_float(number: Int) -> F64 { [F64.nan(), -0.0, 0.0].get(number) else F64(number - 10) }
+
+// This needs no clock. One call may move the entries that each rank would move if it were the only
+// one, and those that tie with it.
+fn try_drawn_columns<K: Item>(name: Str, max_values: Int, to_key: fn(Int) -> K) {
+  for seed in 0..16 {
+    var rng = random.new(seed + max_values)
+    column = draw_column("{name} column {seed}", max_values >> rng.below(8), to_key, edit rng)
+    ranks = List.filled_by(2 + rng.below(4), _ => rng.below(column.input.size)).sorted()
+    together = in_one_call(column, ranks)
+    check_bands(column, together, ranks)
+
+    limit = ranks.sum(rank => {
+      in_separate_calls(column, [rank]).moved() + column.count_ties(column.sorted[rank])
+    })
+
+    column.insist(together.moved() <= limit, "{together.moved()} entries moved, not just {limit}")
+  }
+}
+
+// A sorted run, and then either a few new keys or another run of any length.
+fn draw_column<K: Item>(name: Str, values: Int, to_key: fn(Int) -> K, edit rng: Rng) -> Column<K> {
+  keys = List.filled_by(2_000_000 + rng.below(1_000_000), _ => to_key(rng.below(values)))
+  (is_descending, is_joined) = (rng.chance(0.5), rng.chance(0.5))
+  shorter = keys.size >> if is_joined { 1 + rng.below(12) } else { 6 + rng.below(7) }
+  middle = if is_joined and rng.chance(0.5) { shorter } else { keys.size - shorter }
+  rest = if is_joined { plain_sort(keys[middle..], is_descending) } else { keys[middle..].list() }
+  Column(name, plain_sort(keys[..middle], is_descending) + rest, is_descending)
+}
+
 // `expected` has the key and the row for each rank.
 fn expect_entries<K: Item>(column: Column<K>, ranks: [Int], expected: [(Int, Int)]) {
   outcome = in_one_call(column, ranks)
@@ -81,6 +121,13 @@ fn check_bands<K: Item>(column: Column<K>, outcome: Outcome<K>, ranks: [Int]) {
 
 // What some calls made of a fresh copy of a column, and how long they took.
 data Outcome<K: Item> { keys: List<K>, rows: List<u32>, time: Duration }
+
+// How many entries aren't where they began.
+fn Outcome.moved(self) -> Int {
+  var count = 0
+  for at, row in @rows { count += Int(row != at) }
+  count
+}
 
 fn in_one_call<K: Item>(column: Column<K>, ranks: [Int]) -> Outcome<K> {
   outcome_of(column, (edit keys, edit rows, direction) => {
