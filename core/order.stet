@@ -94,13 +94,14 @@ fn try_merging<K: Item, I: Item>(
   }
 
   numbers = run + keys[run..].partition_point(key => not is_nan(key))
-  merged = if for_ties {
-    merge.whole_groups(keys[..numbers], run, wanted, direction)
+  edit run_keys = keys[..numbers]
+  edit run_indexes = beside(edit indexes, 0, numbers)
+  if for_ties {
+    merge.merge_groups(edit run_keys, edit run_indexes, run, wanted, direction)
   } else {
-    wanted
+    merge.merge(edit run_keys, edit run_indexes, run, wanted, direction)
   }
 
-  merge.merge(edit keys[..numbers], edit beside(edit indexes, 0, numbers), run, merged, direction)
   work
 }
 

@@ -20,10 +20,12 @@ TooMuch is Shown {
 fn main() {
   var ints = List.filled(size, 1), floats = List.filled(size, 1.0)
   var shorts = List.filled(size, i16(1)), rows = List.filled(size, u32(1))
+  close_ranks = List.filled_by(size / 20, at => at * 20)
   start = peak()
 
   // An earlier peak would hide a copy, and so would lists that weren't in memory yet.
-  if (start - size * (8 + 8 + 2 + 4)).abs() > limit { panic("the first peak is that of the lists") }
+  lists = size * (8 + 8 + 2 + 4) + close_ranks.size * 8
+  if (start - lists).abs() > limit { panic("the first peak is that of the lists") }
 
   // Each of these takes a different way through the sort.
   measure("random", start, edit ints, edit rows, (_, edit rng) => Int.wrap(rng.next()))
@@ -45,6 +47,11 @@ fn main() {
   measure("floats", start, edit floats, edit rows, (_, edit rng) => {
     if rng.chance(0.01) { F64.nan() } else { rng.normal() }
   })
+
+  // In this merge, each of a million ranks has its own group of ties.
+  for at in 0..size { ints[at] = at % (size / 2 + 1) }
+  lanesort.sort_at_indexed(edit ints, edit rows, close_ranks, ties: :by_index)
+  check_peak("close ranks", start)
 }
 
 fn measure<K: Item>(
@@ -76,7 +83,10 @@ fn measure<K: Item>(
   for at in 0..size { keys[at] = key_at(at, edit rng) }
   percentiles = List.filled_by(100, percent => size * percent / 100)
   lanesort.sort_at_indexed(edit keys, edit rows, percentiles, ties: :by_index)
+  check_peak(name, start)
+}
 
+fn check_peak(name: Str, start: Int) {
   bytes = peak() - start
   Console.print("{name}: {bytes / 1000} KB")
   if bytes > limit { fail TooMuch { name, bytes } }

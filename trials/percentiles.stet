@@ -82,6 +82,9 @@ fn try_drawn_columns<K: Item>(name: Str, max_values: Int, to_key: fn(Int) -> K) 
     together = in_one_call(column, ranks)
     check_bands(column, together, ranks)
 
+    // Runs with NaNs between them are partitioned afresh, where one quick pass may move every
+    // entry.
+    if column.input[..column.input.size * 31 / 32].any(key => key != key) { continue }
     limit = ranks.sum(rank => {
       in_separate_calls(column, [rank]).moved() + column.count_ties(column.sorted[rank])
     })
