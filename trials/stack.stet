@@ -1,14 +1,25 @@
 // A library for stack.c, which calls it on a thread that has little stack.
 
-import lanesort
+import lanesort { Direction, Ties }
 import random
+import ../bench/hostile
+import ../core/items { IndexItem, Item }
+import ../core/order { order }
+import ../core/ranks { Ranks }
+import ../one_core
 import ./answers { Column }
 
-const size = 4_500_000
+const long_size = 4_500_000
+
+// Enough keys to share among cores, and to take each shortcut.
+const short_size = 300_000
 
 // Returns whether every answer was right. Running out of stack ends the process.
 export fn try_sorts() -> Bool {
-  try_long_columns() catch fault {
+  {
+    try_long_columns()
+    for request in Request.all { try_every_type(request) }
+  } catch fault {
     Log.line("{fault}")
     return false
   }
@@ -18,9 +29,131 @@ export fn try_sorts() -> Bool {
 
 fn try_long_columns() {
   var rng = random.new(1)
-  column = Column("random", List.filled_by(size, _ => Int.wrap(rng.next())))
-  var keys = copy column.input, rows = List.filled_by(size, row => u32(row))
+  try_long(Column("random", List.filled_by(long_size, _ => Int.wrap(rng.next()))))
+
+  all = Ranks { from: 0, to: long_size }
+  deep = Column("deep", hostile.make_deep<u64>(long_size, all))
+  expect_depth(deep, all)
+  try_long(deep)
+
+  wide = Column("deep i128", hostile.make_deep<i128>(long_size, all).map(number => i128(number)))
+  expect_depth(wide, all)
+  try_long(wide)
+}
+
+fn try_long<K: Item>(column: Column<K>) {
+  var keys = copy column.input, rows = List.filled_by(long_size, row => u32(row))
   lanesort.sort_indexed(edit keys, edit rows)
-  column.check_ranks(keys, 0, size)
+  column.check_ranks(keys, 0, long_size)
   column.check_indexes(keys, rows, row => row)
+}
+
+// Each lopsided split takes about one pass over the keys, and the others take eight in all.
+fn expect_depth<K: Item>(column: Column<K>, wanted: Ranks) {
+  var keys = copy column.input, rows = List.filled(keys.size, u32(0))
+  work = order(edit keys, edit rows, wanted, :ascending)
+  column.insist(work.split > (keys.size.bit_width() + 6) * keys.size, "it didn't recurse deeply")
+}
+
+// The other calls all go through `sort_ranks` or `sort_ranks_indexed`.
+type Request = whole | first | listed
+
+const listed_ranks: List<Int> = [0, 500, 1000]
+
+fn Request.wanted(self) -> Ranks {
+  match self {
+    :whole => Ranks { from: 0, to: short_size }
+    :first => Ranks { from: 0, to: 2000 }
+    :listed => Ranks { from: 0, to: 1001, listed: listed_ranks }
+  }
+}
+
+// Each column takes a different way through the sort, at least if all of it is wanted.
+type Shape = deep | deep_ties | few_values | late | joined
+
+fn try_every_type(request: Request) {
+  deep = hostile.make_deep<u64>(short_size, request.wanted())
+  deep_i128 = hostile.make_deep<i128>(short_size, request.wanted())
+  for shape in Shape.all {
+    var rng = random.new(1)
+    numbers = List.filled_by(short_size, at => match shape {
+      :deep => deep[at]
+      :deep_ties => 0
+      :few_values => rng.below(1000) * 1_000_003
+      :late => at + rng.below(50)
+      :joined => at % (short_size / 2 + 1)
+    })
+
+    trial = Trial { request, shape, numbers, indexes: deep }
+    trial.try_type<u8, u32>("u8", number => u8.wrap(number), index => u32(index))
+    trial.try_type<i8, Int>("i8", number => i8.wrap(number), index => index)
+    trial.try_type<u16, i32>("u16", number => u16.wrap(number), index => i32(index))
+    trial.try_type<i16, u64>("i16", number => i16.wrap(number), index => u64(index))
+    trial.try_type<u32, Int>("u32", number => u32(number), index => index)
+    trial.try_type<i32, i32>("i32", number => i32(number), index => i32(index))
+    trial.try_type<u64, u64>("u64", number => u64(number), index => u64(index))
+    trial.try_type<Int, u32>("Int", number => number, index => u32(index))
+    trial.try_type<F32, u32>("F32", number => F32(number), index => u32(index))
+    trial.try_type<F64, Int>("F64", number => F64(number), index => index)
+
+    wide = Trial { ..trial, numbers: if shape is :deep { deep_i128 } else { numbers } }
+    wide.try_type<i128, Int>("i128", number => i128(number) * (1 << 60), index => index)
+  }
+}
+
+data Trial { request: Request, shape: Shape, numbers: [Int], indexes: [Int] }
+
+fn Trial.try_type<K: Item, I: IndexItem>(
+  self,
+  name: Str,
+  to_key: fn(Int) -> K,
+  to_index: fn(Int) -> I,
+) {
+  (wanted, indexes) = (@request.wanted(), @indexes.map(to_index))
+  for direction in Direction.all {
+    input = @numbers.map(number => direction.oriented(to_key(number)))
+    column = Column("{@request} {@shape} {name}", input, direction is :descending)
+
+    // Narrower keys have too few values to recurse deeply, except in the indexes of their ties.
+    if @shape is :deep and K.bytes >= 4 and direction is :ascending { expect_depth(column, wanted) }
+    for is_shared in [true, false] {
+      try_bare(column, wanted, direction, is_shared)
+      for ties in Ties.all {
+        try_indexed(column, indexes, wanted, direction, ties, is_shared)
+      }
+    }
+  }
+}
+
+fn try_bare<K: Item>(column: Column<K>, wanted: Ranks, direction: Direction, is_shared: Bool) {
+  Ranks { from, to, listed, .. } = wanted
+  var keys = copy column.input
+  match (is_shared, wanted.is_listed()) {
+    (true, true) => lanesort.sort_at(edit keys, listed, direction)
+    (true, false) => lanesort.sort_ranks(edit keys, from, to, direction)
+    (false, true) => one_core.sort_at(edit keys, listed, direction)
+    (false, false) => one_core.sort_ranks(edit keys, from, to, direction)
+  }
+
+  column.check_ranks(keys, to - 1, to)
+}
+
+fn try_indexed<K: Item, I: IndexItem>(
+  column: Column<K>,
+  indexes: [I],
+  wanted: Ranks,
+  direction: Direction,
+  ties: Ties,
+  is_shared: Bool,
+) {
+  Ranks { from, to, listed, .. } = wanted
+  var keys = copy column.input, rows = copy indexes
+  match (is_shared, wanted.is_listed()) {
+    (true, true) => lanesort.sort_at_indexed(edit keys, edit rows, listed, direction, ties)
+    (true, false) => lanesort.sort_ranks_indexed(edit keys, edit rows, from, to, direction, ties)
+    (false, true) => one_core.sort_at_indexed(edit keys, edit rows, listed, direction, ties)
+    (false, false) => one_core.sort_ranks_indexed(edit keys, edit rows, from, to, direction, ties)
+  }
+
+  column.check_ranks(keys, to - 1, to)
 }
