@@ -16,3 +16,4 @@ These hold in either direction, with or without ties by index.
 8. With ties by index, the smallest index comes first among equal keys, in both directions. The two zeros are equal keys, and so are all NaNs.
 9. With ties by index, a partial sort goes by key and then by index on both sides of my ranks too. So pages that I ask for separately join up into the whole sort, with no row shown twice or missed.
 10. If I give a list of ranks, they're all in place at once when the call returns, and every other key is on its correct side of each of them. With ties by index, those sides go by key and then by index.
+11. No call runs out of stack on a thread of the size that README.md gives, even on input that's built to recurse deeply.

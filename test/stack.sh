@@ -5,8 +5,9 @@ set -e
 folder=$(mktemp -d)
 trap 'rm -rf "$folder"' EXIT
 
-kib=$(sed -n 's/.*Up to about \([0-9]*\) KB of that is on each thread.*/\1/p' README.md)
-test -n "$kib"
+mib=$(sed -n 's/.*Give the calling thread \([0-9]*\) MiB of stack.*/\1/p' README.md)
+test -n "$mib"
+kib=$((mib * 1024))
 
 built=$folder/built
 stet build trials/stack.stet --lib c -o "$built"
