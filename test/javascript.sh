@@ -39,3 +39,14 @@ const expected = keys.slice().sort();
 sort(keys);
 assert(keys.every((key, at) => key === expected[at]));
 END
+
+# Every type of key and choice has to work there too, within the engine's small stack.
+cd "$package"
+build trials/stack.stet "$folder/stack"
+cd "$folder"
+node --input-type=module <<'END'
+import assert from "node:assert";
+import { trySorts } from "./stack/index.js";
+
+assert(trySorts());
+END
