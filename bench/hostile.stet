@@ -31,10 +31,10 @@ pub fn make(size: Size, splits: Int, wanted: Ranks) -> List<Int> {
   as_they_began(keys, origins)
 }
 
-// Makes an input that recurses about as deeply as any can. It has one lopsided split too few for the
-// fallback, and then each split keeps seven eighths of the keys. It works like `make`, but decides
-// the largest keys first, so that the deep side is the left, which the calling thread sorts.
-// K is i128 for keys of that type, which are partitioned differently, and otherwise u64.
+// Makes an input that recurses about as deeply as any can. It has one lopsided split too few for
+// the fallback, and then each split keeps seven eighths of the keys. It works like `make`, but
+// decides the largest keys first, so that the deep side is the left, which the calling thread
+// sorts. K is i128 for keys of that type, which are partitioned differently, and otherwise u64.
 pub fn make_deep<K: Item>(size: Size, wanted: Ranks) -> List<Int> {
   var keys = List.filled_by(size, at => K.from_ordinal(u64(2 * at)))
   var origins = List.filled_by(size, at => u32(at)), places = List.filled(size, 0)
