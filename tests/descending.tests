@@ -29,6 +29,13 @@ test "the first keys are the largest, even among integers that can't be negated"
   expect wide == [u64.max_value(), 1 << 63, 1, 0]
 }
 
+test "i128 keys descend by all of their bits" {
+  (least, greatest, wide) = (i128.min_value(), i128.max_value(), i128(1) << 64)
+  var keys: List<i128> = [wide - 1, least, 0, greatest, -1, wide], indexes = positions(6)
+  each(Cores.all).sort_indexed(edit keys, edit indexes, :descending)
+  expect keys == [greatest, wide, wide - 1, 0, -1, least] and indexes == [3, 5, 0, 2, 4, 1]
+}
+
 test "the first indexes are those of the largest keys" {
   var keys: List<Int> = [4, 9, 1, 7], indexes = positions(4)
   each(Cores.all).sort_first_indexed(edit keys, edit indexes, each(2, 9), :descending)

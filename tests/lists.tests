@@ -48,6 +48,39 @@ test "a rank may be repeated, and an empty list does nothing" {
   expect keys == [1, 2, 3]
 }
 
+test "the ranks of a slice count from its start" {
+  var keys: List<Int> = [99, 40, 10, 30, 20, -5], indexes = positions(6)
+  each(Cores.all).sort_at_indexed(edit keys[1..5], edit indexes[1..5], [0, 2], :ascending)
+  expect keys == [99, 10, 20, 30, 40, -5] and indexes == [0, 2, 4, 3, 1, 5]
+}
+
+test "ranks are found among both zeros and NaNs that follow a sorted run" {
+  var keys = List.filled_by(100_000, row => {
+    if row < 99_000 { F64(row / 1000) } else if row % 2 == 0 { F64.nan() } else { -0.0 }
+  })
+
+  var rows = positions(100_000)
+  ranks: List<Int> = [999, 1000, 1500, 99_499, 99_500, 99_999]
+  each(Cores.all).sort_at_indexed(edit keys, edit rows, ranks, :ascending, :by_index)
+  expected = [0.0, -0.0, 1.0, 98.0, F64.nan(), F64.nan()]
+  expect positions(6).all(at => checks.is_same(keys[ranks[at]], expected[at]))
+  expect ranks.map(rank => rows[rank]) == [999, 99_001, 1000, 98_999, 99_000, 99_998]
+}
+
+// A merge takes the two lists in different ways, since only the first has 1,024 keys for each rank.
+test "100 ranks or 200 are found in two sorted columns that are joined" {
+  var keys = List.filled_by(102_400, row => row % 51_200 / 8), rows = positions(102_400)
+  gap = each(1000, 500)
+  ranks = List.filled_by(100_000 / gap, at => at * gap)
+  each(Cores.all).sort_at_indexed(edit keys, edit rows, ranks, :ascending, :by_index)
+  for rank in ranks {
+    expect keys[rank] == rank / 16
+    expect rows[rank] == 8 * (rank / 16) + rank % 8 + if rank % 16 >= 8 { 51_200 } else { 0 }
+  }
+
+  expect keys[1000] == 62 and rows[1000] == 51_696
+}
+
 test "ranks that go backward or aren't among the keys are refused" {
   (cores, is_indexed) = (each(Cores.all), each(true, false))
   refused: List<(Size, List<Int>)> = [(3, [2, 0]), (3, [0, 3]), (3, [-1, 1]), (0, [0])]

@@ -42,6 +42,20 @@ test "a range may begin and end among equal keys, and an empty one does nothing"
   expect indexes[..2].sorted() == [10, 60] and indexes[4..].sorted() == [40, 50]
 }
 
+test "indexes may repeat, and may be the ends of their type" {
+  (least, greatest) = (Int.min_value(), Int.max_value())
+  var keys: List<u8> = [2, 1, 2, 1, 2], indexes: List<Int> = [7, 3, 7, least, greatest]
+  each(Cores.all).sort_first_indexed(edit keys, edit indexes, 9, :descending, :by_index)
+  expect keys == [2, 2, 2, 1, 1] and indexes == [7, 7, greatest, least, 3]
+}
+
+test "a page of a column that runs backward has the smallest indexes first" {
+  var keys = List.filled_by(100_000, row => (99_999 - row) / 10), rows = positions(100_000)
+  each(Cores.all).sort_ranks_indexed(edit keys, edit rows, 8, 12, :ascending, :by_index)
+  expect keys[8..12] == [0, 0, 1, 1] and rows[8..12] == [99_998, 99_999, 99_980, 99_981]
+  expect rows[..8].sorted() == List.filled_by(8, at => u32(99_990 + at))
+}
+
 test "a bad range is refused, and so are lists of different sizes" {
   cores = each(Cores.all)
   (from, to, size) = each((4, 7, 6), (4, 3, 6), (0, 2, 5))
