@@ -33,27 +33,8 @@ pub fn merge<K: Item, I: Item>(
   )
 }
 
-// The ends of the groups are only listed if there are this many keys for each rank. So the list
-// takes next to no memory.
-const keys_per_rank = 1024
-
-// Like `merge`, and the other keys that tie with a wanted one are left right beside it.
-pub fn merge_groups<K: Item, I: Item>(
-  edit keys: [K],
-  edit indexes: [I],
-  middle: Size,
-  wanted: Ranks,
-  direction: Direction,
-) {
-  require middle <= keys.size, are_paired(keys, indexes)
-
-  Ranks { from, to, .. } = whole_groups(keys, middle, wanted, direction)
-  is_sparse = wanted.is_listed() and wanted.count() <= keys.size / keys_per_rank
-  ends: List<Int> = if is_sparse { group_ends(keys, middle, wanted, direction) } else { [] }
-  merge(edit keys, edit indexes, middle, Ranks { from, to, listed: ends }, direction)
-}
-
-fn merge_in_shares<K: Item, I: Item>(
+// Like `merge`, where runs of up to `share_size` keys in all are merged whole, by one core.
+pub fn merge_in_shares<K: Item, I: Item>(
   edit keys: [K],
   edit indexes: [I],
   middle: Size,
@@ -154,53 +135,8 @@ fn taken_before<K: Item>(keys: [K], runs: Runs, cut: Size, direction: Direction)
   taken
 }
 
-// Widens the wanted ranks of a merge, to take in the keys that tie with the first or the last, and
-// all that lies between those.
-fn whole_groups<K: Item>(keys: [K], middle: Size, wanted: Ranks, direction: Direction) -> Ranks {
-  from wanted
-  require middle <= keys.size
-
-  Ranks { from, to, .. } = wanted.between(0, keys.size)
-  if from == to { return wanted }
-  Ranks {
-    from: group_at(keys, middle, from, direction).0,
-    to: group_at(keys, middle, to - 1, direction).1,
-  }
-}
-
-// Lists the first and the last rank of each group of ties that has a wanted rank. Once those are in
-// place, so is the group.
-fn group_ends<K: Item>(keys: [K], middle: Size, wanted: Ranks, direction: Direction) -> List<Int> {
-  require middle <= keys.size
-
-  var ends = List<Int>(), done: Size = 0
-  while done < keys.size {
-    decreases keys.size - done
-
-    left = wanted.between(done, keys.size)
-    if left.size() == 0 { break }
-    (start, end) = group_at(keys, middle, done + left.from, direction)
-    ends.extend([start, end - 1])
-    done = end
-  }
-
-  ends
-}
-
-// Where the keys that tie with the one at `rank` would start and end, once they're merged.
-fn group_at<K: Item>(keys: [K], middle: Size, rank: Size, direction: Direction) -> (Size, Size) {
-  require middle <= keys.size, rank < keys.size
-  claim result.0 <= rank < result.1
-
-  tied = key_at(keys, middle, rank, direction)
-  (
-    min(rank, count_leading(keys, middle, key => direction.is_before(key, tied))),
-    max(rank + 1, count_leading(keys, middle, key => direction.is_up_to(key, tied))),
-  )
-}
-
 // The key that merging would put at `rank`.
-fn key_at<K: Item>(keys: [K], middle: Size, rank: Size, direction: Direction) -> K {
+pub fn key_at<K: Item>(keys: [K], middle: Size, rank: Size, direction: Direction) -> K {
   require middle <= keys.size, rank < keys.size
 
   taken = taken_before(keys, Runs { start: 0, middle, end: keys.size }, rank, direction)
@@ -208,9 +144,4 @@ fn key_at<K: Item>(keys: [K], middle: Size, rank: Size, direction: Direction) ->
   is_second =
     first == middle or (second < keys.size and direction.is_before(keys[second], keys[first]))
   keys[if is_second { second } else { first }]
-}
-
-// How many keys pass a test, if those are at the front of each run.
-inline fn count_leading<K: Item>(keys: [K], middle: Size, passes: fn(K) -> Bool) -> Size {
-  keys[..middle].partition_point(passes) + keys[middle..].partition_point(passes)
 }

@@ -2,8 +2,9 @@
 
 import parallel
 import ./directions { Direction }
+import ./group_merge { merge_groups }
 import ./items { Item, are_paired, beside }
-import ./merge
+import ./merge { merge }
 import ./moves { task_size }
 import ./parts { Work, pieces_take_less }
 import ./quicksort
@@ -97,9 +98,9 @@ fn try_merging<K: Item, I: Item>(
   edit run_keys = keys[..numbers]
   edit run_indexes = beside(edit indexes, 0, numbers)
   if for_ties {
-    merge.merge_groups(edit run_keys, edit run_indexes, run, wanted, direction)
+    merge_groups(edit run_keys, edit run_indexes, run, wanted, direction)
   } else {
-    merge.merge(edit run_keys, edit run_indexes, run, wanted, direction)
+    merge(edit run_keys, edit run_indexes, run, wanted, direction)
   }
 
   work
