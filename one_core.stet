@@ -5,18 +5,18 @@
 pub module
 
 import ./core/directions
-import ./core/groups { break_ties_on_one_core }
 import ./core/items { IndexItem, Item, no_indexes }
 import ./core/order { order_on_one_core }
 import ./core/promises { has_ranks_in_place, has_ties_by_index, keeps_entries }
 import ./core/ranks { Ranks, are_ranks, check_ranks }
+import ./core/ties { order_entries_on_one_core }
 
 // Either `:ascending` or `:descending`. NaNs go last in both.
 pub type Direction = directions.Direction
 
 // Equal keys come out in `:any_order`, or `:by_index`, with the smallest index first in both
 // directions. The two zeros are equal keys, and so are all NaNs.
-pub type Ties = groups.Ties
+pub type Ties = ties.Ties
 
 // Sorts all of the keys.
 pub fn sort<K: Item>(edit keys: [K], direction: Direction = :ascending) {
@@ -121,9 +121,7 @@ pub fn sort_ranks_indexed<K: Item, I: IndexItem>(
   tested claim from == to or ties is :any_order or has_ties_by_index(keys, indexes, from, to)
   tested claim keeps_entries(keys, indexes, old keys, old indexes)
 
-  wanted = Ranks { from, to }
-  _ = order_on_one_core(edit keys, edit indexes, wanted, direction)
-  if ties is :by_index { _ = break_ties_on_one_core(edit keys, edit indexes, wanted) }
+  order_entries_on_one_core(edit keys, edit indexes, Ranks { from, to }, direction, ties)
 }
 
 // Like `sort_at`, and each index moves with the key at its position.
@@ -145,7 +143,11 @@ pub fn sort_at_indexed<K: Item, I: IndexItem>(
   tested claim keeps_entries(keys, indexes, old keys, old indexes)
 
   check_ranks(ranks, keys.size)
-  wanted = Ranks.of_list(ranks, keys.size)
-  _ = order_on_one_core(edit keys, edit indexes, wanted, direction)
-  if ties is :by_index { _ = break_ties_on_one_core(edit keys, edit indexes, wanted) }
+  order_entries_on_one_core(
+    edit keys,
+    edit indexes,
+    Ranks.of_list(ranks, keys.size),
+    direction,
+    ties,
+  )
 }

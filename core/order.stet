@@ -12,15 +12,24 @@ import ./ranks { Ranks }
 import ./scans { is_nan, is_run }
 import ./small
 
-// Puts the wanted ranks in order, with any NaNs last. If it's `for_ties` by index, the other keys
-// that tie with a wanted one are left right beside those ranks. Only a merge could part them, since
-// a split sends equal keys to the same side.
+// What `order` does about the order that it finds. The wanted ranks get the same keys with any of
+// these, but the other keys end up arranged differently.
+pub data Options {
+  // Reversing sorts all of a list that runs backward, but takes longer than finding a few ranks. If
+  // this is false, it's only done when the list is short or at least half of its ranks are wanted.
+  always_reverses: Bool = true,
+  // Whether each group of equal keys that has a wanted rank has to end up in one piece. Only a
+  // merge could part one, since a split sends equal keys to the same side.
+  keeps_groups: Bool = false,
+}
+
+// Puts the wanted ranks in order, with any NaNs last.
 pub fn order<K: Item, I: Item>(
   edit keys: [K],
   edit indexes: [I],
   wanted: Ranks,
   direction: Direction,
-  for_ties: Bool = false,
+  options: Options = Options {},
 ) -> Work {
   require wanted.to <= keys.size, are_paired(keys, indexes)
   claim result.is_n_log_n(keys.size)
@@ -32,9 +41,7 @@ pub fn order<K: Item, I: Item>(
   run = if is_cheap or seems_like_run(keys, direction) { run_size(keys, direction) } else { 0 }
   if run == keys.size { return Work {} }
 
-  // Reversing takes longer than finding a page. Other sorts do it anyway, since their callers have
-  // always had its arrangement of the keys.
-  if (is_cheap or not for_ties) and is_run(keys, direction.opposite()) {
+  if (is_cheap or options.always_reverses) and is_run(keys, direction.opposite()) {
     keys.reverse()
     indexes.reverse()
     return Work {}
@@ -42,7 +49,7 @@ pub fn order<K: Item, I: Item>(
 
   if run > 0
       and keys.size > small.max_size
-      and try_merging(edit keys, edit indexes, run, wanted, direction, for_ties) is some(work) {
+      and try_merging(edit keys, edit indexes, run, wanted, direction, options) is some(work) {
     return work
   }
 
@@ -77,7 +84,7 @@ fn try_merging<K: Item, I: Item>(
   run: Size,
   wanted: Ranks,
   direction: Direction,
-  for_ties: Bool,
+  options: Options,
 ) -> Work? {
   require run <= keys.size, are_paired(keys, indexes)
   claim if result is some(work) { work.is_n_log_n(keys.size) }
@@ -97,7 +104,7 @@ fn try_merging<K: Item, I: Item>(
   numbers = run + keys[run..].partition_point(key => not is_nan(key))
   edit run_keys = keys[..numbers]
   edit run_indexes = beside(edit indexes, 0, numbers)
-  if for_ties {
+  if options.keeps_groups {
     merge_groups(edit run_keys, edit run_indexes, run, wanted, direction)
   } else {
     merge(edit run_keys, edit run_indexes, run, wanted, direction)

@@ -2,11 +2,11 @@
 
 import random
 import ../bench/hostile
-import ../core/groups
 import ../core/items { Item, no_indexes }
 import ../core/parts { Work }
 import ../core/quicksort
 import ../core/ranks { Ranks }
+import ../core/ties
 import ./answers { Column }
 
 const size = 4_500_003
@@ -47,7 +47,7 @@ fn try_hostile_ties() {
   all = Ranks { from: 0, to: size }
   column = Column("hostile indexes", hostile.make(size, 30, all))
   var keys = List.filled(size, u8(4)), indexes = copy column.input
-  work = groups.break_ties(edit keys, edit indexes, all)
+  work = ties.break_ties(edit keys, edit indexes, all)
   Console.print("{column.name}: {work}")
   column.check_ranks(indexes, 0, size)
   column.insist(work.split <= log_size * size, "they were split more than log n times")

@@ -1,12 +1,16 @@
-// Puts equal keys in the order of their indexes, once the keys themselves are in order.
+// Sorts keys that have indexes, by either rule for ties.
 //
-// A group is all the keys that tie. Its keys needn't move, so its indexes are sorted as if they
-// were bare keys. A partial sort leaves each group that has a wanted rank in one piece, so it's
-// enough to do a partial sort of the groups at the two ends of those ranks.
+// Ties by index take two stages. The first puts the wanted ranks' keys in order, and leaves each of
+// their groups in one piece. A group is all the keys that tie. The second sorts the indexes of
+// those groups as if they were bare keys, since a group's own keys needn't move.
+//
+// A group is only sorted as far as its wanted ranks need. So a range takes a partial sort of the
+// groups at its two ends, and a list takes one of each group that holds a listed rank.
 
-import ./items { Item, no_indexes }
+import ./directions { Direction }
+import ./items { IndexItem, Item, no_indexes }
 import ./moves { on_both_sides, task_size }
-import ./order { order, order_on_one_core }
+import ./order { Options, order, order_on_one_core }
 import ./parts { Work, pieces_take_less }
 import ./ranks { Ranks }
 import ./scans { has_both_zeros, is_tie, tied_size, untied_size }
@@ -14,22 +18,57 @@ import ./small
 
 pub type Ties = any_order | by_index
 
-// Sorts the group in the middle of the wanted ranks, and then those on its two sides at the same
-// time, until they're too short to share.
+// Both stages sort with these, so that a page costs neither of them a reversal of all its entries.
+// Only the first needs its groups kept. In the second that can only widen a merge of indexes, which
+// changes no wanted rank, but does decide how the group's other entries are arranged.
+const by_index_options = Options { always_reverses: false, keeps_groups: true }
+
+// Puts the entries of the wanted ranks in order, with any NaNs last.
+pub fn order_entries<K: Item, I: IndexItem>(
+  edit keys: [K],
+  edit indexes: [I],
+  wanted: Ranks,
+  direction: Direction,
+  ties: Ties,
+) {
+  require indexes.size == keys.size, wanted.to <= keys.size
+
+  options = if ties is :by_index { by_index_options } else { Options {} }
+  _ = order(edit keys, edit indexes, wanted, direction, options)
+  if ties is :by_index { _ = break_ties(edit keys, edit indexes, wanted) }
+}
+
+// Like `order_entries`, but it starts no thread and allocates nothing. It never merges, so its
+// groups are always in one piece.
+pub fn order_entries_on_one_core<K: Item, I: IndexItem>(
+  edit keys: [K],
+  edit indexes: [I],
+  wanted: Ranks,
+  direction: Direction,
+  ties: Ties,
+) {
+  require indexes.size == keys.size, wanted.to <= keys.size
+
+  _ = order_on_one_core(edit keys, edit indexes, wanted, direction)
+  if ties is :by_index { _ = break_ties_on_one_core(edit keys, edit indexes, wanted) }
+}
+
+// The second stage. It sorts the group in the middle of the wanted ranks, and then those on its two
+// sides at the same time, until they're too short to share.
 pub fn break_ties<K: Item, I: Item>(edit keys: [K], edit indexes: [I], wanted: Ranks) -> Work {
   require indexes.size == keys.size, wanted.to <= keys.size
   claim result.is_n_log_n(keys.size)
   decreases wanted.size()
 
   if wanted.size() == 0 { return Work {} }
-  if whole_groups(keys, wanted).size() < 2 * task_size {
+  if range_of_groups(keys, wanted).size() < 2 * task_size {
     return break_ties_on_one_core(edit keys, edit indexes, wanted)
   }
 
   // Only a wanted rank's group is sure to be in one piece, so this takes the first from halfway on.
   halfway = wanted.from + wanted.size() / 2
   middle = halfway + wanted.between(halfway, wanted.to).from
-  Ranks { from, to, .. } = whole_groups(keys, Ranks { from: middle, to: middle + 1 })
+  Ranks { from, to, .. } = range_of_groups(keys, Ranks { from: middle, to: middle + 1 })
   work = sort_group(edit keys[from..to], edit indexes[from..to], wanted.between(from, to))
   sides = [wanted.between(0, min(from, halfway)), wanted.between(to, keys.size)]
   (left, right) = on_both_sides(
@@ -49,7 +88,7 @@ pub fn break_ties<K: Item, I: Item>(edit keys: [K], edit indexes: [I], wanted: R
 }
 
 // Like `break_ties`, but it starts no thread and allocates nothing.
-pub fn break_ties_on_one_core<K: Item, I: Item>(
+fn break_ties_on_one_core<K: Item, I: Item>(
   edit keys: [K],
   edit indexes: [I],
   wanted: Ranks,
@@ -58,7 +97,7 @@ pub fn break_ties_on_one_core<K: Item, I: Item>(
   claim result.is_n_log_n(keys.size)
 
   if wanted.size() == 0 { return Work {} }
-  Ranks { from, to, .. } = whole_groups(keys, wanted)
+  Ranks { from, to, .. } = range_of_groups(keys, wanted)
   var work = Work {}, done = from
   while done < to {
     invariant done <= to and work.is_n_log_n(done)
@@ -96,8 +135,9 @@ fn unwanted_size<K: Item>(keys: [K], wanted: Ranks) -> Size {
   keys[..wanted.from].partition_point(key => not is_tie(key, keys[wanted.from]))
 }
 
-// Widens some ranks that are in order, to take in the keys that tie with the first or the last.
-fn whole_groups<K: Item>(keys: [K], ranks: Ranks) -> Ranks {
+// The range from the start of the first rank's group to the end of the last one's. The first stage
+// has to be done.
+fn range_of_groups<K: Item>(keys: [K], ranks: Ranks) -> Ranks {
   from constants
   require ranks.from < ranks.to <= keys.size
   claim result.from <= ranks.from and ranks.to <= result.to <= keys.size
@@ -115,11 +155,11 @@ fn sort_group<K: Item, I: Item>(edit keys: [K], edit indexes: [I], wanted: Ranks
 
   // Each zero's sign has to follow its index, so here the keys ride along as indexes usually do.
   if K.is_float and has_both_zeros(keys) {
-    return order(edit indexes, edit keys, wanted, :ascending, for_ties: true)
+    return order(edit indexes, edit keys, wanted, :ascending, by_index_options)
   }
 
   var nothing = no_indexes()
-  order(edit indexes, edit nothing, wanted, :ascending, for_ties: true)
+  order(edit indexes, edit nothing, wanted, :ascending, by_index_options)
 }
 
 // The group begins at rank `start`. Most are so short that it doesn't pay to ask which of their
