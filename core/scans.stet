@@ -65,7 +65,7 @@ pub inline fn tied_size<K: Item>(keys: [K]) -> Size {
 
 // Whether some keys that all tie hold both -0.0 and 0.0.
 pub inline fn has_both_zeros<K: Item>(keys: [K]) -> Bool {
-  not keys.is_empty() and keys[0] == 0 and has_other_word(keys, keys[0].word())
+  K.is_float and not keys.is_empty() and keys[0] == 0 and has_other_word(keys, keys[0].word())
 }
 
 simd fn has_other_word<K: Item>(keys: [K], word: u64) -> Bool {

@@ -113,9 +113,18 @@ fn break_ties_on_one_core<K: Item, I: Item>(
     if start == to { break }
     end = start + tied_size(keys[start..to])
     proof pieces_take_less(done, end - start, end)
-    work = work.plus(
-      sort_group_on_one_core(edit keys[start..end], edit indexes[start..end], wanted, start)
-    )
+    edit group = keys[start..end]
+    edit group_indexes = indexes[start..end]
+
+    // Most groups are so short that it doesn't pay to ask which of their ranks are wanted.
+    if group.size <= small.insertion_size and not has_both_zeros(group) {
+      var nothing = no_indexes()
+      small.sort_by_insertion(edit group_indexes, edit nothing)
+    } else {
+      work = work.plus(
+        sort_group_on_one_core(edit group, edit group_indexes, wanted.between(start, end))
+      )
+    }
 
     done = end
   }
@@ -149,12 +158,13 @@ fn range_of_groups<K: Item>(keys: [K], ranks: Ranks) -> Ranks {
   }
 }
 
+// Puts the wanted ranks of one group in the order of their indexes. They count from its start.
 fn sort_group<K: Item, I: Item>(edit keys: [K], edit indexes: [I], wanted: Ranks) -> Work {
   require indexes.size == keys.size, wanted.to <= keys.size
   claim result.is_n_log_n(keys.size)
 
   // Each zero's sign has to follow its index, so here the keys ride along as indexes usually do.
-  if K.is_float and has_both_zeros(keys) {
+  if has_both_zeros(keys) {
     return order(edit indexes, edit keys, wanted, :ascending, by_index_options)
   }
 
@@ -162,27 +172,19 @@ fn sort_group<K: Item, I: Item>(edit keys: [K], edit indexes: [I], wanted: Ranks
   order(edit indexes, edit nothing, wanted, :ascending, by_index_options)
 }
 
-// The group begins at rank `start`. Most are so short that it doesn't pay to ask which of their
-// ranks are wanted.
+// Like `sort_group`, but it starts no thread and allocates nothing.
 inline fn sort_group_on_one_core<K: Item, I: Item>(
   edit keys: [K],
   edit indexes: [I],
   wanted: Ranks,
-  start: Size,
 ) -> Work {
-  require indexes.size == keys.size, start + keys.size <= 1 << 48
+  require indexes.size == keys.size, wanted.to <= keys.size
   claim result.is_n_log_n(keys.size)
 
-  end = start + keys.size
-  if K.is_float and has_both_zeros(keys) {
-    return order_on_one_core(edit indexes, edit keys, wanted.between(start, end), :ascending)
+  if has_both_zeros(keys) {
+    return order_on_one_core(edit indexes, edit keys, wanted, :ascending)
   }
 
   var nothing = no_indexes()
-  if indexes.size > small.insertion_size {
-    return order_on_one_core(edit indexes, edit nothing, wanted.between(start, end), :ascending)
-  }
-
-  small.sort_by_insertion(edit indexes, edit nothing)
-  Work {}
+  order_on_one_core(edit indexes, edit nothing, wanted, :ascending)
 }
