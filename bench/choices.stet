@@ -21,15 +21,18 @@ pub fn time_choices<K: Item>(batch: Batch<K>) {
   first = min(1000, size)
   (from, to) = (size / 2, min(size / 2 + page_size, size))
   print_row(batch.name, [
-    batch.time(0, size, (edit keys) => lanesort.sort(edit keys)),
-    mirror.time(0, size, (edit keys) => lanesort.sort(edit keys, :descending)),
+    batch.time(:range(0, size), (edit keys) => lanesort.sort(edit keys)),
+    mirror.time(:range(0, size), (edit keys) => lanesort.sort(edit keys, :descending)),
     time_rows(batch, 0, size, :any_order),
     time_rows(mirror, 0, size, :any_order),
-    batch.time(0, first, (edit keys) => lanesort.sort_first(edit keys, first)),
-    mirror.time(0, first, (edit keys) => lanesort.sort_first(edit keys, first, :descending)),
+    batch.time(:range(0, first), (edit keys) => lanesort.sort_first(edit keys, first)),
+    mirror.time(
+      :range(0, first),
+      (edit keys) => lanesort.sort_first(edit keys, first, :descending),
+    ),
     time_rows(batch, 0, size, :by_index),
     time_rows(mirror, 0, size, :by_index),
-    batch.time_indexed(0, size, :by_index, at => u32(at), row => row, sort_ties_by_hand),
+    batch.time_indexed(:range(0, size), :by_index, at => u32(at), row => row, sort_ties_by_hand),
     time_rows(mirror, from, to, :by_index),
     time_shuffled_rows(mirror, 0, size),
     time_shuffled_rows(mirror, from, to),
@@ -38,8 +41,7 @@ pub fn time_choices<K: Item>(batch: Batch<K>) {
 
 fn time_rows<K: Item>(batch: Batch<K>, from: Size, to: Size, ties: Ties) -> Text {
   batch.time_indexed(
-    from,
-    to,
+    :range(from, to),
     ties,
     at => u32(at),
     row => row,
@@ -51,13 +53,12 @@ fn time_rows<K: Item>(batch: Batch<K>, from: Size, to: Size, ties: Ties) -> Text
 
 // Rows that are in order would leave nothing to do where all the keys are equal.
 fn time_shuffled_rows<K: Item>(batch: Batch<K>, from: Size, to: Size) -> Text {
-  var rows = List.filled_by(batch.input.size, at => u32(at)), origins = copy rows
+  var rows = List.filled_by(batch.key_count(), at => u32(at)), origins = copy rows
   var rng = random.new(2)
   rng.shuffle(edit rows)
   for at, row in rows { origins[row] = u32(at) }
   batch.time_indexed(
-    from,
-    to,
+    :range(from, to),
     :by_index,
     at => rows[at],
     row => origins[row],

@@ -16,42 +16,38 @@ pub fn time_lists<K: Item>(batch: Batch<K>) {
   four = [500, 900, 990, 999].map(share => size * share / 1000)
   last = four[3]
   print_row(batch.name, [
-    batch.time(last, last + 1, (edit keys) => lanesort.sort_at(edit keys, four), four[..3]),
-    batch.time(last, last + 1, (edit keys) => {
+    batch.time(:listed(four), (edit keys) => lanesort.sort_at(edit keys, four)),
+    batch.time(:listed([last]), (edit keys) => {
       for rank in four { lanesort.sort_ranks(edit keys, rank, rank + 1) }
     }),
     time_rows(batch, four, :any_order),
     time_rows_separately(batch, four, :any_order),
     time_rows(batch, four, :by_index),
     time_rows_separately(batch, four, :by_index),
-    batch.time(last, last + 1, (edit keys) => one_core.sort_at(edit keys, four), four[..3]),
-    batch.time(last, last + 1, (edit keys) => {
+    batch.time(:listed(four), (edit keys) => one_core.sort_at(edit keys, four)),
+    batch.time(:listed([last]), (edit keys) => {
       for rank in four { one_core.sort_ranks(edit keys, rank, rank + 1) }
     }),
     time_quantiles(batch, 10),
     time_quantiles(batch, 1000),
-    batch.time(0, size, (edit keys) => lanesort.sort(edit keys)),
+    batch.time(:range(0, size), (edit keys) => lanesort.sort(edit keys)),
   ])
 }
 
 fn time_rows<K: Item>(batch: Batch<K>, ranks: [Int], ties: Ties) -> Text {
   batch.time_indexed(
-    ranks[0],
-    ranks[0] + 1,
+    :listed(ranks),
     ties,
     at => u32(at),
     row => row,
     (edit keys, edit rows) => lanesort.sort_at_indexed(edit keys, edit rows, ranks, ties: ties),
-    ranks[1..],
   )
 }
 
 // Only the last rank is sure to be in place afterward.
 fn time_rows_separately<K: Item>(batch: Batch<K>, ranks: [Int], ties: Ties) -> Text {
-  last = ranks[ranks.size - 1]
   batch.time_indexed(
-    last,
-    last + 1,
+    :listed(ranks.last_items(1)),
     ties,
     at => u32(at),
     row => row,
@@ -66,10 +62,6 @@ fn time_rows_separately<K: Item>(batch: Batch<K>, ranks: [Int], ties: Ties) -> T
 // Cuts the keys into equal `bands`. Each check takes a pass, so only the outer ranks are checked.
 fn time_quantiles<K: Item>(batch: Batch<K>, bands: Size) -> Text {
   ranks = List.filled_by(bands - 1, band => batch.size * (band + 1) / bands)
-  batch.time(
-    ranks[0],
-    ranks[0] + 1,
-    (edit keys) => lanesort.sort_at(edit keys, ranks),
-    ranks.last_items(1),
-  )
+  outer: List<Int> = [ranks[0], ranks[ranks.size - 1]]
+  batch.time(:listed(outer), (edit keys) => lanesort.sort_at(edit keys, ranks))
 }

@@ -3,6 +3,7 @@
 import lanesort { Direction, Ties }
 import random { Rng }
 import ../core/items { IndexItem, Item }
+import ../trials/answers { Column, Request }
 import ./choices
 import ./lists
 
@@ -17,22 +18,8 @@ pub type Subject = calls | choices | lists
 
 pub data Bench { size: Size, words: List<Text>, subject: Subject }
 
-type WrongAnswer { column: Text, from: Size, to: Size }
-
-WrongAnswer is Shown {
-  fn text(self) -> LogLine {
-    "ranks {@from}..{@to} of {@column} differ from the plain sort's"
-  }
-}
-
-// One or more columns of `size` keys, end to end, before and after a plain sort of each.
-pub data Batch<K: Item> {
-  name: Text,
-  size: Size,
-  direction: Direction = :ascending,
-  input: List<K>,
-  expected: List<K>,
-}
+// Columns of `size` keys, which are timed together.
+pub data Batch<K: Item> { name: Text, size: Size, direction: Direction, columns: List<Column<K>> }
 
 pub fn Bench.print_heading(self) {
   Console.print("Milliseconds for {@columns().with_noun("column", "columns")} of {@size} keys")
@@ -51,9 +38,7 @@ pub fn Bench.time<K: Item>(self, name: Str, key_at: fn(Int, edit Rng) -> K) {
   if not @words.is_empty() and not @words.any(word => name.contains(word)) { return }
   var rng = random.new(1)
   input = List.filled_by(@columns() * @size, at => key_at(at % @size, edit rng))
-  var expected = copy input
-  plain = time_columns(@columns(), column => expected.chunk(column, @size).sort())
-  batch = Batch { name, size: @size, input, expected }
+  (batch, plain) = sort_plainly(name, @size, input)
   match @subject {
     :calls => time_calls(batch, plain)
     :choices => choices.time_choices(batch)
@@ -61,140 +46,114 @@ pub fn Bench.time<K: Item>(self, name: Str, key_at: fn(Int, edit Rng) -> K) {
   }
 }
 
+// Makes a batch of columns that are given end to end, and says how long their plain sort took.
+fn sort_plainly<K: Item>(name: Str, size: Size, input: [K]) -> (Batch<K>, F64) {
+  var sorted = copy input
+  time = time_columns(input.size / size, at => sorted.chunk(at, size).sort())
+  columns = List.filled_by(input.size / size, at => Column {
+    name,
+    is_descending: false,
+    input: input.chunk(at, size).list(),
+    sorted: sorted.chunk(at, size).list(),
+  })
+
+  (Batch { name, size, direction: :ascending, columns }, time)
+}
+
 fn time_calls<K: Item>(batch: Batch<K>, plain: F64) {
   size = batch.size
+  all = Request.range(0, size)
   middle = size / 2
   (p90, p99) = (size * 90 / 100, size * 99 / 100 + 1)
   print_row(batch.name, [
-    batch.time(0, size, (edit keys) => lanesort.sort(edit keys)),
-    batch.time_indexed(0, size, :any_order, at => u32(at), row => row, lanesort.sort_indexed),
+    batch.time(all, (edit keys) => lanesort.sort(edit keys)),
+    batch.time_indexed(all, :any_order, at => u32(at), row => row, lanesort.sort_indexed),
     if K.bytes == 8 {
-      batch.time_indexed(0, size, :any_order, at => at, row => row, lanesort.sort_indexed)
+      batch.time_indexed(all, :any_order, at => at, row => row, lanesort.sort_indexed)
     } else {
       ""
     },
-    batch.time(0, min(1000, size), (edit keys) => lanesort.sort_smallest(edit keys, 1000)),
+    batch.time(:range(0, min(1000, size)), (edit keys) => lanesort.sort_smallest(edit keys, 1000)),
     batch.time(
-      middle,
-      middle + 1,
+      :listed([middle]),
       (edit keys) => lanesort.sort_ranks(edit keys, middle, middle + 1),
     ),
-    batch.time(p90, p99, (edit keys) => lanesort.sort_ranks(edit keys, p90, p99)),
+    batch.time(:range(p90, p99), (edit keys) => lanesort.sort_ranks(edit keys, p90, p99)),
     plain.to_fixed(1),
   ])
 }
 
 // The columns that are to a descending sort what these are to an ascending one.
 pub fn Batch.mirrored(self) -> Batch<K> {
-  Batch {
-    name: "mirrored {@name}",
-    size: @size,
-    direction: :descending,
-    input: @input.map(key => key.mirrored()),
-    expected: @expected.map(key => key.mirrored()),
-  }
+  columns = @columns.map(column => Column {
+    name: "mirrored {column.name}",
+    is_descending: true,
+    input: column.input.map(key => key.mirrored()),
+    sorted: column.sorted.map(key => key.mirrored()),
+  })
+
+  Batch { name: @name, size: @size, direction: :descending, columns }
 }
 
-// Afterward `from..to` has to be in place, and so does each of the `others`.
-pub fn Batch.time(self, from: Size, to: Size, sort: fn(edit [K]), others: [Int] = []) -> Text {
-  var keys = copy @input, best = F64.infinity()
+// How many keys the columns have in all.
+pub fn Batch.key_count(self) -> Size { @columns.size * @size }
+
+// Times `sort` on each column, and checks that it met the request.
+pub fn Batch.time(self, request: Request, sort: fn(edit [K])) -> Text {
+  var keys = List<K>.filled(@key_count(), 0), best = F64.infinity()
   for _ in 0..rounds {
-    keys.copy_from(@input)
-    best =
-      min(best, time_columns(keys.size / @size, column => sort(edit keys.chunk(column, @size))))
+    @copy_input(edit keys)
+    best = min(best, time_columns(@columns.size, at => sort(edit keys.chunk(at, @size))))
   }
 
-  for (start, end) in ranges(from, to, others) {
-    if not @has_ranks(keys, start, end) { fail WrongAnswer { column: @name, from: start, to: end } }
+  for at, column in @columns {
+    found = keys.chunk(at, @size)
+    for (from, to) in request.ranges() { column.check_ranks(found, from, to) }
+
+    // `check_keys` would take a plain sort for each time in the table.
+    column.insist(checksum(found) == checksum(column.input), "a key was lost")
   }
 
   best.to_fixed(1)
 }
 
+// Like `time`, with indexes. `row_at` gives the index for a position in the batch, and `origin`
+// gives that position back.
 pub fn Batch.time_indexed<K, I: IndexItem>(
   self,
-  from: Size,
-  to: Size,
+  request: Request,
   ties: Ties,
   row_at: fn(Int) -> I,
   origin: fn(I) -> Int,
   sort: fn(edit [K], edit [I]),
-  others: [Int] = [],
 ) -> Text {
-  var keys = copy @input, rows = List<I>.filled(keys.size, 0), best = F64.infinity()
+  var keys = List<K>.filled(@key_count(), 0), rows = List<I>.filled(keys.size, 0)
+  var best = F64.infinity()
   for _ in 0..rounds {
-    keys.copy_from(@input)
+    @copy_input(edit keys)
     for at in 0..rows.size { rows[at] = row_at(at) }
-    best = min(best, time_columns(keys.size / @size, column => {
-      sort(edit keys.chunk(column, @size), edit rows.chunk(column, @size))
+    best = min(best, time_columns(@columns.size, at => {
+      sort(edit keys.chunk(at, @size), edit rows.chunk(at, @size))
     }))
   }
 
-  var is_seen = List.filled(keys.size, false), is_right = true
-  for at, row in rows {
-    is_seen[origin(row)] = true
-    is_right &= fingerprint(keys[at]) == fingerprint(@input[origin(row)])
-  }
-
-  if not is_right or is_seen.has(false) { fail WrongAnswer { column: @name, from, to } }
-  for (start, end) in ranges(from, to, others) {
-    if not @has_ranks(keys, start, end)
-        or (ties is :by_index and not @has_ties_by_row(keys, rows, start, end)) {
-      fail WrongAnswer { column: @name, from: start, to: end }
-    }
+  for at, column in @columns {
+    (found, found_rows) = (keys.chunk(at, @size), rows.chunk(at, @size))
+    column.check_entries(
+      found,
+      found_rows,
+      row => origin(row) - at * @size,
+      request,
+      ties is :by_index,
+    )
   }
 
   best.to_fixed(1)
 }
 
-fn ranges(from: Size, to: Size, others: [Int]) -> List<(Size, Size)> {
-  others.map(rank => (Size(rank), Size(rank + 1))) + [(from, to)]
-}
-
-// Whether each key is in the order of its row with the nearest other wanted key, if the two tie.
-fn Batch.has_ties_by_row<K, I: IndexItem>(
-  self,
-  keys: [K],
-  rows: [I],
-  from: Size,
-  to: Size,
-) -> Bool {
-  for column in 0..keys.size / @size {
-    (found, found_rows) = (keys.chunk(column, @size), rows.chunk(column, @size))
-    for at in 0..@size {
-      (first, second) = if at <= from { (at, from) } else { (min(at, to) - 1, at) }
-      if @may_precede(found[second], found[first]) and found_rows[first] > found_rows[second] {
-        return false
-      }
-    }
-  }
-
-  true
-}
-
-// Whether each column still has its keys, with `from..to` as the plain sort left them and the rest
-// on the correct sides.
-fn Batch.has_ranks(self, keys: [K], from: Size, to: Size) -> Bool {
-  for column in 0..keys.size / @size {
-    found = keys.chunk(column, @size)
-    expected = @expected.chunk(column, @size)
-    for at in from..to {
-      if not @may_precede(found[at], expected[at]) or not @may_precede(expected[at], found[at]) {
-        return false
-      }
-    }
-
-    is_right = found[..from].all(key => @may_precede(key, expected[from]))
-      and found[to..].all(key => @may_precede(expected[to - 1], key))
-      and checksum(found) == checksum(expected)
-    if not is_right { return false }
-  }
-
-  true
-}
-
-fn Batch.may_precede(self, a: K, b: K) -> Bool {
-  b != b or if @direction is :ascending { a <= b } else { a >= b }
+// Lays the columns end to end.
+fn Batch.copy_input(self, edit keys: [K]) {
+  for at, column in @columns { keys.chunk(at, @size).copy_from(column.input) }
 }
 
 // It's the same for the same keys in any order.

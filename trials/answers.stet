@@ -1,9 +1,21 @@
-// Checks a long sort's answer against Stet's plain sort. Nothing here calls the package.
+// Checks a long sort's answer against Stet's plain sort, for the trials and the benchmark. Nothing
+// here calls the package.
 
 type WrongAnswer { name: Text, fault: Text }
 
 WrongAnswer is Shown {
   fn text(self) -> LogLine { "{@name}: {@fault}" }
+}
+
+// The ranks that a call was asked for.
+pub type Request = range(Size, Size) | listed(List<Int>)
+
+// The ranges that have to be in place afterward.
+pub fn Request.ranges(self) -> List<(Size, Size)> {
+  match self {
+    :range(from, to) => [(from, to)]
+    :listed(ranks) => ranks.map(rank => (Size(rank), Size(rank + 1)))
+  }
 }
 
 // A column, before and after a plain sort.
@@ -22,6 +34,22 @@ pub fn plain_sort<K: Number>(keys: [K], is_descending: Bool) -> List<K> {
 
 pub fn Column.insist(self, is_right: Bool, fault: Str) {
   if not is_right { fail WrongAnswer { name: @name, fault } }
+}
+
+// All that an indexed call promises. `origin` gives the position that an index began at.
+pub fn Column.check_entries<K, I: Number>(
+  self,
+  keys: [K],
+  indexes: [I],
+  origin: fn(I) -> Int,
+  request: Request,
+  is_by_index: Bool,
+) {
+  @check_indexes(keys, indexes, origin)
+  for (from, to) in request.ranges() {
+    @check_ranks(keys, from, to)
+    if is_by_index { @check_ties(keys, indexes, from, to) }
+  }
 }
 
 // `from..to` has to be as the plain sort left it, and the other keys on their correct sides.
@@ -52,7 +80,7 @@ pub fn Column.check_indexes<K, I: Number>(self, keys: [K], indexes: [I], origin:
 }
 
 // Each key has to be in the order of its index with the nearest other wanted key, if the two tie.
-pub fn Column.check_ties<K, I: Number>(self, keys: [K], indexes: [I], from: Size, to: Size) {
+fn Column.check_ties<K, I: Number>(self, keys: [K], indexes: [I], from: Size, to: Size) {
   is_right = every_place(keys.size, at => {
     (first, second) = if at <= from { (at, from) } else { (min(at, to) - 1, at) }
     not is_tie(keys[first], keys[second]) or indexes[first] <= indexes[second]

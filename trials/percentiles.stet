@@ -115,11 +115,7 @@ fn expect_entries<K: Item>(column: Column<K>, ranks: [Int], expected: [(Int, Int
 }
 
 fn check_bands<K: Item>(column: Column<K>, outcome: Outcome<K>, ranks: [Int]) {
-  column.check_indexes(outcome.keys, outcome.rows, row => row)
-  for rank in ranks {
-    column.check_ranks(outcome.keys, rank, rank + 1)
-    column.check_ties(outcome.keys, outcome.rows, rank, rank + 1)
-  }
+  column.check_entries(outcome.keys, outcome.rows, row => row, :listed(ranks), is_by_index: true)
 }
 
 // What some calls made of a fresh copy of a column, and how long they took.

@@ -6,12 +6,10 @@
 import lanesort { Direction, Ties }
 import random { Rng }
 import ../core/items { IndexItem, Item }
-import ./answers { Column }
+import ./answers { Column, Request }
 
 // Several cores partition a list of 2^21 keys or more.
 const size = 2_200_003
-
-type Request = range(Size, Size) | listed(List<Size>)
 
 const requests: List<Request> = [
   :range(0, size),
@@ -78,28 +76,22 @@ fn try_type<K: Item, I: IndexItem>(
 
     for request in requests {
       var bare = copy input, keys = copy input, indexes = List.filled_by(size, to_index)
-      ranges: List<(Size, Size)> = match request {
+      match request {
         :range(from, to) => {
           lanesort.sort_ranks(edit bare, from, to, direction)
           lanesort.sort_ranks_indexed(edit keys, edit indexes, from, to, direction, ties)
-          [(from, to)]
         }
         :listed(ranks) => {
           lanesort.sort_at(edit bare, ranks, direction)
           lanesort.sort_at_indexed(edit keys, edit indexes, ranks, direction, ties)
-          ranks.map(rank => (rank, Size(rank + 1)))
         }
       }
 
       Console.print("{shape} {name} {request}: {digest(bare)} {digest(keys)} {digest(indexes)}")
       if column is some(expected) {
         expected.check_keys(bare)
-        expected.check_indexes(keys, indexes, origin)
-        for (from, to) in ranges {
-          expected.check_ranks(bare, from, to)
-          expected.check_ranks(keys, from, to)
-          if ties is :by_index { expected.check_ties(keys, indexes, from, to) }
-        }
+        for (from, to) in request.ranges() { expected.check_ranks(bare, from, to) }
+        expected.check_entries(keys, indexes, origin, request, ties is :by_index)
       }
     }
   }
