@@ -6,7 +6,7 @@ import ../core/items { Item }
 import ../core/order { order }
 import ../core/ranks { Ranks }
 import ../core/scans { is_tie }
-import ./timing { Batch, print_row }
+import ./timing { Batch }
 
 const page_size = 100
 
@@ -15,12 +15,12 @@ pub const headings: List<Text> = [
   "page", "shuffled", "page",
 ]
 
-pub fn time_choices<K: Item>(batch: Batch<K>) {
+pub fn times<K: Item>(batch: Batch<K>) -> List<F64?> {
   size = batch.size
   mirror = batch.mirrored()
   first = min(1000, size)
   (from, to) = (size / 2, min(size / 2 + page_size, size))
-  print_row(batch.name, [
+  [
     batch.time(:range(0, size), (edit keys) => lanesort.sort(edit keys)),
     mirror.time(:range(0, size), (edit keys) => lanesort.sort(edit keys, :descending)),
     time_rows(batch, 0, size, :any_order),
@@ -36,10 +36,10 @@ pub fn time_choices<K: Item>(batch: Batch<K>) {
     time_rows(mirror, from, to, :by_index),
     time_shuffled_rows(mirror, 0, size),
     time_shuffled_rows(mirror, from, to),
-  ])
+  ]
 }
 
-fn time_rows<K: Item>(batch: Batch<K>, from: Size, to: Size, ties: Ties) -> Text {
+fn time_rows<K: Item>(batch: Batch<K>, from: Size, to: Size, ties: Ties) -> F64 {
   batch.time_indexed(
     :range(from, to),
     ties,
@@ -52,7 +52,7 @@ fn time_rows<K: Item>(batch: Batch<K>, from: Size, to: Size, ties: Ties) -> Text
 }
 
 // Rows that are in order would leave nothing to do where all the keys are equal.
-fn time_shuffled_rows<K: Item>(batch: Batch<K>, from: Size, to: Size) -> Text {
+fn time_shuffled_rows<K: Item>(batch: Batch<K>, from: Size, to: Size) -> F64 {
   var rows = List.filled_by(batch.key_count(), at => u32(at)), origins = copy rows
   var rng = random.new(2)
   rng.shuffle(edit rows)

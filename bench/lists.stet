@@ -4,18 +4,18 @@
 import lanesort { Ties }
 import ../core/items { Item }
 import ../one_core
-import ./timing { Batch, print_row }
+import ./timing { Batch }
 
 pub const headings: List<Text> = [
   "four", "separate", "u32 rows", "separate", "by index", "separate", "one core", "separate",
   "deciles", "999 ranks", "sort",
 ]
 
-pub fn time_lists<K: Item>(batch: Batch<K>) {
+pub fn times<K: Item>(batch: Batch<K>) -> List<F64?> {
   size = batch.size
   four = [500, 900, 990, 999].map(share => size * share / 1000)
   last = four[3]
-  print_row(batch.name, [
+  [
     batch.time(:listed(four), (edit keys) => lanesort.sort_at(edit keys, four)),
     batch.time(:listed([last]), (edit keys) => {
       for rank in four { lanesort.sort_ranks(edit keys, rank, rank + 1) }
@@ -31,10 +31,10 @@ pub fn time_lists<K: Item>(batch: Batch<K>) {
     time_quantiles(batch, 10),
     time_quantiles(batch, 1000),
     batch.time(:range(0, size), (edit keys) => lanesort.sort(edit keys)),
-  ])
+  ]
 }
 
-fn time_rows<K: Item>(batch: Batch<K>, ranks: [Int], ties: Ties) -> Text {
+fn time_rows<K: Item>(batch: Batch<K>, ranks: [Int], ties: Ties) -> F64 {
   batch.time_indexed(
     :listed(ranks),
     ties,
@@ -45,7 +45,7 @@ fn time_rows<K: Item>(batch: Batch<K>, ranks: [Int], ties: Ties) -> Text {
 }
 
 // Only the last rank is sure to be in place afterward.
-fn time_rows_separately<K: Item>(batch: Batch<K>, ranks: [Int], ties: Ties) -> Text {
+fn time_rows_separately<K: Item>(batch: Batch<K>, ranks: [Int], ties: Ties) -> F64 {
   batch.time_indexed(
     :listed(ranks.last_items(1)),
     ties,
@@ -60,7 +60,7 @@ fn time_rows_separately<K: Item>(batch: Batch<K>, ranks: [Int], ties: Ties) -> T
 }
 
 // Cuts the keys into equal `bands`. Each check takes a pass, so only the outer ranks are checked.
-fn time_quantiles<K: Item>(batch: Batch<K>, bands: Size) -> Text {
+fn time_quantiles<K: Item>(batch: Batch<K>, bands: Size) -> F64 {
   ranks = List.filled_by(bands - 1, band => batch.size * (band + 1) / bands)
   outer: List<Int> = [ranks[0], ranks[ranks.size - 1]]
   batch.time(:listed(outer), (edit keys) => lanesort.sort_at(edit keys, ranks))

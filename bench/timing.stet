@@ -1,55 +1,25 @@
-// Times the calls on one column, and checks their answers.
+// Times a call on a batch of columns, and checks its answers. All times are in milliseconds.
 
 import lanesort { Direction, Ties }
-import random { Rng }
 import ../core/items { IndexItem, Item }
 import ../trials/answers { Column, Request }
-import ./choices
-import ./lists
 
 // A call is timed this many times, and the best is reported.
 const rounds = 3
 
-// Short columns are timed in a batch that has about this many keys in all.
-const batch_size = 1_000_000
-
-// What to time: the plain calls, descending order and ties by index, or lists of ranks.
-pub type Subject = calls | choices | lists
-
-pub data Bench { size: Size, words: List<Text>, subject: Subject }
-
 // Columns of `size` keys, which are timed together.
-pub data Batch<K: Item> { name: Text, size: Size, direction: Direction, columns: List<Column<K>> }
-
-pub fn Bench.print_heading(self) {
-  Console.print("Milliseconds for {@columns().with_noun("column", "columns")} of {@size} keys")
-  match @subject {
-    :calls => {
-      print_row("", ["sort", "u32 rows", "Int rows", "smallest", "median", "p90-p99", "plain"])
-    }
-    :choices => print_row("", choices.headings)
-    :lists => print_row("", lists.headings)
-  }
+pub data Batch<K: Item> {
+  size: Size,
+  direction: Direction,
+  columns: List<Column<K>>,
+  // How long Stet's plain sort took to find the answers that are checked against.
+  plain_time: F64,
 }
 
-fn Bench.columns(self) -> Size { max(1, batch_size / @size) }
-
-pub fn Bench.time<K: Item>(self, name: Str, key_at: fn(Int, edit Rng) -> K) {
-  if not @words.is_empty() and not @words.any(word => name.contains(word)) { return }
-  var rng = random.new(1)
-  input = List.filled_by(@columns() * @size, at => key_at(at % @size, edit rng))
-  (batch, plain) = sort_plainly(name, @size, input)
-  match @subject {
-    :calls => time_calls(batch, plain)
-    :choices => choices.time_choices(batch)
-    :lists => lists.time_lists(batch)
-  }
-}
-
-// Makes a batch of columns that are given end to end, and says how long their plain sort took.
-fn sort_plainly<K: Item>(name: Str, size: Size, input: [K]) -> (Batch<K>, F64) {
+// The columns are given end to end.
+pub fn Batch.new(name: Str, size: Size, input: [K]) -> Batch<K> {
   var sorted = copy input
-  time = time_columns(input.size / size, at => sorted.chunk(at, size).sort())
+  plain_time = time_columns(input.size / size, at => sorted.chunk(at, size).sort())
   columns = List.filled_by(input.size / size, at => Column {
     name,
     is_descending: false,
@@ -57,30 +27,7 @@ fn sort_plainly<K: Item>(name: Str, size: Size, input: [K]) -> (Batch<K>, F64) {
     sorted: sorted.chunk(at, size).list(),
   })
 
-  (Batch { name, size, direction: :ascending, columns }, time)
-}
-
-fn time_calls<K: Item>(batch: Batch<K>, plain: F64) {
-  size = batch.size
-  all = Request.range(0, size)
-  middle = size / 2
-  (p90, p99) = (size * 90 / 100, size * 99 / 100 + 1)
-  print_row(batch.name, [
-    batch.time(all, (edit keys) => lanesort.sort(edit keys)),
-    batch.time_indexed(all, :any_order, at => u32(at), row => row, lanesort.sort_indexed),
-    if K.bytes == 8 {
-      batch.time_indexed(all, :any_order, at => at, row => row, lanesort.sort_indexed)
-    } else {
-      ""
-    },
-    batch.time(:range(0, min(1000, size)), (edit keys) => lanesort.sort_smallest(edit keys, 1000)),
-    batch.time(
-      :listed([middle]),
-      (edit keys) => lanesort.sort_ranks(edit keys, middle, middle + 1),
-    ),
-    batch.time(:range(p90, p99), (edit keys) => lanesort.sort_ranks(edit keys, p90, p99)),
-    plain.to_fixed(1),
-  ])
+  Batch { size, direction: :ascending, columns, plain_time }
 }
 
 // The columns that are to a descending sort what these are to an ascending one.
@@ -92,14 +39,14 @@ pub fn Batch.mirrored(self) -> Batch<K> {
     sorted: column.sorted.map(key => key.mirrored()),
   })
 
-  Batch { name: @name, size: @size, direction: :descending, columns }
+  Batch { size: @size, direction: :descending, columns, plain_time: @plain_time }
 }
 
 // How many keys the columns have in all.
 pub fn Batch.key_count(self) -> Size { @columns.size * @size }
 
 // Times `sort` on each column, and checks that it met the request.
-pub fn Batch.time(self, request: Request, sort: fn(edit [K])) -> Text {
+pub fn Batch.time(self, request: Request, sort: fn(edit [K])) -> F64 {
   var keys = List<K>.filled(@key_count(), 0), best = F64.infinity()
   for _ in 0..rounds {
     @copy_input(edit keys)
@@ -114,7 +61,7 @@ pub fn Batch.time(self, request: Request, sort: fn(edit [K])) -> Text {
     column.insist(checksum(found) == checksum(column.input), "a key was lost")
   }
 
-  best.to_fixed(1)
+  best
 }
 
 // Like `time`, with indexes. `row_at` gives the index for a position in the batch, and `origin`
@@ -126,7 +73,7 @@ pub fn Batch.time_indexed<K, I: IndexItem>(
   row_at: fn(Int) -> I,
   origin: fn(I) -> Int,
   sort: fn(edit [K], edit [I]),
-) -> Text {
+) -> F64 {
   var keys = List<K>.filled(@key_count(), 0), rows = List<I>.filled(keys.size, 0)
   var best = F64.infinity()
   for _ in 0..rounds {
@@ -148,7 +95,7 @@ pub fn Batch.time_indexed<K, I: IndexItem>(
     )
   }
 
-  best.to_fixed(1)
+  best
 }
 
 // Lays the columns end to end.
@@ -169,13 +116,9 @@ fn fingerprint<K: Item>(key: K) -> u64 {
   (mixed ^ (mixed >> 31)) *% 0x94d0_49bb_1331_11eb
 }
 
-// Returns the milliseconds that it takes to sort every column.
+// How long it takes to sort every column.
 fn time_columns(count: Size, sort: fn(Int)) -> F64 {
   start = Clock.monotonic()
   for column in 0..count { sort(column) }
   (Clock.monotonic() - start).float_seconds() * 1000.0
-}
-
-pub fn print_row(name: Str, cells: [Text]) {
-  Console.print(name.pad_end(18) + cells.map(cell => cell.pad_start(10)).join(""))
 }
