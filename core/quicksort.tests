@@ -1,4 +1,4 @@
-import ../bench/hostile
+import ../trials/hostile
 import ./checks { Shape, expect_own_indexes, positions, shaped }
 
 fn expect_sorted<K: Item>(input: [K]) -> Work {

@@ -2,12 +2,12 @@
 
 import lanesort { Direction, Ties }
 import random
-import ../bench/hostile
 import ../core/items { IndexItem, Item }
 import ../core/order { order }
 import ../core/ranks { Ranks }
 import ../one_core
 import ./answers { Column }
+import ./hostile
 
 const long_size = 4_500_000
 

@@ -1,13 +1,13 @@
 // Limits the work that input built to be slow can cause, in lists that several cores partition.
 
 import random
-import ../bench/hostile
 import ../core/items { Item, no_indexes }
 import ../core/parts { Work }
 import ../core/quicksort
 import ../core/ranks { Ranks }
 import ../core/ties
 import ./answers { Column }
+import ./hostile
 
 const size = 4_500_003
 const log_size = 23
