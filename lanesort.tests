@@ -3,7 +3,7 @@
 import random
 import ./core/checks {
   Shape, expect_own_indexes, expect_same_order, floats, huddled, negative_zeros, positions, shaped,
-  some_size,
+  some_range, some_size,
 }
 
 fn expect_sorts<K: Item>(input: [K]) {
@@ -116,10 +116,8 @@ fn expect_sorts_ranks<K: Item>(input: [K], from: Size, to: Size) {
 }
 
 test "sorts any range of ranks" (shape: Shape, odd_share: u8, seed: u32) {
-  var rng = random.new(Int(seed) + 2)
   size = some_size(seed) + 1
-  from = rng.below(size)
-  to = from + 1 + (rng.below(size - from) >> rng.below(12))
+  (from, to) = some_range(size, seed)
   expect_sorts_ranks(shaped(shape, size, seed), from, to)
   expect_sorts_ranks(floats(shape, size, odd_share, seed).map(key => F32(key)), from, to)
 }

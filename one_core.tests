@@ -1,12 +1,12 @@
 // These calls share their sorting code with lanesort's, whose tests try every type of key.
 
-import random
 import ./core/checks {
-  Shape, expect_own_indexes, expect_ranked, floats, positions, ranked, shaped, some_size,
+  Shape, expect_own_indexes, expect_ranked, floats, positions, ranked, shaped, size_below,
+  some_range, some_size,
 }
 
 test "each call gives the plain sort's keys" (shape: Shape, seed: u32) {
-  input = shaped(shape, Int(seed) * 997 % 10_000, seed)
+  input = shaped(shape, size_below(10_000, seed), seed)
   expected = input.sorted()
   (third, half) = (input.size / 3, input.size / 2)
 
@@ -39,10 +39,8 @@ test "ties by index give the model's entries in any range of ranks" (
   odd_share: u8,
   seed: u32,
 ) {
-  var rng = random.new(Int(seed) + 2)
   size = some_size(seed) + 1
-  from = rng.below(size)
-  to = from + 1 + (rng.below(size - from) >> rng.below(12))
+  (from, to) = some_range(size, seed)
   var keys = floats(shape, size, odd_share, seed)
   var indexes = shaped(index_shape, size, Int(seed) + 3)
   expected = ranked(keys, indexes, direction)

@@ -99,10 +99,22 @@ pub fn floats(shape: Shape, size: Size, odd_share: u8, seed: Int) -> List<F64> {
   })
 }
 
-// Generated numbers lean toward small ones, so this spreads sizes from 0 to 20,000.
+// Generated numbers lean toward small ones. Multiplying by a prime spreads those over all the sizes
+// below `limit`, and a seed that shrinks to 0 still gives the least.
+pub fn size_below(limit: Size, seed: Int) -> Size { seed * 997 % limit }
+
+// A size below 20,000. Unlike `size_below`, it makes short lists as likely as long ones.
 pub fn some_size(seed: Int) -> Size {
   var rng = random.new(seed)
   rng.below(20_000) >> rng.below(10)
+}
+
+// A range of ranks of `size` keys. It's never empty, and often narrow.
+pub fn some_range(size: Size, seed: Int) -> (Size, Size) {
+  // The keys come from `seed`, and their odd floats from the next.
+  var rng = random.new(seed + 2)
+  from = rng.below(size)
+  (from, from + 1 + (rng.below(size - from) >> rng.below(12)))
 }
 
 // Draws keys from the values next to zero, and from three that are near landmarks. So they have

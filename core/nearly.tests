@@ -1,7 +1,7 @@
-import ./checks { Shape, expect_own_indexes, positions, shaped, sorted_in }
+import ./checks { Shape, expect_own_indexes, positions, shaped, size_below, sorted_in }
 
 test "sorts any shape, near its order or not" (shape: Shape, direction: Direction, seed: u32) {
-  input = shaped(shape, Int(seed) * 997 % 20_000, seed)
+  input = shaped(shape, size_below(20_000, seed), seed)
   var keys = copy input, indexes = positions(input.size)
   expect try_sort(edit keys, edit indexes, direction, may_hold_nan: false)
     and keys == sorted_in(input, direction)

@@ -1,7 +1,7 @@
 // A network that sorts, or merges, every input of zeros and ones does so for every input. The first
 // three tests try all such inputs on its stages.
 
-import ./checks { Shape, shaped, two_runs }
+import ./checks { Shape, shaped, size_below, two_runs }
 
 // Makes a grid of zeros and ones, from a function of each code's column and row.
 fn grid_of(height: Size, is_one: fn(Int, Int) -> Bool) -> List<F32> {
@@ -103,5 +103,5 @@ test "sorts and merges grids of every height, both full and barely begun" {
 }
 
 test "sorts and merges any shape, with the least and the greatest codes" (shape: Shape, seed: u32) {
-  expect_sorted(shape, Int(seed) * 997 % (max_size + 1), seed)
+  expect_sorted(shape, size_below(max_size + 1, seed), seed)
 }

@@ -1,7 +1,7 @@
-import ./checks { Shape, expect_own_indexes, positions, shaped }
+import ./checks { Shape, expect_own_indexes, positions, shaped, size_below }
 
 test "partitions any shape from either end" (shape: Shape, is_to_front: Bool, seed: u32) {
-  input = shaped(shape, Int(seed) * 997 % 500, seed).map(F32) + [F32.nan(), 3.0]
+  input = shaped(shape, size_below(500, seed), seed).map(F32) + [F32.nan(), 3.0]
   limit = input[Int(seed) % input.size].min_ignoring_nan(F32.infinity())
   var keys = copy input, indexes = positions(input.size)
   middle = if is_to_front {

@@ -1,4 +1,6 @@
-import ./checks { Shape, expect_own_indexes, is_same, positions, shaped, sorted_between }
+import ./checks {
+  Shape, expect_own_indexes, is_same, positions, shaped, size_below, sorted_between,
+}
 import ./items { NoIndex, no_indexes }
 
 // Sorts all of the input but a margin at each end, which has to stay as it was.
@@ -18,7 +20,7 @@ fn expect_sorted<K: Item>(input: [K], margin: Size = 0) {
 }
 
 test "sorts its keys, and touches nothing else" (shape: Shape, margin: u8, seed: u32) {
-  input = shaped(shape, Int(seed) * 997 % (max_size + 1) + 2 * Int(margin), seed)
+  input = shaped(shape, size_below(max_size + 1, seed) + 2 * Int(margin), seed)
   expect_sorted(input, margin)
   expect_sorted(input.map(key => F32(key)), margin)
 }

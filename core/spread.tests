@@ -1,4 +1,4 @@
-import ./checks { Shape, expect_own_indexes, positions, shaped }
+import ./checks { Shape, expect_own_indexes, positions, shaped, size_below }
 import ./directions { Direction }
 
 fn expect_partition(input: [Int], limit: Int, direction: Direction, left_size: Size) {
@@ -25,7 +25,7 @@ test "partitions any shape, however good the estimate is" (
   share: u8,
   seed: u32,
 ) {
-  input = shaped(shape, 1 + Int(seed) * 997 % 40_000, seed)
+  input = shaped(shape, 1 + size_below(40_000, seed), seed)
   limit = input[Int(seed) % input.size]
   expect_partition(input, limit, direction, input.count(key => direction.is_up_to(key, limit)))
   expect_partition(input, limit, direction, input.size * share / 255)

@@ -1,4 +1,4 @@
-import ./checks { Shape, is_same, positions, shaped, sorted_in }
+import ./checks { Shape, is_same, positions, shaped, size_below, sorted_in }
 import ./ranks { Ranks }
 
 // Returns whether the count sorted the keys. If it didn't, they have to be as they were.
@@ -17,7 +17,7 @@ fn is_counted<K: Item>(input: [K]) -> Bool {
 }
 
 test "counts any narrow keys" (shape: Shape, seed: u32) {
-  input = shaped(shape, 32 + Int(seed) * 997 % 2000, seed)
+  input = shaped(shape, 32 + size_below(2000, seed), seed)
   expect is_counted(input.map(key => i16.wrap(key))) and is_counted(input.map(key => u8.wrap(key)))
 }
 

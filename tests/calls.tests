@@ -6,6 +6,9 @@ import ../one_core
 
 pub type Cores = every_core | one_core
 
+// How to sort, and a seed for the rest.
+pub data Trial { cores: Cores, direction: Direction, seed: u32 }
+
 pub fn Cores.sort<K: Item>(self, edit keys: [K], direction: Direction) {
   match self {
     :every_core => lanesort.sort(edit keys, direction)

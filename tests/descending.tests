@@ -3,7 +3,7 @@
 import random
 import ../core/checks {
   Shape, expect_own_indexes, expect_same_order, floats, huddled, negative_zeros, positions, shaped,
-  some_size, sorted_between, sorted_in, two_runs,
+  some_range, some_size, sorted_between, sorted_in, two_runs,
 }
 import ../core/items { Item }
 import ./calls { Cores }
@@ -75,10 +75,8 @@ test "sorts each type of key" (cores: Cores, shape: Shape, odd_share: u8, seed: 
 }
 
 test "sorts any range of ranks" (cores: Cores, shape: Shape, odd_share: u8, seed: u32) {
-  var rng = random.new(Int(seed) + 2)
   size = some_size(seed) + 1
-  from = rng.below(size)
-  to = from + 1 + (rng.below(size - from) >> rng.below(12))
+  (from, to) = some_range(size, seed)
   expect_descends(cores, shaped(shape, size, seed), from, to)
   expect_descends(cores, floats(shape, size, odd_share, seed).map(F32), from, to)
 }

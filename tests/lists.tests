@@ -9,7 +9,7 @@ import ../core/checks {
   some_size, sorted_between, sorted_in, two_runs,
 }
 import ../core/items { IndexItem, Item }
-import ./calls { Cores }
+import ./calls { Cores, Trial }
 
 test "two ranks leave the other keys in three bands" {
   var keys: List<Int> = [50, 10, 80, 30, 90, 20, 70, 40, 60]
@@ -130,9 +130,6 @@ fn some_ranks(size: Size, edit rng: Rng) -> List<Int> {
 
   ranks.sorted()
 }
-
-// How to sort, and a seed for the rest.
-type Trial { cores: Cores, direction: Direction, seed: u32 }
 
 // Tries some ranks with no indexes, with indexes, and with `tie_indexes` to break the ties.
 fn Trial.expect_ranks<K: Item, I: IndexItem>(self, input: [K], tie_indexes: [I]) {

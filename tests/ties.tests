@@ -1,15 +1,14 @@
 // Ties by index are compared with a slow model, which is a stable sort by index and then by key.
 
 import lanesort { Direction }
-import random
 import sim
 import tasks
 import ../core/checks {
-  Shape, expect_ranked, floats, is_same, positions, ranked, shaped, some_size, sorted_between,
-  two_runs,
+  Shape, expect_ranked, floats, is_same, positions, ranked, shaped, some_range, some_size,
+  sorted_between, two_runs,
 }
 import ../core/items { IndexItem, Item }
-import ./calls { Cores }
+import ./calls { Cores, Trial }
 
 test "the smallest index comes first in both directions" {
   var keys: List<Int> = [7, 3, 7, 3, 7], indexes: List<i32> = [4, 9, -2, 1, 0]
@@ -73,16 +72,10 @@ test "the first few of equal keys are those with the smallest indexes" {
   expect indexes[..3] == expected[..3]
 }
 
-// How to sort, and a seed for the rest.
-type Trial { cores: Cores, direction: Direction, seed: u32 }
-
 // Tries the whole sort, and a range of ranks.
 fn Trial.expect_ranks<K: Item, I: IndexItem>(self, input: [K], input_indexes: [I]) {
-  var rng = random.new(Int(@seed) + 2)
-  start = rng.below(input.size)
-  end = start + 1 + (rng.below(input.size - start) >> rng.below(12))
   expected = ranked(input, input_indexes, @direction)
-  for (from, to) in [(0, input.size), (start, end)] {
+  for (from, to) in [(0, input.size), some_range(input.size, @seed)] {
     var keys = copy input, indexes = copy input_indexes
     @cores.sort_ranks_indexed(edit keys, edit indexes, from, to, @direction, :by_index)
     expect_ranked(expected, keys, indexes, from, to, @direction)
