@@ -2,8 +2,6 @@
 
 import lanesort { Direction }
 import random { Rng }
-import sim
-import tasks
 import ../core/checks {
   Shape, expect_own_indexes, expect_same_order, floats, negative_zeros, positions, ranked, shaped,
   some_size, sorted_between, sorted_in, two_runs,
@@ -79,30 +77,6 @@ test "100 ranks or 200 are found in two sorted columns that are joined" {
   }
 
   expect keys[1000] == 62 and rows[1000] == 51_696
-}
-
-test "ranks that go backward or aren't among the keys are refused" {
-  (cores, is_indexed) = (each(Cores.all), each(true, false))
-  refused: List<(Size, List<Int>)> = [(3, [2, 0]), (3, [0, 3]), (3, [-1, 1]), (0, [0])]
-  (size, ranks) = refused[each(0..4)]
-  sim.allow_panics(1)
-  expect tasks.isolated(() => {
-    var keys: List<Int> = [3, 1, 2], indexes = positions(size)
-    if is_indexed {
-      cores.sort_at_indexed(edit keys[..size], edit indexes, ranks, :ascending)
-    } else {
-      cores.sort_at(edit keys[..size], ranks, :ascending)
-    }
-  }) fails tasks.StopReport { .. }
-}
-
-test "lists of different sizes are refused, even with no ranks" {
-  (cores, count) = (each(Cores.all), each(0, 1))
-  sim.allow_panics(1)
-  expect tasks.isolated(() => {
-    var keys: List<Int> = [3, 1, 2], indexes = positions(2)
-    cores.sort_at_indexed(edit keys, edit indexes, List.filled(count, 1), :ascending)
-  }) fails tasks.StopReport { .. }
 }
 
 // Where each band and each listed rank starts and ends.

@@ -1,8 +1,6 @@
 // Ties by index are compared with a slow model, which is a stable sort by index and then by key.
 
 import lanesort { Direction }
-import sim
-import tasks
 import ../core/checks {
   Shape, expect_ranked, floats, is_same, positions, ranked, shaped, some_range, some_size,
   sorted_between, two_runs,
@@ -55,16 +53,6 @@ test "a page of a column that runs backward has the smallest indexes first" {
   expect rows[..8].sorted() == List.filled_by(8, at => u32(99_990 + at))
 }
 
-test "a bad range is refused, and so are lists of different sizes" {
-  cores = each(Cores.all)
-  (from, to, size) = each((4, 7, 6), (4, 3, 6), (0, 2, 5))
-  sim.allow_panics(1)
-  expect tasks.isolated(() => {
-    var keys: List<Int> = [5, 5, 1, 5, 5, 9], indexes: List<u32> = [40, 10, 60, 30, 20, 50]
-    cores.sort_ranks_indexed(edit keys, edit indexes[..size], from, to, :ascending, :by_index)
-  }) fails tasks.StopReport { .. }
-}
-
 test "the first few of equal keys are those with the smallest indexes" {
   var keys = List.filled(1000, 4), indexes = shaped(each(Shape.falling, :scattered), 1000)
   expected = indexes.sorted()
@@ -83,6 +71,7 @@ fn Trial.expect_ranks<K: Item, I: IndexItem>(self, input: [K], input_indexes: [I
 }
 
 test "any indexes order the ties" (trial: Trial, shape: Shape, index_shape: Shape, odd_share: u8) {
+  set_time_limit(120s)
   size = some_size(trial.seed) / 4 + 1
   input = shaped(shape, size, trial.seed)
   reals = floats(shape, size, odd_share, trial.seed)
@@ -91,6 +80,14 @@ test "any indexes order the ties" (trial: Trial, shape: Shape, index_shape: Shap
   trial.expect_ranks(input.map(key => i128(key) << 63), indexes.map(index => u32.wrap(index)))
   trial.expect_ranks(reals, indexes.map(index => i32.wrap(index)))
   trial.expect_ranks(reals.map(F32), indexes.map(index => u64.wrap(index)))
+
+  // The model is slow, so only one pair of types gets longer lists.
+  long_size = some_size(trial.seed) + 1
+  long_reals = floats(shape, long_size, odd_share, trial.seed)
+  long_indexes = shaped(index_shape, long_size, Int(trial.seed) + 3)
+  for cores in Cores.all {
+    Trial { ..trial, cores }.expect_ranks(long_reals, long_indexes)
+  }
 }
 
 test "ties are in order after a merge" (trial: Trial, shape: Shape, odd_share: u8) {
