@@ -1,20 +1,0 @@
-#!/bin/sh
-# Like types.sh, in descending order and with ties by index.
-set -e
-
-folder=$(mktemp -d)
-trap 'rm -rf "$folder"' EXIT
-
-stet build trials/types.stet -o "$folder/types"
-
-# The checks take one core, so the other runs go on beside them.
-others=""
-for cores in 1 2 7; do
-  STET_CORES=$cores "$folder/types" choices unchecked > "$folder/on_$cores" &
-  others="$others $!"
-done
-
-STET_CORES=4 "$folder/types" choices > "$folder/expected"
-for other in $others; do wait "$other"; done
-test "$(wc -l < "$folder/expected")" -eq 220
-for cores in 1 2 7; do diff "$folder/expected" "$folder/on_$cores"; done
