@@ -51,7 +51,7 @@ pub fn sort_ranks<K: Item>(
   tested claim is_permutation(keys, old keys)
 
   var indexes = no_indexes()
-  _ = order(edit keys, edit indexes, Ranks { from, to }, direction)
+  _ = order(edit keys, edit indexes, Ranks.range(from, to), direction)
 }
 
 // Makes `keys[rank]` what a full sort would, for all of `ranks` at once. The other keys are left in
@@ -122,7 +122,7 @@ pub fn sort_ranks_indexed<K: Item, I: IndexItem>(
   tested claim from == to or ties is :any_order or has_ties_by_index(keys, indexes, from, to)
   tested claim keeps_entries(keys, indexes, old keys, old indexes)
 
-  order_entries(edit keys, edit indexes, Ranks { from, to }, direction, ties)
+  order_entries(edit keys, edit indexes, Ranks.range(from, to), direction, ties)
 }
 
 // Like `sort_at`, and each index moves with the key at its position.

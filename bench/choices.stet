@@ -78,7 +78,7 @@ fn sort_ties_by_hand<K: Item>(edit keys: [K], edit rows: [u32]) {
       _ = order(
         edit rows[start..end],
         edit keys[start..end],
-        Ranks { from: 0, to: end - start },
+        Ranks.range(0, end - start),
         :ascending,
       )
     } else if end - start > 1 {

@@ -23,10 +23,13 @@ pub fn merge_groups<K: Item, I: Item>(
 ) {
   require middle <= keys.size, are_paired(keys, indexes)
 
-  Ranks { from, to, .. } = range_once_merged(keys, middle, wanted, direction)
-  is_sparse = wanted.is_listed() and wanted.count() <= keys.size / keys_per_rank
-  ends: List<Int> = if is_sparse { group_ends(keys, middle, wanted, direction) } else { [] }
-  merge(edit keys, edit indexes, middle, Ranks { from, to, listed: ends }, direction)
+  if wanted.is_listed() and wanted.count() <= keys.size / keys_per_rank {
+    ends = group_ends(keys, middle, wanted, direction)
+    merge(edit keys, edit indexes, middle, Ranks.exactly(ends, keys.size), direction)
+  } else {
+    range = range_once_merged(keys, middle, wanted, direction)
+    merge(edit keys, edit indexes, middle, range, direction)
+  }
 }
 
 // The range that will reach from the start of the first wanted rank's group to the end of the last
@@ -37,15 +40,15 @@ fn range_once_merged<K: Item>(
   wanted: Ranks,
   direction: Direction,
 ) -> Ranks {
-  from wanted
+  from constants
   require middle <= keys.size
 
   Ranks { from, to, .. } = wanted.between(0, keys.size)
-  if from == to { return wanted }
-  Ranks {
-    from: group_at(keys, middle, from, direction).0,
-    to: group_at(keys, middle, to - 1, direction).1,
-  }
+  if from == to { return Ranks.range(0, 0) }
+  Ranks.range(
+    group_at(keys, middle, from, direction).0,
+    group_at(keys, middle, to - 1, direction).1,
+  )
 }
 
 // Lists the first and the last rank of each group that has a wanted rank. Once those are in
@@ -58,7 +61,7 @@ fn group_ends<K: Item>(keys: [K], middle: Size, wanted: Ranks, direction: Direct
     decreases keys.size - done
 
     left = wanted.between(done, keys.size)
-    if left.size() == 0 { break }
+    if left.is_empty() { break }
     (start, end) = group_at(keys, middle, done + left.from, direction)
     ends.extend([start, end - 1])
     done = end

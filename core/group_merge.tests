@@ -14,7 +14,7 @@ test "widens the wanted ranks to just the keys that tie with them" (
   input = two_runs(shaped(shape, size, seed), middle, direction)
 
   merged = sorted_in(input, direction)
-  widened = range_once_merged(input, middle, Ranks { from, to }, direction)
+  widened = range_once_merged(input, middle, Ranks.range(from, to), direction)
   expect merged.find(merged[from]) == widened.from
   expect merged.find_last_where(key => key == merged[to - 1]) == widened.to - 1
 }
@@ -34,11 +34,11 @@ test "merging just the ends of the listed ranks' groups leaves each group in one
   var values = listed.map(rank => merged[rank])
   values.dedup()
   places = values.map(value => positions(size).filter(at => merged[at] == value))
-  ends = group_ends(input, middle, Ranks { from: 0, to: size, listed }, direction)
+  ends = group_ends(input, middle, Ranks.exactly(listed, size), direction)
   expect ends == places.flat_map(group => [Int(group[0]), Int(group[group.size - 1])].list())
 
   var keys = copy input, indexes = positions(size)
-  wanted = Ranks { from: 0, to: size, listed: ends }
+  wanted = Ranks.exactly(ends, size)
   merge_in_shares(edit keys, edit indexes, middle, wanted, direction, share_size: 16)
   expect values.map(value => positions(size).filter(at => keys[at] == value)) == places
   expect_own_indexes(input, keys, indexes)

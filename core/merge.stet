@@ -46,7 +46,7 @@ pub fn merge_in_shares<K: Item, I: Item>(
   decreases keys.size
 
   runs = Runs { start: 0, middle, end: keys.size }.trimmed(keys, direction)
-  if wanted.between(runs.start, runs.end).size() == 0 { return }
+  if wanted.between(runs.start, runs.end).is_empty() { return }
   if runs.size() <= share_size { return merge_alone(edit keys, edit indexes, runs, direction) }
 
   cut = if runs.is_uneven() { runs.start + runs.size() / 2 } else { middle }

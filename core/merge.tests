@@ -15,7 +15,14 @@ test "merges the wanted ranks of even and uneven runs" (
   input = two_runs(shaped(shape, size, seed), middle, direction)
 
   var keys = copy input, indexes = positions(size)
-  merge_in_shares(edit keys, edit indexes, middle, Ranks { from, to }, direction, share_size: 100)
+  merge_in_shares(
+    edit keys,
+    edit indexes,
+    middle,
+    Ranks.range(from, to),
+    direction,
+    share_size: 100,
+  )
   (before, after) = (sorted_in(keys[..from], direction), sorted_in(keys[to..], direction))
   expect before + keys[from..to].list() + after == sorted_in(input, direction)
   expect_own_indexes(input, keys, indexes)

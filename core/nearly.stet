@@ -59,7 +59,7 @@ pub fn try_sort<K: Item, I: Item>(
   )
 
   if halves != (true, true) { return false }
-  merge(edit keys, edit indexes, middle, Ranks { from: 0, to: keys.size }, direction)
+  merge(edit keys, edit indexes, middle, Ranks.range(0, keys.size), direction)
   true
 }
 

@@ -34,7 +34,7 @@ pub fn order<K: Item, I: Item>(
   require wanted.to <= keys.size, are_paired(keys, indexes)
   claim result.is_n_log_n(keys.size)
 
-  if wanted.size() == 0 { return Work {} }
+  if wanted.is_empty() { return Work {} }
 
   // Finding a few ranks takes little more than one pass, so it can't afford a long search in vain.
   is_cheap = keys.size <= max(small.max_size, 2 * wanted.count())
@@ -66,7 +66,7 @@ pub fn order_on_one_core<K: Item, I: Item>(
   require wanted.to <= keys.size, are_paired(keys, indexes)
   claim result.is_n_log_n(keys.size)
 
-  if wanted.size() == 0 or is_run(keys, direction) { return Work {} }
+  if wanted.is_empty() or is_run(keys, direction) { return Work {} }
   if not is_run(keys, direction.opposite()) {
     return quicksort.sort_on_one_core(edit keys, edit indexes, wanted, direction)
   }
@@ -94,7 +94,7 @@ fn try_merging<K: Item, I: Item>(
   var work = Work {}
   if run_size(keys[run..], direction) < rest {
     if rest > max(size / 32, wanted.count() / 2) { return none }
-    all = Ranks { from: 0, to: rest }
+    all = Ranks.range(0, rest)
     work = quicksort.sort(edit keys[run..], edit beside(edit indexes, run, size), all, direction)
 
     // The limit for the rest is within the whole list's.

@@ -61,7 +61,7 @@ fn Part.side(self, start: Size, end: Size) -> Part {
 // Whether it's an eighth smaller than its parent, or one step nearer the fallback.
 inline fn Part.follows(self, parent: Part) -> Bool {
   @size <= parent.size
-    and @wanted.size() <= parent.wanted.size()
+    and @wanted.span() <= parent.wanted.span()
     and (@nans is :absent or @nans == parent.nans)
     and @patience <= parent.patience
     and (@patience < parent.patience or 8 * @size <= 7 * parent.size)
@@ -70,7 +70,7 @@ inline fn Part.follows(self, parent: Part) -> Bool {
 pub fn Part.may_hold_nan(self) -> Bool { @nans is not :absent }
 
 // The network sorts every key, so it's left until they're few, or most of them are wanted.
-fn Part.network_limit(self) -> Size { min(small.max_size, 256 + 2 * @wanted.size()) }
+fn Part.network_limit(self) -> Size { min(small.max_size, 256 + 2 * @wanted.span()) }
 
 pub fn Part.scratch_size(self) -> Size { min(@size, @network_limit()) }
 

@@ -50,7 +50,7 @@ fn sort_shared<K: Item, I: Item>(edit keys: [K], edit indexes: [I], part: Part) 
   claim result.is_within(part)
   decreases (part.patience, part.size)
 
-  if part.wanted.size() == 0 { return Work {} }
+  if part.wanted.is_empty() { return Work {} }
   if part.size < 2 * task_size or part.patience == 0 {
     return sort_alone(edit keys, edit indexes, part)
   }
@@ -158,7 +158,7 @@ fn sort_part<K: Item, I: Item, capacity>(
   claim result.is_within(part)
   decreases (part.patience, part.size)
 
-  if part.size <= 1 or part.wanted.size() == 0 { return Work {} }
+  if part.size <= 1 or part.wanted.is_empty() { return Work {} }
   if part.suits_network() or part.patience == 0 {
     numbers = if part.may_hold_nan() {
       move_nans_last(edit keys, edit indexes, part.direction)

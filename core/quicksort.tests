@@ -3,7 +3,7 @@ import ./checks { Shape, expect_own_indexes, positions, shaped }
 
 fn expect_sorted<K: Item>(input: [K]) -> Work {
   var keys = copy input, indexes = positions(input.size)
-  work = sort(edit keys, edit indexes, Ranks { from: 0, to: input.size }, :ascending)
+  work = sort(edit keys, edit indexes, Ranks.range(0, input.size), :ascending)
   expect keys == input.sorted()
   expect_own_indexes(input, keys, indexes)
   work
@@ -29,14 +29,14 @@ test "ordinary shapes split evenly, and never need the fallback" {
 
 test "hostile input is handed to the fallback after log n splits" {
   size = 8000
-  input = hostile.make(size, 40, Ranks { from: 0, to: size })
+  input = hostile.make(size, 40, Ranks.range(0, size))
   work = if each(true, false) { expect_sorted(input) } else { expect_sorted(input.map(F32)) }
   expect work.split <= 13 * size
   expect size * 9 / 10 < work.heapsorted < size
 }
 
 test "input that's hostile to a partial sort is handed to the fallback too" {
-  wanted = Ranks { from: 4000, to: 4600 }
+  wanted = Ranks.range(4000, 4600)
   input = hostile.make(8000, 40, wanted)
   var keys = copy input, indexes = positions(8000)
   work = sort(edit keys, edit indexes, wanted, :ascending)
@@ -48,14 +48,14 @@ test "input that's hostile to a partial sort is handed to the fallback too" {
 test "hostile input reaches the fallback while it's still long enough to share among cores" {
   set_time_limit(120s)
   size = 2 * task_size + 4000
-  work = expect_sorted(hostile.make(size, 20, Ranks { from: 0, to: size }))
+  work = expect_sorted(hostile.make(size, 20, Ranks.range(0, size)))
   expect work.split <= 19 * size and work.heapsorted >= 2 * task_size
 }
 
 // How many times over the list is split to find some ranks.
 fn passes(shape: Shape, from: Size, to: Size) -> F64 {
   var keys = shaped(shape, 100_000), indexes = positions(100_000)
-  work = sort(edit keys, edit indexes, Ranks { from, to }, :ascending)
+  work = sort(edit keys, edit indexes, Ranks.range(from, to), :ascending)
   expect work.heapsorted == 0
   F64(work.split) / 100_000.0
 }
@@ -77,7 +77,7 @@ test "four percentiles take under three passes, where each alone takes more than
 test "a merge sort that a NaN stops is counted" {
   var keys = shaped(:jittered, 2 * task_size).map(F32), indexes = positions(keys.size)
   keys[keys.size - 7] = F32.nan()
-  work = sort(edit keys, edit indexes, Ranks { from: 0, to: keys.size }, :ascending)
+  work = sort(edit keys, edit indexes, Ranks.range(0, keys.size), :ascending)
   expect keys[..keys.size - 1].is_sorted() and keys[keys.size - 1].is_nan()
   expect work.merge_sorted == keys.size and work.split > 0
 }
@@ -86,7 +86,7 @@ test "a tally that gives up is counted, and so is the next one" {
   // A sample finds few values, but there are many rare ones.
   input = List.filled_by(5 * task_size, at => if at % 40 == 0 { at << 20 } else { (at % 2) << 38 })
   var keys = copy input, indexes = items.no_indexes()
-  work = sort(edit keys, edit indexes, Ranks { from: 0, to: input.size }, :ascending)
+  work = sort(edit keys, edit indexes, Ranks.range(0, input.size), :ascending)
   expect keys == input.sorted()
   expect input.size < work.tallied <= work.split
 }
@@ -103,13 +103,13 @@ fn expect_mirror_image<K: Item>(input: [K], wanted: Ranks) {
 
 test "descending takes the same steps as ascending does on the mirrored keys" {
   input = shaped(each(Shape.all), 20_000)
-  wanted = each(Ranks { from: 0, to: 20_000 }, Ranks { from: 300, to: 400 })
+  wanted = each(Ranks.range(0, 20_000), Ranks.range(300, 400))
   expect_mirror_image(input, wanted)
   expect_mirror_image(input.map(key => if key % 5 == 2 { F32.nan() } else { F32(key) }), wanted)
 }
 
 test "descending reaches the fallback and the merge sort as ascending does" {
-  all = Ranks { from: 0, to: 8000 }
+  all = Ranks.range(0, 8000)
   expect_mirror_image(hostile.make(8000, 40, all), all)
-  expect_mirror_image(shaped(:jittered, 2 * task_size), Ranks { from: 0, to: 2 * task_size })
+  expect_mirror_image(shaped(:jittered, 2 * task_size), Ranks.range(0, 2 * task_size))
 }

@@ -1,10 +1,21 @@
-// The ranks that a caller wants in order.
+// The ranks that a caller wants in order, and those of them that fall in each part of the keys.
 
-// All the ranks in `from..to`, or only those that are `listed`, which then include the first and
-// the last. A part of the keys counts its ranks from its own start, which is rank `origin` to the
-// list. So the caller's list is never changed or copied.
-pub data Ranks { from: Size, to: Size, listed: [Int] = [], origin: Size = 0 }
-  where from <= to and origin + to <= 1 << 56
+// Some ranks of a list of keys, counted from its start. `from` is the first and `to` is one past
+// the last, so they're equal if there are none.
+pub type Ranks { pub readonly from: Size, pub readonly to: Size, selection: Selection }
+  where from <= to and selection.origin() + to <= 1 << 56
+
+// Which of the ranks in `from..to` are wanted.
+type Selection = whole_range | listed(Listing)
+
+inline fn Selection.origin(self) -> Size {
+  if self is :listed(listing) { listing.origin } else { 0 }
+}
+
+// A list of ranks, as a part of the keys sees it. The list is never changed or copied, so it still
+// counts from the start of all the keys, and the part begins at its rank `origin`. Every method
+// takes and gives ranks that count from there.
+type Listing { ranks: [Int], origin: Size }
 
 // Whether a caller may ask for these ranks of `size` keys.
 pub fn are_ranks(ranks: [Int], size: Size) -> Bool {
@@ -20,63 +31,83 @@ pub fn check_ranks(ranks: [Int], size: Size) {
   if not are_ranks(ranks, size) { panic("the ranks must be in order, and among the keys") }
 }
 
+// Every rank in `from..to`.
+pub inline fn Ranks.range(from: Size, to: Size) -> Ranks {
+  require from <= to
+
+  Ranks { from, to, selection: :whole_range }
+}
+
+// Just the listed ranks of `size` keys. They have to go from least to greatest.
+pub fn Ranks.exactly(listed: [Int], size: Size) -> Ranks {
+  claim result.to <= size
+
+  Listing { ranks: listed, origin: 0 }.within(0, size)
+}
+
 // Ranks that average at most this far apart are found sooner by sorting all that lies among them.
 const close_gap = 16
 
+// The listed ranks of `size` keys, and also those between them if that's faster.
 pub fn Ranks.of_list(listed: [Int], size: Size) -> Ranks {
   proved require are_ranks(listed, size)
   claim result.to <= size
 
-  wanted = Ranks { from: 0, to: size, listed }.listed_between(0, size)
-  if wanted.size() <= close_gap * listed.size { Ranks { ..wanted, listed: [] } } else { wanted }
+  wanted = Ranks.exactly(listed, size)
+  if wanted.span() <= close_gap * listed.size {
+    Ranks.range(wanted.from, wanted.to)
+  } else {
+    wanted
+  }
 }
 
-pub fn Ranks.is_listed(self) -> Bool { not @listed.is_empty() }
+pub fn Ranks.is_empty(self) -> Bool { @from == @to }
+
+pub fn Ranks.is_listed(self) -> Bool { @selection is :listed(_) }
 
 // How far they reach, from the first to the last.
-pub fn Ranks.size(self) -> Size { @to - @from }
+pub fn Ranks.span(self) -> Size { @to - @from }
 
 // How many there are. One that's listed twice counts twice.
 pub fn Ranks.count(self) -> Int {
-  if not @is_listed() { return @size() }
-  count_below(@listed, @origin + @to) - count_below(@listed, @origin + @from)
+  match @selection {
+    :whole_range => @span()
+    :listed(listing) => listing.count_below(@to) - listing.count_below(@from)
+  }
 }
 
 // Those that are in `start..end`, counted from `start`.
 pub inline fn Ranks.between(self, start: Size, end: Size) -> Ranks {
   require start <= end
 
-  if @is_listed() { return @listed_between(start, end) }
-  Ranks { from: @from.clamp(start, end) - start, to: @to.clamp(start, end) - start }
-}
-
-fn Ranks.listed_between(self, start: Size, end: Size) -> Ranks {
-  require start <= end
-  claim result.to == 0
-    or (max(@from, start) <= start + result.from and start + result.to <= min(@to, end))
-  claim result.to == 0 or result.from < result.to
-
-  before = count_below(@listed, @origin + max(@from, start))
-  through = count_below(@listed, @origin + min(@to, end))
-  if before == @listed.size or through == 0 or @listed[through - 1] < @listed[before] {
-    return Ranks { from: 0, to: 0 }
+  (from, to) = (@from.clamp(start, end) - start, @to.clamp(start, end) - start)
+  if @selection is :listed(listing) and from < to {
+    return Listing { ..listing, origin: listing.origin + start }.within(from, to)
   }
 
-  origin = @origin + start
-  Ranks {
-    from: @listed[before] - origin,
-    to: @listed[through - 1] + 1 - origin,
-    listed: @listed,
-    origin,
-  }
+  Ranks.range(from, to)
 }
 
-fn count_below(ranks: [Int], limit: Int) -> Size {
-  claim result <= ranks.size
-  claim result == 0 or ranks[result - 1] < limit
-  claim result == ranks.size or ranks[result] >= limit
+// The listed ranks that are in `from..to`.
+fn Listing.within(self, from: Size, to: Size) -> Ranks {
+  require @origin + to <= 1 << 56
+  claim result.to == 0 or from <= result.from < result.to <= to
 
-  ranks.partition_point(rank => rank < limit)
+  (start, end) = (@count_below(from), @count_below(to))
+  if start == @ranks.size or end == 0 or @ranks[end - 1] < @ranks[start] {
+    return Ranks.range(0, 0)
+  }
+
+  (first, last) = (@ranks[start] - @origin, @ranks[end - 1] - @origin)
+  Ranks { from: first, to: last + 1, selection: :listed(self) }
+}
+
+fn Listing.count_below(self, limit: Size) -> Size {
+  claim result <= @ranks.size
+  claim result == 0 or @ranks[result - 1] < @origin + limit
+  claim result == @ranks.size or @ranks[result] >= @origin + limit
+
+  @ranks.partition_point(rank => rank < @origin + limit)
 }
 
 spec fn is_rising(ranks: [Int]) -> Bool {
@@ -86,18 +117,23 @@ spec fn is_rising(ranks: [Int]) -> Bool {
 }
 
 spec fn Ranks.has(self, rank: Int) -> Bool {
-  @from <= rank < @to and (@listed.size == 0 or @listed.has(@origin + rank))
+  @from <= rank < @to
+    and if @selection is :listed(listing) { listing.ranks.has(listing.origin + rank) } else { true }
+}
+
+spec fn Ranks.is_in_order(self) -> Bool {
+  if @selection is :listed(listing) { is_rising(listing.ranks) } else { true }
 }
 
 // Every rank that the caller lists is wanted.
 pub proof fn listed_ranks_are_wanted(listed: [Int], size: Size, rank: Int) {
   require listed.size <= 1 << 48, are_ranks(listed, size), listed.has(rank)
-  claim Ranks.of_list(listed, size).has(rank) and is_rising(Ranks.of_list(listed, size).listed)
+  claim Ranks.of_list(listed, size).has(rank) and Ranks.of_list(listed, size).is_in_order()
 }
 
 // A part of the keys wants just the ranks that are in it.
 pub proof fn parts_keep_their_ranks(wanted: Ranks, start: Size, end: Size, rank: Int) {
-  require is_rising(wanted.listed), start <= rank < end
+  require wanted.is_in_order(), start <= rank < end
   claim wanted.between(start, end).has(rank - start) == wanted.has(rank)
-  claim is_rising(wanted.between(start, end).listed)
+  claim wanted.between(start, end).is_in_order()
 }

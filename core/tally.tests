@@ -5,7 +5,7 @@ import ./ranks { Ranks }
 fn is_counted<K: Item>(input: [K]) -> Bool {
   direction = each(Direction.all)
   var keys = copy input
-  is_sorted = try_sort(edit keys, pivot.choose(input, Ranks { from: 0, to: input.size }, direction))
+  is_sorted = try_sort(edit keys, pivot.choose(input, Ranks.range(0, input.size), direction))
   expected = if is_sorted {
     sorted_in(input.sorted_by(key => F64(key).bits() == 0), direction)
   } else {

@@ -58,17 +58,17 @@ pub fn order_entries_on_one_core<K: Item, I: IndexItem>(
 pub fn break_ties<K: Item, I: Item>(edit keys: [K], edit indexes: [I], wanted: Ranks) -> Work {
   require indexes.size == keys.size, wanted.to <= keys.size
   claim result.is_n_log_n(keys.size)
-  decreases wanted.size()
+  decreases wanted.span()
 
-  if wanted.size() == 0 { return Work {} }
-  if range_of_groups(keys, wanted).size() < 2 * task_size {
+  if wanted.is_empty() { return Work {} }
+  if range_of_groups(keys, wanted).span() < 2 * task_size {
     return break_ties_on_one_core(edit keys, edit indexes, wanted)
   }
 
   // Only a wanted rank's group is sure to be in one piece, so this takes the first from halfway on.
-  halfway = wanted.from + wanted.size() / 2
+  halfway = wanted.from + wanted.span() / 2
   middle = halfway + wanted.between(halfway, wanted.to).from
-  Ranks { from, to, .. } = range_of_groups(keys, Ranks { from: middle, to: middle + 1 })
+  Ranks { from, to, .. } = range_of_groups(keys, Ranks.range(middle, middle + 1))
   work = sort_group(edit keys[from..to], edit indexes[from..to], wanted.between(from, to))
   sides = [wanted.between(0, min(from, halfway)), wanted.between(to, keys.size)]
   (left, right) = on_both_sides(
@@ -96,7 +96,7 @@ fn break_ties_on_one_core<K: Item, I: Item>(
   require indexes.size == keys.size, wanted.to <= keys.size
   claim result.is_n_log_n(keys.size)
 
-  if wanted.size() == 0 { return Work {} }
+  if wanted.is_empty() { return Work {} }
   Ranks { from, to, .. } = range_of_groups(keys, wanted)
   var work = Work {}, done = from
   while done < to {
@@ -140,7 +140,7 @@ fn unwanted_size<K: Item>(keys: [K], wanted: Ranks) -> Size {
   require wanted.to <= keys.size
   claim result <= keys.size
 
-  if wanted.size() == 0 { return keys.size }
+  if wanted.is_empty() { return keys.size }
   keys[..wanted.from].partition_point(key => not is_tie(key, keys[wanted.from]))
 }
 
@@ -152,10 +152,10 @@ fn range_of_groups<K: Item>(keys: [K], ranks: Ranks) -> Ranks {
   claim result.from <= ranks.from and ranks.to <= result.to <= keys.size
 
   Ranks { from, to, .. } = ranks
-  Ranks {
-    from: keys[..from].partition_point(key => not is_tie(key, keys[from])),
-    to: to + keys[to..].partition_point(key => is_tie(key, keys[to - 1])),
-  }
+  Ranks.range(
+    keys[..from].partition_point(key => not is_tie(key, keys[from])),
+    to + keys[to..].partition_point(key => is_tie(key, keys[to - 1])),
+  )
 }
 
 // Puts the wanted ranks of one group in the order of their indexes. They count from its start.

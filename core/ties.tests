@@ -7,7 +7,7 @@ test "a page of equal keys takes a few passes over their indexes, and not a whol
   keys[7] = each(F32(0.0), F32(-0.0))
   expected = indexes.sorted()
 
-  wanted = Ranks { from, to: from + 100 }
+  wanted = Ranks.range(from, from + 100)
   work = if each(true, false) {
     break_ties(edit keys, edit indexes, wanted)
   } else {

@@ -6,7 +6,7 @@ import ../core/items { IndexItem, Item }
 import ../core/order { order }
 import ../core/ranks { Ranks }
 import ../one_core
-import ./answers { Column }
+import ./answers { Column, Request }
 import ./hostile
 
 const long_size = 4_500_000
@@ -18,7 +18,7 @@ const short_size = 300_000
 export fn try_sorts() -> Bool {
   {
     try_long_columns()
-    for request in Request.all { try_every_type(request) }
+    for request in requests { try_every_type(request) }
   } catch fault {
     Log.line("{fault}")
     return false
@@ -31,7 +31,7 @@ fn try_long_columns() {
   var rng = random.new(1)
   try_long(Column("random", List.filled_by(long_size, _ => Int.wrap(rng.next()))))
 
-  all = Ranks { from: 0, to: long_size }
+  all = Ranks.range(0, long_size)
   deep = Column("deep", hostile.make_deep<u64>(long_size, all))
   expect_depth(deep, all)
   try_long(deep)
@@ -56,15 +56,12 @@ fn expect_depth<K: Item>(column: Column<K>, wanted: Ranks) {
 }
 
 // The other calls all go through `sort_ranks` or `sort_ranks_indexed`.
-type Request = whole | first | listed
+const requests: List<Request> = [:range(0, short_size), :range(0, 2000), :listed([0, 500, 1000])]
 
-const listed_ranks: List<Int> = [0, 500, 1000]
-
-fn Request.wanted(self) -> Ranks {
-  match self {
-    :whole => Ranks { from: 0, to: short_size }
-    :first => Ranks { from: 0, to: 2000 }
-    :listed => Ranks { from: 0, to: 1001, listed: listed_ranks }
+fn ranks_of(request: Request) -> Ranks {
+  match request {
+    :range(from, to) => Ranks.range(from, to)
+    :listed(ranks) => Ranks.exactly(ranks, short_size)
   }
 }
 
@@ -72,8 +69,8 @@ fn Request.wanted(self) -> Ranks {
 type Shape = deep | deep_ties | few_values | late | joined
 
 fn try_every_type(request: Request) {
-  deep = hostile.make_deep<u64>(short_size, request.wanted())
-  deep_i128 = hostile.make_deep<i128>(short_size, request.wanted())
+  deep = hostile.make_deep<u64>(short_size, ranks_of(request))
+  deep_i128 = hostile.make_deep<i128>(short_size, ranks_of(request))
   for shape in Shape.all {
     var rng = random.new(1)
     numbers = List.filled_by(short_size, at => match shape {
@@ -109,7 +106,7 @@ fn Trial.try_type<K: Item, I: IndexItem>(
   to_key: fn(Int) -> K,
   to_index: fn(Int) -> I,
 ) {
-  (wanted, indexes) = (@request.wanted(), @indexes.map(to_index))
+  (wanted, indexes) = (ranks_of(@request), @indexes.map(to_index))
   for direction in Direction.all {
     input = @numbers.map(number => direction.oriented(to_key(number)))
     column = Column("{@request} {@shape} {name}", input, direction is :descending)
@@ -117,43 +114,49 @@ fn Trial.try_type<K: Item, I: IndexItem>(
     // Narrower keys have too few values to recurse deeply, except in the indexes of their ties.
     if @shape is :deep and K.bytes >= 4 and direction is :ascending { expect_depth(column, wanted) }
     for is_shared in [true, false] {
-      try_bare(column, wanted, direction, is_shared)
+      try_bare(column, @request, direction, is_shared)
       for ties in Ties.all {
-        try_indexed(column, indexes, wanted, direction, ties, is_shared)
+        try_indexed(column, indexes, @request, direction, ties, is_shared)
       }
     }
   }
 }
 
-fn try_bare<K: Item>(column: Column<K>, wanted: Ranks, direction: Direction, is_shared: Bool) {
-  Ranks { from, to, listed, .. } = wanted
+fn try_bare<K: Item>(column: Column<K>, request: Request, direction: Direction, is_shared: Bool) {
   var keys = copy column.input
-  match (is_shared, wanted.is_listed()) {
-    (true, true) => lanesort.sort_at(edit keys, listed, direction)
-    (true, false) => lanesort.sort_ranks(edit keys, from, to, direction)
-    (false, true) => one_core.sort_at(edit keys, listed, direction)
-    (false, false) => one_core.sort_ranks(edit keys, from, to, direction)
+  match (is_shared, request) {
+    (true, :listed(ranks)) => lanesort.sort_at(edit keys, ranks, direction)
+    (true, :range(from, to)) => lanesort.sort_ranks(edit keys, from, to, direction)
+    (false, :listed(ranks)) => one_core.sort_at(edit keys, ranks, direction)
+    (false, :range(from, to)) => one_core.sort_ranks(edit keys, from, to, direction)
   }
 
-  column.check_ranks(keys, to - 1, to)
+  check_last_rank(column, keys, request)
 }
 
 fn try_indexed<K: Item, I: IndexItem>(
   column: Column<K>,
   indexes: [I],
-  wanted: Ranks,
+  request: Request,
   direction: Direction,
   ties: Ties,
   is_shared: Bool,
 ) {
-  Ranks { from, to, listed, .. } = wanted
   var keys = copy column.input, rows = copy indexes
-  match (is_shared, wanted.is_listed()) {
-    (true, true) => lanesort.sort_at_indexed(edit keys, edit rows, listed, direction, ties)
-    (true, false) => lanesort.sort_ranks_indexed(edit keys, edit rows, from, to, direction, ties)
-    (false, true) => one_core.sort_at_indexed(edit keys, edit rows, listed, direction, ties)
-    (false, false) => one_core.sort_ranks_indexed(edit keys, edit rows, from, to, direction, ties)
+  match (is_shared, request) {
+    (true, :listed(ranks)) => lanesort.sort_at_indexed(edit keys, edit rows, ranks, direction, ties)
+    (true, :range(from, to)) =>
+      lanesort.sort_ranks_indexed(edit keys, edit rows, from, to, direction, ties)
+    (false, :listed(ranks)) =>
+      one_core.sort_at_indexed(edit keys, edit rows, ranks, direction, ties)
+    (false, :range(from, to)) =>
+      one_core.sort_ranks_indexed(edit keys, edit rows, from, to, direction, ties)
   }
 
+  check_last_rank(column, keys, request)
+}
+
+fn check_last_rank<K: Item>(column: Column<K>, keys: [K], request: Request) {
+  to = ranks_of(request).to
   column.check_ranks(keys, to - 1, to)
 }

@@ -13,8 +13,8 @@ const size = 4_500_003
 const log_size = 23
 
 fn main() {
-  try_hostile(Ranks { from: 0, to: size })
-  try_hostile(Ranks { from: size / 2, to: size / 2 + 1 })
+  try_hostile(Ranks.range(0, size))
+  try_hostile(Ranks.range(size / 2, size / 2 + 1))
   try_hostile_to_deciles()
   try_hostile_ties()
   try_late_keys_with_a_nan()
@@ -44,7 +44,7 @@ fn try_hostile_to_deciles() {
 
 // All the keys tie, so it's their indexes that meet the pivots.
 fn try_hostile_ties() {
-  all = Ranks { from: 0, to: size }
+  all = Ranks.range(0, size)
   column = Column("hostile indexes", hostile.make(size, 30, all))
   var keys = List.filled(size, u8(4)), indexes = copy column.input
   work = ties.break_ties(edit keys, edit indexes, all)
@@ -63,7 +63,7 @@ fn try_late_keys_with_a_nan() {
   var input = List.filled_by(even_size, at => F64(at + rng.below(50)))
   input[even_size - 7] = F64.nan()
   column = Column("late keys with a NaN", input)
-  work = sort_indexed(column, Ranks { from: 0, to: even_size })
+  work = sort_indexed(column, Ranks.range(0, even_size))
   column.insist(even_size < work.merge_sorted < 2 * even_size, "the merge sort took the wrong keys")
 }
 
@@ -78,7 +78,7 @@ fn try_rare_values() {
 
   column = Column("rare values", input)
   var keys = copy column.input, indexes = no_indexes()
-  work = quicksort.sort(edit keys, edit indexes, Ranks { from: 0, to: size }, :ascending)
+  work = quicksort.sort(edit keys, edit indexes, Ranks.range(0, size), :ascending)
   Console.print("{column.name}: {work}")
   column.check_ranks(keys, 0, size)
   column.check_keys(keys)
