@@ -6,6 +6,8 @@
 // Something that fits in one lane of a vector.
 pub trait Item: Number {
   const bytes: Int
+
+  // Whether the type has NaNs, infinities and two zeros.
   const is_float: Bool = false
 
   // Numbers the type's values in rising order, with -0.0 just before 0.0, and a NaN after them all.
@@ -31,7 +33,7 @@ pub trait Item: Number {
   // flips an integer's bits, since the least integer and the unsigned ones can't be negated.
   mirrored(self) -> Self uses nothing { Self.from_ordinal(~@ordinal()) }
 
-  // Positive infinity, if the type has it. Then it has NaNs too.
+  // Positive infinity, if the type has it.
   infinite() -> Self? uses nothing { none }
 
   // Like the ordinal, but in no order, and so cheaper to get.
@@ -202,10 +204,10 @@ pub const scan_size = 64
 
 const page_bytes = 4096
 
-// Prefetches for a scan that's at `start`, and goes in `direction`, which is 1 or -1. The
-// processor's own prefetcher stops at the end of each page.
-pub inline fn read_ahead<K: Item>(keys: [K], start: Size, direction: Int) {
-  require -1 <= direction <= 1
+// Prefetches for a scan that's at `start`. `sign` is 1 if it goes forward, and -1 if it goes
+// backward. The processor's own prefetcher stops at the end of each page.
+pub inline fn read_ahead<K: Item>(keys: [K], start: Size, sign: Int) {
+  require -1 <= sign <= 1
 
-  prefetch<K, scan_size>(keys, start + direction * (page_bytes / max(1, K.bytes)))
+  prefetch<K, scan_size>(keys, start + sign * (page_bytes / max(1, K.bytes)))
 }

@@ -47,7 +47,9 @@ pub fn merge_in_shares<K: Item, I: Item>(
 
   runs = Runs { start: 0, middle, end: keys.size }.trimmed(keys, direction)
   if wanted.between(runs.start, runs.end).is_empty() { return }
-  if runs.size() <= share_size { return merge_alone(edit keys, edit indexes, runs, direction) }
+  if runs.size() <= share_size {
+    return merge_on_one_core(edit keys, edit indexes, runs, direction)
+  }
 
   cut = if runs.is_uneven() { runs.start + runs.size() / 2 } else { middle }
   (front, back) = trade(edit keys, edit indexes, runs, cut, direction)
@@ -55,10 +57,10 @@ pub fn merge_in_shares<K: Item, I: Item>(
   // A cut inside the longer run leaves three runs on one side, until the short ones are merged.
   var middles: [Size; 2] = [front.middle, back.middle - cut]
   if cut > middle {
-    merge_alone(edit keys, edit indexes, front, direction)
+    merge_on_one_core(edit keys, edit indexes, front, direction)
     middles[0] = middle
   } else if cut < middle {
-    merge_alone(edit keys, edit indexes, back, direction)
+    merge_on_one_core(edit keys, edit indexes, back, direction)
     middles[1] = middle - cut
   }
 
@@ -82,7 +84,7 @@ pub fn merge_in_shares<K: Item, I: Item>(
   )
 }
 
-fn merge_alone<K: Item, I: Item>(
+fn merge_on_one_core<K: Item, I: Item>(
   edit keys: [K],
   edit indexes: [I],
   runs: Runs,

@@ -43,7 +43,7 @@ pub fn try_sort<K: Item, I: Item>(
   decreases keys.size
 
   if keys.size < 2 * task_size {
-    return sort_alone(edit keys, edit indexes, direction, may_hold_nan)
+    return try_sort_on_one_core(edit keys, edit indexes, direction, may_hold_nan)
   }
 
   middle = keys.size / 2
@@ -63,7 +63,7 @@ pub fn try_sort<K: Item, I: Item>(
   true
 }
 
-fn sort_alone<K: Item, I: Item>(
+fn try_sort_on_one_core<K: Item, I: Item>(
   edit keys: [K],
   edit indexes: [I],
   direction: Direction,

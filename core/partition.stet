@@ -70,14 +70,14 @@ simd fn partition_by<K: Item, I: Item>(
     // The free room adds up to at least two batches, so the end that isn't read has room for one.
     // This is arithmetic because a branch would be unpredictable.
     from_left = Int(unread_start - left < batch_size)
-    direction = 2 * from_left - 1
+    sign = 2 * from_left - 1
     var at = unread_start + (1 - from_left) * ((later_batches + 1) * batch_size - block_size)
     unread_start += from_left * batch_size
     for _ in 0..batch_size / block_size {
-      block = load_block(keys, indexes, at, direction)
+      block = load_block(keys, indexes, at, sign)
       left += squeeze_into_gap(edit keys, edit indexes, left, gap, block, goes_left)
       gap -= block_size
-      at += direction * block_size
+      at += sign * block_size
     }
   }
 
@@ -172,16 +172,12 @@ inline fn Held.pop(edit self, edit keys: [K], edit indexes: [I], to: Int, count:
 
 type Block<K: Item, I: Item> = [Row<K, I>; block_rows]
 
-// Also asks for the block that reading on in `direction`, which is 1 or -1, will soon reach.
-inline fn load_block<K: Item, I: Item>(
-  keys: [K],
-  indexes: [I],
-  at: Int,
-  direction: Int,
-) -> Block<K, I> {
+// Also asks for the block that the reads will soon reach. `sign` is 1 if they go forward, and -1 if
+// they go backward.
+inline fn load_block<K: Item, I: Item>(keys: [K], indexes: [I], at: Int, sign: Int) -> Block<K, I> {
   require 0 <= at <= keys.size - block_size
 
-  ahead = at + direction * prefetch_distance
+  ahead = at + sign * prefetch_distance
   items.prefetch<K, block_size>(keys, ahead)
   items.prefetch<I, block_size>(indexes, ahead)
   load_rows<K, I, block_rows>(keys, indexes, at)

@@ -21,7 +21,7 @@ pub fn whole<K: Item>(keys: [K], wanted: Ranks, direction: Direction) -> Part {
   claim result.split_limit() <= n_log_n(keys.size)
 
   patience = keys.size.bit_width()
-  nans: Nans = if K.infinite() is none { :absent } else { :possible }
+  nans: Nans = if K.is_float { :possible } else { :absent }
   part = Part { size: keys.size, wanted, direction, patience, nans }
   proof split_limit_is_n_log_n(part, patience)
   part

@@ -13,7 +13,7 @@ pub const min_size = 32
 const golden_step: u64 = 0x9e37_79b9_7f4a_7c15
 
 pub data Pivot<K: Item> {
-  // Keys up to this go left. Unless `is_alone`, the sample has keys on both sides of it.
+  // Keys up to this go left. The sample has keys on both sides of it, unless they're all equal.
   limit: K,
   direction: Direction,
   // About how many keys will go left.
@@ -29,7 +29,7 @@ pub data Pivot<K: Item> {
 }
 
 // Whether every key in the sample equals the limit.
-pub fn Pivot.is_alone(self) -> Bool { @least == @greatest }
+pub fn Pivot.seems_all_equal(self) -> Bool { @least == @greatest }
 
 // A NaN in the sample counts as the infinity that comes last.
 pub fn choose<K: Item>(keys: [K], wanted: Ranks, direction: Direction) -> Pivot<K> {

@@ -41,7 +41,7 @@ pub fn sort_on_one_core<K: Item, I: Item>(
   require are_paired(keys, indexes), wanted.to <= keys.size
   claim result.is_n_log_n(keys.size)
 
-  sort_alone(edit keys, edit indexes, whole(keys, wanted, direction))
+  sort_part_on_one_core(edit keys, edit indexes, whole(keys, wanted, direction))
 }
 
 // Sorts the two sides of each split at the same time, until they're too short to share.
@@ -52,7 +52,7 @@ fn sort_shared<K: Item, I: Item>(edit keys: [K], edit indexes: [I], part: Part) 
 
   if part.wanted.is_empty() { return Work {} }
   if part.size < 2 * task_size or part.patience == 0 {
-    return sort_alone(edit keys, edit indexes, part)
+    return sort_part_on_one_core(edit keys, edit indexes, part)
   }
 
   chosen = pivot.choose(keys, part.wanted, part.direction)
@@ -87,7 +87,7 @@ fn try_shortcut<K: Item, I: Item>(
   require keys.size >= task_size, are_paired(keys, indexes)
 
   var work = Work {}
-  if chosen.is_alone() or 2 * part.wanted.count() < part.size { return (false, work) }
+  if chosen.seems_all_equal() or 2 * part.wanted.count() < part.size { return (false, work) }
   if not is_attached<I>() {
     work.tallied = keys.size
     if tally.try_sort(edit keys, chosen) { return (true, work) }
@@ -116,13 +116,16 @@ pub fn split_shared<K: Item, I: Item>(
   require are_paired(keys, indexes), chosen.left_size <= keys.size
   claim result.0 <= result.1 <= keys.size
 
-  if chosen.is_alone() or keys.size < spread_size { return split(edit keys, edit indexes, chosen) }
+  if chosen.seems_all_equal() or keys.size < spread_size {
+    return split(edit keys, edit indexes, chosen)
+  }
+
   middle = spread.partition(edit keys, edit indexes, chosen)
   (middle, middle)
 }
 
 // Scratch space is cleared as it's made, so a small job gets less of it.
-fn sort_alone<K: Item, I: Item>(edit keys: [K], edit indexes: [I], part: Part) -> Work {
+fn sort_part_on_one_core<K: Item, I: Item>(edit keys: [K], edit indexes: [I], part: Part) -> Work {
   require part.size == keys.size, are_paired(keys, indexes)
   claim result.is_within(part)
 
@@ -221,9 +224,9 @@ fn split<K: Item, I: Item>(edit keys: [K], edit indexes: [I], chosen: Pivot<K>) 
   Pivot { limit, direction, .. } = chosen
 
   // Most likely all the keys are then equal, and reading them is cheaper than moving them twice.
-  if chosen.is_alone() and is_run(keys, direction) { return (0, keys.size) }
+  if chosen.seems_all_equal() and is_run(keys, direction) { return (0, keys.size) }
   middle = partition(edit keys, edit indexes, limit, direction)
-  if not chosen.is_alone() { return (middle, middle) }
+  if not chosen.seems_all_equal() { return (middle, middle) }
 
   // The keys that equal the pivot are set apart. Only NaNs come after the last infinity.
   right_start = if limit == direction.last_infinity<K>() { keys.size } else { middle }

@@ -39,7 +39,7 @@ pub fn is_run<K: Item>(keys: [K], direction: Direction) -> Bool {
   run_size(keys, direction) == keys.size
 }
 
-pub simd fn has_nan<K: Item>(keys: [K]) -> Bool { K.infinite() is not none and keys.any(is_nan) }
+pub simd fn has_nan<K: Item>(keys: [K]) -> Bool { K.is_float and keys.any(is_nan) }
 
 pub inline fn is_nan<K: Item>(key: K) -> Bool { key != key }
 

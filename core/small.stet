@@ -115,7 +115,7 @@ fn choose_coding<K: Item, I: Item>(least: K, greatest: K, size: Size) -> Coding 
   span = ordinal(greatest, is_upper) - base
 
   // Bare keys that are close together can be made again from their codes, except for a zero's sign.
-  may_lose_sign = K.infinite() is not none and least <= 0 <= greatest
+  may_lose_sign = K.is_float and least <= 0 <= greatest
   if not is_attached<I>() and K.bytes <= 8 and span < network.code_limit and not may_lose_sign {
     return Coding { base, shift: 0, position_bits: 0, is_upper }
   }
