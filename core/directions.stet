@@ -1,6 +1,7 @@
 // The two directions that keys can be sorted in. NaNs go last in both.
 
-import ./items { Item, read_ahead, scan_size }
+import ./cache { read_ahead, scan_size }
+import ./items { Item }
 
 pub type Direction = ascending | descending
 

@@ -1,7 +1,7 @@
 // The types that can be sorted, and how a key moves together with its index.
 //
-// Every function in core/ takes a list of keys and a list of indexes. A sort of bare keys passes an
-// empty list of NoIndex, and the code for indexes is then compiled away.
+// A function that moves entries takes a list of keys and a list of indexes. A sort of bare keys
+// passes an empty list of NoIndex, and the code for indexes is then compiled away.
 
 // Something that fits in one lane of a vector.
 pub trait Item: Number {
@@ -186,28 +186,4 @@ pub fn beside<I: Item>(indexes: [I], start: Int, end: Int) -> edit [I] {
   require 0 <= start <= end, index_count<I>(end) <= indexes.size
 
   indexes[index_count<I>(start)..index_count<I>(end)]
-}
-
-const cache_line_bytes = 64
-
-// Asks the cache for `count` items from `start` on, which needn't be in the list.
-pub inline fn prefetch<T: Item, count>(items: [T], start: Int) {
-  require start <= 1 << 60
-
-  for line in 0..count * T.bytes / cache_line_bytes {
-    items.prefetch(start + line * cache_line_bytes / T.bytes)
-  }
-}
-
-// How many keys a pass that only reads looks at in one step.
-pub const scan_size = 64
-
-const page_bytes = 4096
-
-// Prefetches for a scan that's at `start`. `sign` is 1 if it goes forward, and -1 if it goes
-// backward. The processor's own prefetcher stops at the end of each page.
-pub inline fn read_ahead<K: Item>(keys: [K], start: Size, sign: Int) {
-  require -1 <= sign <= 1
-
-  prefetch<K, scan_size>(keys, start + sign * (page_bytes / max(1, K.bytes)))
 }

@@ -1,7 +1,8 @@
 // Moves whole ranges of keys and indexes, on every core if they're long.
 
 import parallel
-import ./items { Item, are_paired, index_count, is_attached, read_ahead, scan_size }
+import ./cache { read_ahead, scan_size }
+import ./items { Item, are_paired, index_count, is_attached }
 
 // Fewer keys than this aren't worth handing to another core.
 pub const task_size = 1 << 17

@@ -11,6 +11,7 @@
 //
 // The room comes from setting aside a batch of keys from each end before anything is stored.
 
+import ./cache { prefetch }
 import ./directions { Direction }
 import ./items { Item, are_paired, beside, copy_entries, swap_entries }
 import ./rows { Row, lanes, load_rows }
@@ -178,8 +179,8 @@ inline fn load_block<K: Item, I: Item>(keys: [K], indexes: [I], at: Int, sign: I
   require 0 <= at <= keys.size - block_size
 
   ahead = at + sign * prefetch_distance
-  items.prefetch<K, block_size>(keys, ahead)
-  items.prefetch<I, block_size>(indexes, ahead)
+  prefetch<K, block_size>(keys, ahead)
+  prefetch<I, block_size>(indexes, ahead)
   load_rows<K, I, block_rows>(keys, indexes, at)
 }
 

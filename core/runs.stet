@@ -3,9 +3,10 @@
 // The runs are cut into blocks, which are put in the order of their first keys. That leaves each
 // key within a block of its place, and the network then merges each block with the one before.
 
+import ./cache { prefetch, scan_size }
 import ./directions { Direction }
 import ./insert
-import ./items { Item, are_paired, beside, copy_entries, is_attached, prefetch, scan_size }
+import ./items { Item, are_paired, beside, copy_entries, is_attached }
 import ./small { FullScratch }
 
 const block_size = small.max_size / 2

@@ -1,7 +1,8 @@
 // Questions about a list that one pass of reads can answer.
 
+import ./cache { prefetch, read_ahead, scan_size }
 import ./directions { Direction }
-import ./items { Item, prefetch, read_ahead, scan_size }
+import ./items { Item }
 import ./promises { has_no_nan, is_ascending, is_descending }
 
 // How many keys at the front are in order, each at most the next. A NaN is never in order.

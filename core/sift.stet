@@ -1,7 +1,8 @@
 // Partitions a list whose keys nearly all belong on one side. It tests a block of keys at once, and
 // swaps only the few that belong on the other, so most of the list is just read.
 
-import ./items { Item, are_paired, read_ahead, scan_size, swap_entries }
+import ./cache { read_ahead, scan_size }
+import ./items { Item, are_paired, swap_entries }
 
 // Moves the few keys that go left to the front, and returns how many there are.
 pub simd fn to_front<K: Item, I: Item>(

@@ -3,7 +3,8 @@
 // Each finds the slots of a whole block of keys before it counts any. Where a load has to wait for
 // the addresses of earlier stores, as in many virtual machines, that's a third faster.
 
-import ./items { Item, read_ahead, scan_size }
+import ./cache { read_ahead, scan_size }
+import ./items { Item }
 
 // If a method returns false, the table has given up, and its counts mean nothing.
 pub trait Table<K>: Owned {

@@ -4,8 +4,9 @@
 // changed nothing.
 
 import parallel
+import ./cache { read_ahead, scan_size }
 import ./directions { Direction }
-import ./items { Item, read_ahead, scan_size }
+import ./items { Item }
 import ./moves { task_size }
 import ./pivot { Pivot }
 import ./tables { HashTable, RangeTable, Table }
