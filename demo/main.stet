@@ -18,11 +18,12 @@ fn main() {
     Console.print("fastest: request {ids[rank]}, {times[rank].to_fixed(2)} ms")
   }
 
-  // A percentile needs just one rank.
-  for percent in [50, 99] {
-    rank = requests * percent / 100
-    lanesort.sort_ranks_indexed(edit times, edit ids, rank, rank + 1)
-    Console.print("p{percent}: request {ids[rank]}, {times[rank].to_fixed(2)} ms")
+  // One call finds all the percentiles.
+  percents = [50, 99]
+  ranks = percents.map(percent => requests * percent / 100)
+  lanesort.sort_at_indexed(edit times, edit ids, ranks)
+  for at, rank in ranks {
+    Console.print("p{percents[at]}: request {ids[rank]}, {times[rank].to_fixed(2)} ms")
   }
 
   // A full sort leaves the NaNs at the end.
