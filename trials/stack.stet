@@ -98,7 +98,7 @@ fn try_every_type(request: Request) {
   }
 }
 
-data Trial { request: Request, shape: Shape, numbers: [Int], indexes: [Int] }
+data Trial { request: read Request, shape: Shape, numbers: [Int], indexes: [Int] }
 
 fn Trial.try_type<K: Item, I: IndexItem>(
   self,
